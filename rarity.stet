@@ -1,0 +1,88 @@
+// Counts the peers that offer each piece, and finds the rarest piece that's still to be started.
+
+import bitset { BitSet }
+import random
+
+// The unstarted pieces that are offered by the same number of peers.
+type Level { pieces: BitSet = BitSet.new(), size: Size = 0 }
+
+// `levels[n]` has the unstarted pieces that n peers offer. So a count changes in constant time, and
+// a search compares a level with a peer's offers 64 pieces at a time.
+pub type Rarity { counts: List<Size>, levels: List<Level>, unstarted: BitSet, rng: random.Rng }
+
+// At first no piece is offered, and none is started.
+pub fn Rarity.new(piece_count: Size, seed: Int) -> Rarity {
+  every_piece = BitSet.new().complement(piece_count)
+  Rarity {
+    counts: List.filled(piece_count, 0),
+    levels: [Level { pieces: every_piece, size: piece_count }],
+    unstarted: every_piece,
+    rng: random.new(seed),
+  }
+}
+
+pub fn Rarity.offer_count(self, piece: Size) -> Size { @counts[piece] }
+
+pub fn Rarity.add_offer(edit self, piece: Size) { @set_count(piece, @counts[piece] + 1) }
+
+pub fn Rarity.remove_offer(edit self, piece: Size) { @set_count(piece, @counts[piece] - 1) }
+
+// Leaves a piece out of searches. Its offers are still counted.
+pub fn Rarity.mark_started(edit self, piece: Size) {
+  if @unstarted.remove(piece) { @leave_level(piece) }
+}
+
+pub fn Rarity.mark_unstarted(edit self, piece: Size) {
+  if @unstarted.add(piece) { @enter_level(piece) }
+}
+
+// Returns one of the rarest unstarted pieces among a peer's offers. Ties are broken at random, so
+// that downloaders who see the same offers end up with different pieces to trade.
+pub fn Rarity.rarest(edit self, offers: BitSet) -> Size? {
+  if not offers.has_any(@unstarted) { return none }
+
+  start = @rng.below(@counts.size)
+  for level in @levels[1..] {
+    if level.size > 0 and first_shared(level.pieces, offers, start) is some(piece) { return piece }
+  }
+
+  panic("every offer is counted")
+}
+
+fn Rarity.set_count(edit self, piece: Size, count: Size) {
+  is_unstarted = @unstarted.has(piece)
+  if is_unstarted { @leave_level(piece) }
+  @counts[piece] = count
+  if is_unstarted { @enter_level(piece) }
+}
+
+fn Rarity.enter_level(edit self, piece: Size) {
+  count = @counts[piece]
+  if count >= @levels.size { @levels.grow_to(count + 1, Level {}) }
+  @levels[count].pieces.add(piece)
+  @levels[count].size += 1
+}
+
+fn Rarity.leave_level(edit self, piece: Size) {
+  edit level = @levels[@counts[piece]]
+  level.pieces.remove(piece)
+  level.size -= 1
+}
+
+// Returns the first number from `start` on that's in both sets, going around to 0 if need be.
+fn first_shared(a: BitSet, b: BitSet, start: Size) -> Size? {
+  first_shared_from(a.key(), b.key(), start) else first_shared_from(a.key(), b.key(), 0)
+}
+
+fn first_shared_from(a: [u64], b: [u64], start: Size) -> Size? {
+  var mask = u64.max_value() <<% (start % 64)
+
+  // A set has no numbers past its last word.
+  for at in start / 64..min(a.size, b.size) {
+    both = a[at] & b[at] & mask
+    if both != 0 { return at * 64 + both.trailing_zeros() }
+    mask = u64.max_value()
+  }
+
+  none
+}
