@@ -1,0 +1,46 @@
+// The blocks of a piece that has been started, and hasn't passed its check yet.
+
+import bitset { BitSet }
+import ./peers { Peer }
+
+// A block that's missing counts the peers that are being asked for it.
+pub type Slot = missing(Size) | supplied(Peer)
+
+pub type Attempt {
+  pub readonly slots: List<Slot>,
+  pub readonly missing_count: Size,
+  unasked: BitSet,  // These are the blocks whose slot is `:missing(0)`.
+}
+
+pub fn Attempt.new(block_count: Size) -> Attempt {
+  Attempt {
+    slots: List.filled(block_count, Slot.missing(0)),
+    missing_count: block_count,
+    unasked: BitSet.new().complement(block_count),
+  }
+}
+
+pub fn Attempt.is_full(self) -> Bool { @missing_count == 0 }
+
+// Returns the first missing block that nobody is being asked for.
+pub fn Attempt.first_unasked(self) -> Size? { @unasked.first_from(0) }
+
+pub fn Attempt.ask(edit self, index: Size) { @set(index, :missing(@asked_count(index) + 1)) }
+
+pub fn Attempt.supply(edit self, index: Size, peer: Peer) { @set(index, :supplied(peer)) }
+
+// Forgets every block, so that the piece is fetched again.
+pub fn Attempt.retry(edit self) {
+  for index in 0..@slots.size { @set(index, :missing(0)) }
+}
+
+pub fn Attempt.asked_count(self, index: Size) -> Size {
+  :missing(count) = @slots[index] else panic("only a missing block is requested")
+  count
+}
+
+fn Attempt.set(edit self, index: Size, slot: Slot) {
+  @missing_count += Int(slot is :missing(_)) - Int(@slots[index] is :missing(_))
+  @slots[index] = slot
+  if slot is :missing(0) { @unasked.add(index) } else { @unasked.remove(index) }
+}

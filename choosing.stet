@@ -1,0 +1,59 @@
+// Chooses which peer to ask next, and for which block.
+
+part of swarm
+
+// Peers take turns, so that a few blocks are spread over all who have them.
+fn Download.next_request(edit self) -> (Peer, Block)? {
+  while not @awake.is_empty() {
+    decreases @awake.size
+
+    @turn = (@turn + 1) % @awake.size
+    peer = copy @awake.key_at(@turn)
+    if @choose(peer) is some((piece, index)) { return (peer, @assign(peer, piece, index)) }
+    @awake.swap_remove(peer)
+  }
+
+  none
+}
+
+// Returns a piece, and the index of one of its blocks.
+fn Download.choose(edit self, peer: Peer) -> (Size, Size)? {
+  if not @sources[peer].has_room() { return none }
+
+  if @best_partial(peer) is some(piece) {
+    return (piece, @started[piece].first_unasked() else panic("the piece is unfilled"))
+  }
+
+  (try @rarity.rarest(@sources[peer].offers), 0)
+}
+
+// Of the started pieces that a peer can help with, this prefers the rarest, and then the one that's
+// closest to being finished.
+fn Download.best_partial(self, peer: Peer) -> Size? {
+  source = @sources[peer]
+  var best: Size? = none
+  for piece in @unfilled {
+    if not source.can_serve(piece) { continue }
+    if best is some(other) and @urgency(other) <= @urgency(piece) { continue }
+    best = piece
+  }
+
+  best
+}
+
+// The lower this is, the sooner a started piece is worked on.
+fn Download.urgency(self, piece: Size) -> (Size, Size) {
+  (@rarity.offer_count(piece), @started[piece].missing_count)
+}
+
+fn Download.assign(edit self, peer: Peer, piece: Size, index: Size) -> Block {
+  @rarity.mark_started(piece)
+  block_count = @layout.blocks_in(piece)
+  edit attempt = @started.get_or_insert_by(piece, () => Attempt.new(block_count))
+  attempt.ask(index)
+  if attempt.first_unasked() is none { @unfilled.swap_remove(piece) } else { @unfilled.add(piece) }
+
+  block = @layout.block(piece, index)
+  @sources[peer].requests.add(block)
+  block
+}

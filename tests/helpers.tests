@@ -1,0 +1,26 @@
+import swarm { Action, Block, Count, Download, Layout, Options, Peer }
+
+pub const ann = Peer(1)
+pub const bob = Peer(2)
+pub const cy = Peer(3)
+
+// Each block has one byte, so its offset is also its index.
+pub fn download_of(pieces: Int, blocks_each: Int, queue_size: Count) -> Download {
+  Download.new(Layout.new(pieces * blocks_each, blocks_each, 1), 0, Options { queue_size })
+}
+
+pub fn block(piece: Int, offset: Int) -> Block { Block { piece, offset, size: 1 } }
+
+pub fn actions(edit download: Download) -> List<Action> {
+  var all = List<Action>()
+  while download.next_action() is some(action) { all.push(action) }
+  all
+}
+
+pub fn asked_of(peer: Peer, all: [Action]) -> List<Block> {
+  all.filter_map(action => if action is :request(who, what) and who == peer { what } else { none })
+}
+
+pub fn deliver(edit download: Download, peer: Peer, blocks: [Block]) {
+  for one in blocks { expect download.received(peer, one) }
+}
