@@ -22,10 +22,15 @@ pub fn Attempt.new(block_count: Size) -> Attempt {
 
 pub fn Attempt.is_full(self) -> Bool { @missing_count == 0 }
 
+// Returns true if no block has arrived or is on its way.
+pub fn Attempt.is_untouched(self) -> Bool { @unasked.count() == @slots.size }
+
 // Returns the first missing block that nobody is being asked for.
 pub fn Attempt.first_unasked(self) -> Size? { @unasked.first_from(0) }
 
 pub fn Attempt.ask(edit self, index: Size) { @set(index, :missing(@asked_count(index) + 1)) }
+
+pub fn Attempt.unask(edit self, index: Size) { @set(index, :missing(@asked_count(index) - 1)) }
 
 pub fn Attempt.supply(edit self, index: Size, peer: Peer) { @set(index, :supplied(peer)) }
 

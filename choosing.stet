@@ -33,12 +33,18 @@ fn Download.best_partial(self, peer: Peer) -> Size? {
   source = @sources[peer]
   var best: Size? = none
   for piece in @unfilled {
-    if not source.can_serve(piece) { continue }
+    if not source.can_serve(piece) or @has_better_source(source, piece) { continue }
     if best is some(other) and @urgency(other) <= @urgency(piece) { continue }
     best = piece
   }
 
   best
+}
+
+// Without this, a dead peer could be handed the block that it timed out on, again and again.
+fn Download.has_better_source(self, source: Source, piece: Size) -> Bool {
+  source.timeouts > 0
+    and @sources.any((_, other) => other.timeouts < source.timeouts and other.can_serve(piece))
 }
 
 // The lower this is, the sooner a started piece is worked on.
@@ -49,9 +55,8 @@ fn Download.urgency(self, piece: Size) -> (Size, Size) {
 fn Download.assign(edit self, peer: Peer, piece: Size, index: Size) -> Block {
   @rarity.mark_started(piece)
   block_count = @layout.blocks_in(piece)
-  edit attempt = @started.get_or_insert_by(piece, () => Attempt.new(block_count))
-  attempt.ask(index)
-  if attempt.first_unasked() is none { @unfilled.swap_remove(piece) } else { @unfilled.add(piece) }
+  @started.get_or_insert_by(piece, () => Attempt.new(block_count)).ask(index)
+  @refile(piece)
 
   block = @layout.block(piece, index)
   @sources[peer].requests.add(block)

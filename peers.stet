@@ -9,8 +9,18 @@ pub type Peer = distinct Int
 pub type Count = Int where it >= 1
 
 // A peer that's connected.
-pub data Source { queue_size: Count, offers: BitSet = BitSet.new(), requests: Set<Block> = Set() }
+pub data Source {
+  queue_size: Count,
+  offers: BitSet = BitSet.new(),
+  refused: Set<Size> = Set(),  // These were offered, and have been taken out of `offers`.
+  requests: Set<Block> = Set(),
+  is_paused: Bool = false,
+  timeouts: Size = 0,  // This counts from the last block that it delivered.
+}
 
-pub fn Source.has_room(self) -> Bool { @requests.size < @queue_size }
+// A peer that may be dead gets one request at a time, so that it can't hold up much.
+pub fn Source.has_room(self) -> Bool {
+  not @is_paused and @requests.size < if @timeouts > 0 { 1 } else { @queue_size }
+}
 
-pub fn Source.can_serve(self, piece: Int) -> Bool { @offers.has(piece) }
+pub fn Source.can_serve(self, piece: Int) -> Bool { not @is_paused and @offers.has(piece) }

@@ -26,6 +26,7 @@ pub data Options {
 // What the caller should do.
 pub type Action =
   | request(Peer, Block)
+  | cancel(Peer, Block)
   | check(Int)  // This piece has all its blocks. Check it, and call `checked`.
 
 // A report that's rejected changes nothing.
@@ -59,6 +60,7 @@ pub type Download {
   turn: Size = 0,
 
   // What the caller is still to be told.
+  to_cancel: Set<(Peer, Block)> = Set(),
   to_check: Set<Size> = Set(),
 }
 
@@ -75,6 +77,8 @@ pub fn Download.is_done(self) -> Bool { @complete_count == @layout.piece_count()
 // Returns the next thing to do, or none if there's nothing until the next report. A request counts
 // as sent once it's returned.
 pub fn Download.next_action(edit self) -> Action? {
+  // Cancellations come first, since the same block may be requested from the same peer again.
+  if pop(edit @to_cancel) is some((peer, block)) { return :cancel(peer, block) }
   if pop(edit @to_check) is some(piece) { return :check(piece) }
   (peer, block) = try @next_request()
   :request(peer, block)
@@ -105,12 +109,61 @@ pub fn Download.set_queue_size(edit self, peer: Peer, size: Count) {
 pub fn Download.received(edit self, peer: Peer, block: Block) -> Bool {
   edit source = @sources.get(peer) else return false
   if not source.requests.swap_remove(block) { return false }
+  source.timeouts = 0
   @awake.add(peer)
 
   edit attempt = @started[block.piece]
   attempt.supply(block.offset / @layout.block_size, peer)
   if attempt.is_full() { @to_check.add(block.piece) }
   true
+}
+
+// Reports that a peer turned a request down. It isn't asked for more of that piece until it offers
+// it again, or `unpaused` is called.
+pub fn Download.refused(edit self, peer: Peer, block: Block) {
+  if not @end_request(peer, block) { return }
+
+  edit source = @sources[peer]
+  if source.offers.remove(block.piece) {
+    source.refused.add(block.piece)
+    @rarity.remove_offer(block.piece)
+  }
+
+  @unstart_if_untouched(block.piece)
+  @wake_all()
+}
+
+// Reports that a request has taken too long, which cancels it. Until the peer delivers a block, it
+// gets one request at a time, and leaves started pieces to peers with fewer timeouts.
+pub fn Download.timed_out(edit self, peer: Peer, block: Block) {
+  if not @end_request(peer, block) { return }
+
+  // The piece stays started even if it's untouched, so that a better peer takes it over.
+  @to_cancel.add((peer, block))
+  @sources[peer].timeouts += 1
+  @wake_all()
+}
+
+// Reports that a peer refuses everything for now, as when BitTorrent chokes. Its requests end, with
+// no cancellations.
+pub fn Download.paused(edit self, peer: Peer) {
+  @source(peer).is_paused = true
+  @end_requests(peer)
+}
+
+// Reports that a peer is willing again, and forgets its refusals.
+pub fn Download.unpaused(edit self, peer: Peer) {
+  edit source = @sources.get(peer) else return
+  source.is_paused = false
+  for piece in replace(edit source.refused, Set()) { @add_offer(peer, piece) }
+  @awake.add(peer)
+}
+
+// Reports that a peer has gone. Its requests end, with no cancellations, and its offers are
+// forgotten. The blocks that it supplied are kept.
+pub fn Download.left(edit self, peer: Peer) {
+  @remove_source(peer)
+  @to_cancel.retain(((other, _)) => other != peer)
 }
 
 // Reports the result of checking a piece. One that fails is fetched again.
@@ -139,6 +192,49 @@ fn Download.add_offer(edit self, peer: Peer, piece: Size) {
   if not @source(peer).offers.add(piece) { return }
   @rarity.add_offer(piece)
   if not @complete.has(piece) { @awake.add(peer) }
+}
+
+fn Download.remove_source(edit self, peer: Peer) {
+  if not @sources.has(peer) { return }
+
+  @end_requests(peer)
+  for piece in @sources[peer].offers.iter() { @rarity.remove_offer(piece) }
+  @sources.swap_remove(peer)
+  @awake.swap_remove(peer)
+}
+
+fn Download.end_requests(edit self, peer: Peer) {
+  for block in @sources[peer].requests.keys() {
+    @end_request(peer, block)
+    @unstart_if_untouched(block.piece)
+  }
+
+  @wake_all()
+}
+
+// Ends a request that won't be answered. Returns false if there's no such request.
+fn Download.end_request(edit self, peer: Peer, block: Block) -> ignorable Bool {
+  edit source = @sources.get(peer) else return false
+  if not source.requests.swap_remove(block) { return false }
+
+  @started[block.piece].unask(block.offset / @layout.block_size)
+  @refile(block.piece)
+  true
+}
+
+// A piece with nothing to show isn't partial, and shouldn't come before rarer ones.
+fn Download.unstart_if_untouched(edit self, piece: Size) {
+  if not @started[piece].is_untouched() { return }
+
+  @started.swap_remove(piece)
+  @unfilled.swap_remove(piece)
+  @rarity.mark_unstarted(piece)
+}
+
+// Brings the indexes up to date after a started piece's blocks have changed.
+fn Download.refile(edit self, piece: Size) {
+  attempt = @started[piece]
+  if attempt.first_unasked() is none { @unfilled.swap_remove(piece) } else { @unfilled.add(piece) }
 }
 
 fn Download.wake_all(edit self) {
