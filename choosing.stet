@@ -24,7 +24,8 @@ fn Download.choose(edit self, peer: Peer) -> (Size, Size)? {
     return (piece, @started[piece].first_unasked() else panic("the piece is unfilled"))
   }
 
-  (try @rarity.rarest(@sources[peer].offers), 0)
+  if @rarity.rarest(@sources[peer].offers) is some(piece) { return (piece, 0) }
+  if @missing_blocks <= @options.endgame_blocks { @best_duplicate(peer) } else { none }
 }
 
 // Of the started pieces that a peer can help with, this prefers the rarest, and then the one that's
@@ -33,12 +34,34 @@ fn Download.best_partial(self, peer: Peer) -> Size? {
   source = @sources[peer]
   var best: Size? = none
   for piece in @unfilled {
-    if not source.can_serve(piece) or @has_better_source(source, piece) { continue }
+    if not @may_help(source, piece) { continue }
     if best is some(other) and @urgency(other) <= @urgency(piece) { continue }
     best = piece
   }
 
   best
+}
+
+// Returns the block that the fewest other peers are being asked for.
+fn Download.best_duplicate(self, peer: Peer) -> (Size, Size)? {
+  source = @sources[peer]
+  var best: (Size, Size)? = none, fewest: Int = @options.endgame_copies
+  for piece, attempt in @started {
+    if attempt.is_full() or not @may_help(source, piece) { continue }
+    for index, slot in attempt.slots {
+      :missing(copies) = slot else continue
+      if copies >= fewest or source.requests.has(@layout.block(piece, index)) { continue }
+      best = (piece, index)
+      fewest = copies
+    }
+  }
+
+  best
+}
+
+// Says whether a peer may be asked for blocks of a started piece.
+fn Download.may_help(self, source: Source, piece: Size) -> Bool {
+  source.can_serve(piece) and not @has_better_source(source, piece)
 }
 
 // Without this, a dead peer could be handed the block that it timed out on, again and again.

@@ -20,7 +20,15 @@ pub type Peer = peers.Peer
 pub type Count = peers.Count
 
 pub data Options {
-  queue_size: Count = 16,  // How many requests a peer has at once.
+  // How many requests a peer has at once.
+  queue_size: Count = 16,
+
+  // Once no more than this many blocks are missing, a peer with nothing else to fetch duplicates
+  // other peers' requests, so that a slow one can't hold up the end. Use 0 to turn that off.
+  endgame_blocks: Size = 32,
+
+  // How many peers may then be asked for one block.
+  endgame_copies: Count = 2,
 }
 
 // What the caller should do.
@@ -49,6 +57,7 @@ pub type Download {
   started: Map<Size, Attempt> = Map(),
   complete: BitSet = BitSet.new(),
   pub readonly complete_count: Size = 0,
+  missing_blocks: Size,  // Those of a piece that's being checked aren't missing.
   sources: Map<Peer, Source> = Map(),
 
   // The started pieces that have a block that nobody is being asked for.
@@ -67,7 +76,8 @@ pub type Download {
 // The seed breaks ties between equally rare pieces. Give each download a random one, or everyone
 // will fetch the same pieces first, and have nothing to trade.
 pub fn Download.new(layout: Layout, seed: Int, options: Options = Options {}) -> Download {
-  Download { layout, options, rarity: Rarity.new(layout.piece_count(), seed) }
+  rarity = Rarity.new(layout.piece_count(), seed)
+  Download { layout, options, rarity, missing_blocks: layout.block_count() }
 }
 
 pub fn Download.is_complete(self, piece: Int) -> Bool { @complete.has(piece) }
@@ -112,9 +122,13 @@ pub fn Download.received(edit self, peer: Peer, block: Block) -> Bool {
   source.timeouts = 0
   @awake.add(peer)
 
-  edit attempt = @started[block.piece]
-  attempt.supply(block.offset / @layout.block_size, peer)
-  if attempt.is_full() { @to_check.add(block.piece) }
+  index = block.offset / @layout.block_size
+  if @started[block.piece].asked_count(index) > 1 { @cancel_duplicates(block) }
+  @started[block.piece].supply(index, peer)
+  if @started[block.piece].is_full() { @to_check.add(block.piece) }
+
+  @missing_blocks -= 1
+  if @missing_blocks == @options.endgame_blocks { @wake_all() }
   true
 }
 
@@ -178,6 +192,7 @@ pub fn Download.checked(edit self, piece: Int, passed: Bool) fails ReportError {
     @complete_count += 1
   } else {
     @started[piece].retry()
+    @missing_blocks += @layout.blocks_in(piece)
     @unfilled.add(piece)
     @wake_all()
   }
@@ -192,6 +207,15 @@ fn Download.add_offer(edit self, peer: Peer, piece: Size) {
   if not @source(peer).offers.add(piece) { return }
   @rarity.add_offer(piece)
   if not @complete.has(piece) { @awake.add(peer) }
+}
+
+fn Download.cancel_duplicates(edit self, block: Block) {
+  for peer, edit source in @sources {
+    if source.requests.swap_remove(block) {
+      @to_cancel.add((peer, block))
+      @awake.add(peer)
+    }
+  }
 }
 
 fn Download.remove_source(edit self, peer: Peer) {

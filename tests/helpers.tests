@@ -5,8 +5,16 @@ pub const bob = Peer(2)
 pub const cy = Peer(3)
 
 // Each block has one byte, so its offset is also its index.
-pub fn download_of(pieces: Int, blocks_each: Int, queue_size: Count) -> Download {
-  Download.new(Layout.new(pieces * blocks_each, blocks_each, 1), 0, Options { queue_size })
+pub fn download_of(
+  pieces: Int,
+  blocks_each: Int,
+  queue_size: Count,
+  endgame_blocks: Size = 0,
+) -> Download {
+  Download.new(Layout.new(pieces * blocks_each, blocks_each, 1), 0, Options {
+    queue_size,
+    endgame_blocks,
+  })
 }
 
 pub fn block(piece: Int, offset: Int) -> Block { Block { piece, offset, size: 1 } }
