@@ -9,6 +9,8 @@ pub type Slot = missing(Size) | supplied(Peer)
 pub type Attempt {
   pub readonly slots: List<Slot>,
   pub readonly missing_count: Size,
+  pub readonly has_failed: Bool = false,
+  pub readonly last_asked: Peer? = none,
   unasked: BitSet,  // These are the blocks whose slot is `:missing(0)`.
 }
 
@@ -28,14 +30,28 @@ pub fn Attempt.is_untouched(self) -> Bool { @unasked.count() == @slots.size }
 // Returns the first missing block that nobody is being asked for.
 pub fn Attempt.first_unasked(self) -> Size? { @unasked.first_from(0) }
 
-pub fn Attempt.ask(edit self, index: Size) { @set(index, :missing(@asked_count(index) + 1)) }
+pub fn Attempt.ask(edit self, index: Size, peer: Peer) {
+  @set(index, :missing(@asked_count(index) + 1))
+  @last_asked = peer
+}
 
 pub fn Attempt.unask(edit self, index: Size) { @set(index, :missing(@asked_count(index) - 1)) }
 
 pub fn Attempt.supply(edit self, index: Size, peer: Peer) { @set(index, :supplied(peer)) }
 
-// Forgets every block, so that the piece is fetched again.
+// Forgets the blocks that a peer supplied, and returns how many there were.
+pub fn Attempt.discard_from(edit self, peer: Peer) -> Size {
+  before = @missing_count
+  for index in 0..@slots.size {
+    if @slots[index] == :supplied(peer) { @set(index, :missing(0)) }
+  }
+
+  @missing_count - before
+}
+
+// Forgets every block after a failed check, so that the piece is fetched again.
 pub fn Attempt.retry(edit self) {
+  @has_failed = true
   for index in 0..@slots.size { @set(index, :missing(0)) }
 }
 

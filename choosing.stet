@@ -31,10 +31,9 @@ fn Download.choose(edit self, peer: Peer) -> (Size, Size)? {
 // Of the started pieces that a peer can help with, this prefers the rarest, and then the one that's
 // closest to being finished.
 fn Download.best_partial(self, peer: Peer) -> Size? {
-  source = @sources[peer]
   var best: Size? = none
   for piece in @unfilled {
-    if not @may_help(source, piece) { continue }
+    if not @may_help(peer, piece) { continue }
     if best is some(other) and @urgency(other) <= @urgency(piece) { continue }
     best = piece
   }
@@ -42,12 +41,13 @@ fn Download.best_partial(self, peer: Peer) -> Size? {
   best
 }
 
-// Returns the block that the fewest other peers are being asked for.
+// Returns the block that the fewest other peers are being asked for. A piece that has failed is
+// left out, since duplicates would mix its suppliers.
 fn Download.best_duplicate(self, peer: Peer) -> (Size, Size)? {
   source = @sources[peer]
   var best: (Size, Size)? = none, fewest: Int = @options.endgame_copies
   for piece, attempt in @started {
-    if attempt.is_full() or not @may_help(source, piece) { continue }
+    if attempt.is_full() or attempt.has_failed or not @may_help(peer, piece) { continue }
     for index, slot in attempt.slots {
       :missing(copies) = slot else continue
       if copies >= fewest or source.requests.has(@layout.block(piece, index)) { continue }
@@ -60,8 +60,22 @@ fn Download.best_duplicate(self, peer: Peer) -> (Size, Size)? {
 }
 
 // Says whether a peer may be asked for blocks of a started piece.
-fn Download.may_help(self, source: Source, piece: Size) -> Bool {
-  source.can_serve(piece) and not @has_better_source(source, piece)
+fn Download.may_help(self, peer: Peer, piece: Size) -> Bool {
+  source = @sources[peer]
+  if not source.can_serve(piece) or @has_better_source(source, piece) { return false }
+  (@reserved_for(piece) else peer) == peer
+}
+
+// A piece that has failed is fetched from one peer, so that it either passes or exposes that peer.
+// Another takes over if that one can't go on, and keeps the piece even if it fails again. So a liar
+// can't spoil it forever by sending one block and stepping aside.
+fn Download.reserved_for(self, piece: Size) -> Peer? {
+  attempt = @started[piece]
+  if not attempt.has_failed { return none }
+
+  peer = try attempt.last_asked
+  source = try @sources.get(peer)
+  if source.can_serve(piece) and source.timeouts == 0 { peer } else { none }
 }
 
 // Without this, a dead peer could be handed the block that it timed out on, again and again.
@@ -78,7 +92,7 @@ fn Download.urgency(self, piece: Size) -> (Size, Size) {
 fn Download.assign(edit self, peer: Peer, piece: Size, index: Size) -> Block {
   @rarity.mark_started(piece)
   block_count = @layout.blocks_in(piece)
-  @started.get_or_insert_by(piece, () => Attempt.new(block_count)).ask(index)
+  @started.get_or_insert_by(piece, () => Attempt.new(block_count)).ask(index, peer)
   @refile(piece)
 
   block = @layout.block(piece, index)

@@ -5,10 +5,11 @@
 
 pub module
 
-part choosing
+part checking, choosing
 
 import bitset { BitSet }
 import ./attempts { Attempt }
+import ./blame { Exhibit }
 import ./layout as layouts
 import ./peers { Source }
 import ./rarity { Rarity }
@@ -35,16 +36,18 @@ pub data Options {
 pub type Action =
   | request(Peer, Block)
   | cancel(Peer, Block)
-  | check(Int)  // This piece has all its blocks. Check it, and call `checked`.
+  | check(Int)      // This piece has all its blocks. Check it, and call `checked`.
+  | distrust(Peer)  // This peer supplied corrupt data, and won't be asked for anything again.
 
 // A report that's rejected changes nothing.
-pub type ReportError = no_such_piece(Int) | not_ready_to_check(Int)
+pub type ReportError = no_such_piece(Int) | not_ready_to_check(Int) | wrong_size(Int)
 
 ReportError is Shown {
   fn text(self) -> Text {
     match self {
       :no_such_piece(piece) => "the file has no piece {piece}"
       :not_ready_to_check(piece) => "piece {piece} isn't waiting for a check"
+      :wrong_size(piece) => "the bytes given for piece {piece} aren't of that piece's size"
     }
   }
 }
@@ -60,6 +63,11 @@ pub type Download {
   missing_blocks: Size,  // Those of a piece that's being checked aren't missing.
   sources: Map<Peer, Source> = Map(),
 
+  distrusted: Set<Peer> = Set(),
+
+  // What peers sent for each piece that has failed, and is still to pass.
+  evidence: Map<Size, List<Exhibit>> = Map(),
+
   // The started pieces that have a block that nobody is being asked for.
   unfilled: Set<Size> = Set(),
 
@@ -70,6 +78,7 @@ pub type Download {
 
   // What the caller is still to be told.
   to_cancel: Set<(Peer, Block)> = Set(),
+  to_distrust: Set<Peer> = Set(),
   to_check: Set<Size> = Set(),
 }
 
@@ -84,11 +93,14 @@ pub fn Download.is_complete(self, piece: Int) -> Bool { @complete.has(piece) }
 
 pub fn Download.is_done(self) -> Bool { @complete_count == @layout.piece_count() }
 
+pub fn Download.is_distrusted(self, peer: Peer) -> Bool { @distrusted.has(peer) }
+
 // Returns the next thing to do, or none if there's nothing until the next report. A request counts
 // as sent once it's returned.
 pub fn Download.next_action(edit self) -> Action? {
   // Cancellations come first, since the same block may be requested from the same peer again.
   if pop(edit @to_cancel) is some((peer, block)) { return :cancel(peer, block) }
+  if pop(edit @to_distrust) is some(peer) { return :distrust(peer) }
   if pop(edit @to_check) is some(piece) { return :check(piece) }
   (peer, block) = try @next_request()
   :request(peer, block)
@@ -110,7 +122,8 @@ pub fn Download.offered_all(edit self, peer: Peer) {
 
 // Sets how many requests one peer has at once. A fast or distant peer needs more to keep it busy.
 pub fn Download.set_queue_size(edit self, peer: Peer, size: Count) {
-  @source(peer).queue_size = size
+  edit source = @join(peer) else return
+  source.queue_size = size
   @awake.add(peer)
 }
 
@@ -161,7 +174,8 @@ pub fn Download.timed_out(edit self, peer: Peer, block: Block) {
 // Reports that a peer refuses everything for now, as when BitTorrent chokes. Its requests end, with
 // no cancellations.
 pub fn Download.paused(edit self, peer: Peer) {
-  @source(peer).is_paused = true
+  edit source = @join(peer) else return
+  source.is_paused = true
   @end_requests(peer)
 }
 
@@ -180,31 +194,26 @@ pub fn Download.left(edit self, peer: Peer) {
   @to_cancel.retain(((other, _)) => other != peer)
 }
 
-// Reports the result of checking a piece. One that fails is fetched again.
-pub fn Download.checked(edit self, piece: Int, passed: Bool) fails ReportError {
+// Reports the result of checking a piece, along with the bytes that were checked. A piece that
+// fails is fetched again. The bytes are only read if this piece has ever failed.
+pub fn Download.checked(edit self, piece: Int, bytes: [u8], passed: Bool) fails ReportError {
   if not @layout.has_piece(piece) { fail :no_such_piece(piece) }
   if @started.get(piece)?.is_full() != true { fail :not_ready_to_check(piece) }
+  if bytes.size != @layout.size_of(piece) { fail :wrong_size(piece) }
 
   @to_check.swap_remove(piece)
-  if passed {
-    @started.swap_remove(piece)
-    @complete.add(piece)
-    @complete_count += 1
-  } else {
-    @started[piece].retry()
-    @missing_blocks += @layout.blocks_in(piece)
-    @unfilled.add(piece)
-    @wake_all()
-  }
+  if passed { @accept(piece, bytes) } else { @reject(piece, bytes) }
 }
 
-// A peer joins when it's first mentioned.
-fn Download.source(edit self, peer: Peer) -> edit Source {
+// A peer joins when it's first mentioned, unless it's distrusted.
+fn Download.join(edit self, peer: Peer) -> edit Source? {
+  if @distrusted.has(peer) { return none }
   @sources.get_or_insert(peer, Source { queue_size: @options.queue_size })
 }
 
 fn Download.add_offer(edit self, peer: Peer, piece: Size) {
-  if not @source(peer).offers.add(piece) { return }
+  edit source = @join(peer) else return
+  if not source.offers.add(piece) { return }
   @rarity.add_offer(piece)
   if not @complete.has(piece) { @awake.add(peer) }
 }
@@ -246,9 +255,10 @@ fn Download.end_request(edit self, peer: Peer, block: Block) -> ignorable Bool {
   true
 }
 
-// A piece with nothing to show isn't partial, and shouldn't come before rarer ones.
+// A piece with nothing to show isn't partial, and shouldn't come before rarer ones. But one that
+// has failed keeps its place, since a liar goes unnoticed until it passes.
 fn Download.unstart_if_untouched(edit self, piece: Size) {
-  if not @started[piece].is_untouched() { return }
+  if @started[piece].has_failed or not @started[piece].is_untouched() { return }
 
   @started.swap_remove(piece)
   @unfilled.swap_remove(piece)

@@ -6,15 +6,16 @@ test "a piece is complete only once it has passed its check" {
   download.offered_all(ann)
   expect actions(edit download) == [:request(ann, block(0, 0)), :request(ann, block(0, 1))]
   deliver(edit download, ann, [block(0, 1)])
-  expect download.checked(0, passed: true) fails :not_ready_to_check(0)
+  expect download.checked(0, [7, 7], passed: true) fails :not_ready_to_check(0)
 
   deliver(edit download, ann, [block(0, 0)])
   expect actions(edit download) == [:check(0)]
+  expect download.checked(0, [7], passed: true) fails :wrong_size(0)
   expect not download.is_complete(0) and not download.is_done()
 
-  download.checked(0, passed: true)
+  download.checked(0, [7, 7], passed: true)
   expect download.is_complete(0) and download.is_done() and download.complete_count == 1
-  expect download.checked(0, passed: false) fails :not_ready_to_check(0)
+  expect download.checked(0, [7, 7], passed: false) fails :not_ready_to_check(0)
   expect actions(edit download) == []
 }
 
@@ -25,7 +26,7 @@ test "a piece that fails is fetched again" {
   first = actions(edit download)
   for peer in [ann, bob] { deliver(edit download, peer, asked_of(peer, first)) }
 
-  download.checked(0, passed: false)
+  download.checked(0, [7, 7], passed: false)
   expect not download.is_complete(0)
   expect download.next_action() is some(:request(_, Block { piece: 0, offset: 0, .. }))
 }
@@ -74,7 +75,7 @@ test "an offer with a piece that doesn't exist is rejected whole" {
   var download = download_of(3, 1, queue_size: 9)
   bad = each(-1, 3, Int.max_value(), Int.min_value())
   expect download.offered(ann, [0, bad]) fails :no_such_piece(_)
-  expect download.checked(bad, passed: true) fails :no_such_piece(_)
+  expect download.checked(bad, [7], passed: true) fails :no_such_piece(_)
   expect actions(edit download) == []
 }
 
