@@ -3,8 +3,9 @@
 import bitset { BitSet }
 import ./peers { Peer }
 
-// A block that's missing counts the peers that are being asked for it.
-pub type Slot = missing(Size) | supplied(Peer)
+// A block that's missing counts the peers that are being asked for it. One that's resumed was
+// stored in an earlier run, so nobody answers for it.
+pub type Slot = missing(Size) | supplied(Peer) | resumed
 
 pub type Attempt {
   pub readonly slots: List<Slot>,
@@ -20,6 +21,22 @@ pub fn Attempt.new(block_count: Size) -> Attempt {
     missing_count: block_count,
     unasked: BitSet.new().complement(block_count),
   }
+}
+
+pub fn Attempt.resume(block_count: Size, stored: BitSet) -> Attempt {
+  var attempt = Attempt.new(block_count)
+  for index in stored.iter() { attempt.set(index, :resumed) }
+  attempt
+}
+
+// Returns the blocks that have arrived.
+pub fn Attempt.stored(self) -> BitSet {
+  var stored = BitSet.new()
+  for index, slot in @slots {
+    if slot is not :missing(_) { stored.add(index) }
+  }
+
+  stored
 }
 
 pub fn Attempt.is_full(self) -> Bool { @missing_count == 0 }

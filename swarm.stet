@@ -5,7 +5,7 @@
 
 pub module
 
-part checking, choosing
+part checking, choosing, resuming
 
 import bitset { BitSet }
 import ./attempts { Attempt }
@@ -13,10 +13,12 @@ import ./blame { Exhibit }
 import ./layout as layouts
 import ./peers { Source }
 import ./rarity { Rarity }
+import ./record { Progress }
 
 pub type Block = layouts.Block
 pub type Layout = layouts.Layout
 pub type LayoutError = layouts.LayoutError
+pub type ResumeError = record.ResumeError
 pub type Peer = peers.Peer
 pub type Count = peers.Count
 
@@ -87,6 +89,26 @@ pub type Download {
 pub fn Download.new(layout: Layout, seed: Int, options: Options = Options {}) -> Download {
   rarity = Rarity.new(layout.piece_count(), seed)
   Download { layout, options, rarity, missing_blocks: layout.block_count() }
+}
+
+// Carries on from what `resume_record` returned. Peers have to make their offers again.
+pub fn Download.resume(
+  layout: Layout,
+  file_id: [u8],
+  saved: [u8],
+  seed: Int,
+  options: Options = Options {},
+) -> Download fails ResumeError {
+  progress = record.decode(saved, layout, file_id)
+  var download = Download.new(layout, seed, options)
+  download.restore(progress)
+  download
+}
+
+// Returns a record of the complete pieces and the stored blocks. Make sure that those are on disk
+// before you save it. `file_id` is anything that tells this file from others, such as its hash.
+pub fn Download.resume_record(self, file_id: [u8]) -> List<u8> {
+  record.encode(@progress(), @layout, file_id)
 }
 
 pub fn Download.is_complete(self, piece: Int) -> Bool { @complete.has(piece) }

@@ -1,0 +1,31 @@
+// Takes a download's progress out to be saved, and puts it back.
+
+part of swarm
+
+fn Download.progress(self) -> Progress {
+  var partial = Map<Size, BitSet>()
+  for piece, attempt in @started {
+    blocks = attempt.stored()
+    if not blocks.is_empty() { partial[piece] = blocks }
+  }
+
+  Progress { complete: @complete, partial }
+}
+
+// This is only for a new download.
+fn Download.restore(edit self, progress: Progress) {
+  @complete = progress.complete
+  @complete_count = progress.complete.count()
+  for piece in progress.complete.iter() {
+    @rarity.mark_started(piece)
+    @missing_blocks -= @layout.blocks_in(piece)
+  }
+
+  for piece, blocks in progress.partial {
+    @rarity.mark_started(piece)
+    @started[piece] = Attempt.resume(@layout.blocks_in(piece), blocks)
+    @missing_blocks -= blocks.count()
+    @refile(piece)
+    if @started[piece].is_full() { @to_check.add(piece) }
+  }
+}
