@@ -90,3 +90,21 @@ test "a liar's blocks in other unfinished pieces are fetched again" {
   download.offered(bob, [1])
   expect asked_of(bob, actions(edit download)) == [block(1, 0), block(1, 1)]
 }
+
+test "an idle peer takes on the blocks of a liar that had already left" {
+  var download = download_of(2, 2, queue_size: 2)
+  download.offered(ann, [1])
+  deliver(edit download, ann, asked_of(ann, actions(edit download))[..1])
+  download.offered(ann, [0])
+  deliver(edit download, ann, asked_of(ann, actions(edit download)))
+  download.left(ann)
+
+  // Bob finishes piece 0, which fails and then passes. Cy is asked for the rest of piece 1.
+  download.offered(bob, [0])
+  download.offered(cy, [1])
+  deliver(edit download, bob, asked_of(bob, actions(edit download)))
+  download.checked(0, "Xk", passed: false)
+  deliver(edit download, bob, asked_of(bob, actions(edit download)))
+  download.checked(0, "ok", passed: true)
+  expect actions(edit download) == [:distrust(ann), :request(cy, block(1, 0))]
+}

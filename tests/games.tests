@@ -1,0 +1,180 @@
+// Plays random downloads in front of the referee.
+
+import random
+import swarm { Block, Download, Layout, Options, Peer }
+import ./referee { Referee, Request }
+
+// Peers 0 and 1 are honest, and the others sometimes lie.
+const peer_count = 5
+
+fn is_honest(peer: Peer) -> Bool { peer < 2 }
+
+// The real file is all zeros.
+type Game { download: Download, referee: Referee, rng: random.Rng }
+
+fn Game.new(seed: Int) -> Game {
+  var rng = random.new(seed)
+  file_size = rng.between(1, 30)
+  piece_size = rng.between(1, 8)
+  block_size = rng.between(1, 3)
+  options = Options {
+    queue_size: rng.between(1, 4),
+    endgame_blocks: rng.between(0, 6),
+    endgame_copies: rng.between(1, 3),
+  }
+
+  var blocks = List<Block>()
+  for at in 0..file_size {
+    offset = at % piece_size
+    if offset % block_size == 0 {
+      blocks.push(Block { piece: at / piece_size, offset, size: 0 })
+    }
+
+    blocks[blocks.size - 1].size += 1
+  }
+
+  download = Download.new(Layout.new(file_size, piece_size, block_size), seed, options)
+  Game { download, referee: Referee { blocks, options }, rng }
+}
+
+fn Game.pieces(self) -> List<Int> {
+  List.filled_by(@download.layout.piece_count(), piece => piece)
+}
+
+fn Game.act(edit self) -> Bool {
+  action = @download.next_action()
+  @referee.judge(action)
+  action is not none
+}
+
+fn Game.act_on_all(edit self) {
+  while @act() {}
+}
+
+fn Game.offer(edit self, peer: Peer, pieces: [Int]) {
+  @download.offered(peer, pieces)
+  @referee.offered(peer, pieces)
+}
+
+fn Game.deliver(edit self, request: Request) {
+  Request { peer, block } = request
+  var bytes = List.filled(block.size, u8(0))
+  if not is_honest(peer) and @rng.chance(0.4) {
+    bytes[@rng.below(block.size)] = u8(@rng.between(1, 2))
+  }
+
+  expect @download.received(peer, block) == @referee.received(peer, block, bytes)
+}
+
+fn Game.check(edit self, piece: Int) {
+  bytes = @referee.stored_of(piece).flat_map(delivery => delivery.bytes)
+  passed = bytes.all(byte => byte == 0)
+  if @referee.complete.has(piece) or not @referee.is_full(piece) {
+    expect @download.checked(piece, bytes, passed) fails :not_ready_to_check(_)
+    return
+  }
+
+  @download.checked(piece, bytes, passed)
+  @referee.checked(piece, passed)
+}
+
+// Most reports are about a real request, and the rest are stale or made up.
+fn Game.some_request(edit self) -> Request {
+  if @rng.chance(0.9) and @rng.choice(@referee.requests) is some(request) { return request }
+  block = @referee.blocks[@rng.below(@referee.blocks.size)]
+  Request { peer: Peer(@rng.below(peer_count)), block }
+}
+
+fn Game.report_something(edit self) {
+  request = @some_request()
+  peer = Peer(@rng.below(peer_count))
+  match @rng.below(100) {
+    0..=39 => @deliver(request)
+    40..=54 => @check(@rng.below(@pieces().size))
+    55..=69 => @offer(peer, @rng.sample(@pieces(), @rng.between(1, @pieces().size)))
+    70..=74 => {
+      @download.refused(request.peer, request.block)
+      @referee.refused(request.peer, request.block)
+    }
+    75..=82 => {
+      @download.timed_out(request.peer, request.block)
+      @referee.timed_out(request.peer, request.block)
+    }
+    83..=86 => {
+      @download.paused(peer)
+      @referee.paused(peer)
+    }
+    87..=93 => {
+      @download.unpaused(peer)
+      @referee.unpaused(peer)
+    }
+    94..=96 => {
+      @download.left(peer)
+      @referee.left(peer)
+    }
+    97..=98 => {
+      size = @rng.between(1, 5)
+      @download.set_queue_size(peer, size)
+      @referee.set_queue_size(peer, size)
+    }
+    else => {
+      saved = @download.resume_record("id")
+      @download = Download.resume(@download.layout, "id", saved, 0, @referee.options)
+      @referee = @referee.restarted()
+    }
+  }
+}
+
+fn Game.play(edit self, reports: Int) {
+  for _ in 0..reports {
+    @report_something()
+
+    // A caller may make several reports before it has taken every action.
+    if @rng.chance(0.6) { @act_on_all() } else if @rng.chance(0.5) { _ = @act() }
+
+    expect @download.complete_count == @referee.complete.size
+    for piece in @pieces() {
+      expect @download.is_complete(piece) == @referee.complete.has(piece)
+    }
+
+    for number in 0..peer_count {
+      peer = Peer(number)
+      expect @download.is_distrusted(peer) == @referee.distrusted.has(peer)
+      expect not (is_honest(peer) and @download.is_distrusted(peer))
+    }
+  }
+}
+
+test "every action is right, and none is left out" {
+  var game = Game.new(each(0..1000))
+  game.play(150)
+}
+
+test "whatever has happened, one honest peer can finish the file" {
+  var game = Game.new(each(0..1000))
+  game.play(game.rng.below(80))
+
+  steady = Peer(0)
+  game.offer(steady, game.pieces())
+  game.download.unpaused(steady)
+  game.referee.unpaused(steady)
+
+  // The others carry on, and lie or go silent as they please.
+  for _ in 0..200 {
+    game.act_on_all()
+    for request in copy game.referee.requests {
+      if request.peer == steady or game.rng.chance(0.6) {
+        game.deliver(request)
+      } else {
+        game.download.timed_out(request.peer, request.block)
+        game.referee.timed_out(request.peer, request.block)
+      }
+    }
+
+    for piece in game.pieces() { game.check(piece) }
+    if game.download.is_done() { break }
+  }
+
+  expect game.download.is_done()
+  expect game.referee.stored.all(delivery => delivery.bytes.all(byte => byte == 0))
+}

@@ -1,0 +1,233 @@
+// A slow, plain model of a download. It's told every report, and judges every action. It keeps the
+// bytes that each peer sent, works everything out afresh each time, and calls none of the package.
+
+import swarm { Action, Block, Options, Peer }
+
+pub data Request { peer: Peer, block: Block }
+pub data Delivery { peer: Peer?, block: Block, bytes: List<u8> }
+
+pub data Member {
+  queue_size: Int,
+  offers: Set<Int> = Set(),
+  refused: Set<Int> = Set(),
+  is_paused: Bool = false,
+  timeouts: Int = 0,
+}
+
+pub data Referee {
+  blocks: List<Block>,
+  options: Options,
+  members: Map<Peer, Member> = Map(),
+  requests: List<Request> = [],
+  stored: List<Delivery> = [],
+  rejected: List<Delivery> = [],
+  complete: Set<Int> = Set(),
+  started: Set<Int> = Set(),
+  last_asked: Map<Int, Peer> = Map(),
+  distrusted: Set<Peer> = Set(),
+  owed: List<Action> = [],  // These are the actions that are due, other than requests.
+}
+
+pub fn Referee.judge(edit self, action: Action?) {
+  match action {
+    none => {
+      expect @owed == []
+      for peer, _ in @members { expect @best_blocks(peer) == [] }
+    }
+    some(:request(peer, block)) => {
+      expect @best_blocks(peer).has(block)
+      expect not @owed.has(:cancel(peer, block))
+      @requests.push(Request { peer, block })
+      @started.add(block.piece)
+      @last_asked[block.piece] = peer
+    }
+    some(other) => {
+      expect @owed.has(other)
+      @owed.retain(due => due != other)
+    }
+  }
+}
+
+// Returns the blocks that it would be right to ask a peer for now.
+fn Referee.best_blocks(self, peer: Peer) -> List<Block> {
+  member = @members.get(peer) else return []
+  limit = if member.timeouts > 0 { 1 } else { member.queue_size }
+  if @requests.count(request => request.peer == peer) >= limit { return [] }
+
+  missing = @blocks.filter(block => not @stored.any(delivery => delivery.block == block))
+  allowed = missing.filter(block => @may_ask(peer, block.piece))
+  fresh = allowed.filter(block => @copies(block) == 0)
+  partial = fresh.filter(block => @started.has(block.piece))
+  if not partial.is_empty() {
+    left = missing.map(block => block.piece)
+    rarest = lowest(partial, block => @offer_count(block.piece))
+    return lowest(rarest, block => left.count(piece => piece == block.piece))
+  }
+
+  if not fresh.is_empty() { return lowest(fresh, block => @offer_count(block.piece)) }
+  if missing.size > @options.endgame_blocks { return [] }
+
+  spare = allowed.filter(
+    block => @copies(block) < @options.endgame_copies
+      and not @has_failed(block.piece)
+      and not @requests.has(Request { peer, block })
+  )
+
+  lowest(spare, block => @copies(block))
+}
+
+fn lowest(blocks: [Block], rank: fn(Block) -> Int) -> List<Block> {
+  blocks.filter(block => blocks.all(other => rank(block) <= rank(other)))
+}
+
+fn Referee.may_ask(self, peer: Peer, piece: Int) -> Bool {
+  able = @members.filter((_, member) => member.offers.has(piece) and not member.is_paused)
+  if not able.has(peer) { return false }
+  if not @started.has(piece) { return true }
+  if able.any((_, member) => member.timeouts < able[peer].timeouts) { return false }
+  if not @has_failed(piece) { return true }
+
+  keeper = @last_asked.get(piece) else return true
+  keeper == peer or able.get(keeper)?.timeouts != 0
+}
+
+fn Referee.copies(self, block: Block) -> Int { @requests.count(request => request.block == block) }
+
+fn Referee.offer_count(self, piece: Int) -> Int {
+  @members.count((_, one) => one.offers.has(piece))
+}
+
+fn Referee.has_failed(self, piece: Int) -> Bool { @rejected.any(one => one.block.piece == piece) }
+
+pub fn Referee.stored_of(self, piece: Int) -> List<Delivery> {
+  @stored.filter(one => one.block.piece == piece).sorted_by(one => one.block.offset)
+}
+
+pub fn Referee.is_full(self, piece: Int) -> Bool {
+  @stored_of(piece).size == @blocks.count(block => block.piece == piece)
+}
+
+// Adds a peer that's new, and returns false for one that's distrusted.
+fn Referee.admit(edit self, peer: Peer) -> Bool {
+  if @distrusted.has(peer) { return false }
+  if not @members.has(peer) { @members[peer] = Member { queue_size: @options.queue_size } }
+  true
+}
+
+pub fn Referee.offered(edit self, peer: Peer, pieces: [Int]) {
+  if @admit(peer) { @members[peer].offers.extend(pieces) }
+}
+
+pub fn Referee.set_queue_size(edit self, peer: Peer, size: Int) {
+  if @admit(peer) { @members[peer].queue_size = size }
+}
+
+// Returns whether the block should be stored.
+pub fn Referee.received(edit self, peer: Peer, block: Block, bytes: [u8]) -> Bool {
+  if not @end(peer, block) { return false }
+
+  @members[peer].timeouts = 0
+  @stored.push(Delivery { peer, block, bytes })
+  for request in @requests {
+    if request.block == block { @owed.push(:cancel(request.peer, block)) }
+  }
+
+  @requests.retain(request => request.block != block)
+  if @is_full(block.piece) { @owed.push(:check(block.piece)) }
+  true
+}
+
+pub fn Referee.refused(edit self, peer: Peer, block: Block) {
+  if not @end(peer, block) { return }
+
+  @members[peer].offers.swap_remove(block.piece)
+  @members[peer].refused.add(block.piece)
+  @forget_if_empty(block.piece)
+}
+
+pub fn Referee.timed_out(edit self, peer: Peer, block: Block) {
+  if not @end(peer, block) { return }
+
+  @members[peer].timeouts += 1
+  @owed.push(:cancel(peer, block))
+}
+
+pub fn Referee.paused(edit self, peer: Peer) {
+  if @admit(peer) { @members[peer].is_paused = true }
+  @end_all(peer)
+}
+
+pub fn Referee.unpaused(edit self, peer: Peer) {
+  edit member = @members.get(peer) else return
+  member.is_paused = false
+  member.offers.add_all(member.refused)
+  member.refused.clear()
+}
+
+pub fn Referee.left(edit self, peer: Peer) {
+  @end_all(peer)
+  @members.swap_remove(peer)
+  @owed.retain(due => not (due is :cancel(other, _) and other == peer))
+}
+
+pub fn Referee.checked(edit self, piece: Int, passed: Bool) {
+  @owed.retain(due => due != :check(piece))
+  deliveries = @stored_of(piece)
+  if passed {
+    @complete.add(piece)
+    for earlier in copy @rejected {
+      differs = deliveries.any(good => good.block == earlier.block and good.bytes != earlier.bytes)
+      if differs and earlier.peer is some(peer) { @blame(peer) }
+    }
+  } else {
+    @rejected.extend(deliveries)
+    @stored.retain(one => one.block.piece != piece)
+    if deliveries[0].peer is some(peer) and deliveries.all(one => one.peer == peer) { @blame(peer) }
+  }
+}
+
+// Returns the model of a download that was resumed from this one's record.
+pub fn Referee.restarted(self) -> Referee {
+  started = Set.of(@stored.map(one => one.block.piece)).difference(@complete)
+  Referee {
+    blocks: @blocks,
+    options: @options,
+    stored: @stored.map(one => Delivery { ..one, peer: none }),
+    complete: @complete,
+    started,
+    owed: started.filter(piece => @is_full(piece)).map(piece => Action.check(piece)),
+  }
+}
+
+fn Referee.blame(edit self, peer: Peer) {
+  if not @distrusted.add(peer) { return }
+
+  @owed.push(:distrust(peer))
+  for request in @requests {
+    if request.peer == peer { @owed.push(:cancel(peer, request.block)) }
+  }
+
+  @end_all(peer)
+  @members.swap_remove(peer)
+  doubtful = @stored.filter(one => one.peer == peer and not @is_full(one.block.piece))
+  @stored.retain(one => not doubtful.has(one))
+  for one in doubtful { @forget_if_empty(one.block.piece) }
+}
+
+fn Referee.end(edit self, peer: Peer, block: Block) -> Bool {
+  at = @requests.find(Request { peer, block }) else return false
+  _ = @requests.remove(at)
+  true
+}
+
+fn Referee.end_all(edit self, peer: Peer) {
+  ended = @requests.filter(request => request.peer == peer)
+  @requests.retain(request => request.peer != peer)
+  for request in ended { @forget_if_empty(request.block.piece) }
+}
+
+fn Referee.forget_if_empty(edit self, piece: Int) {
+  is_asked_for = @requests.any(request => request.block.piece == piece)
+  if is_asked_for or @has_failed(piece) or not @stored_of(piece).is_empty() { return }
+  @started.swap_remove(piece)
+}
