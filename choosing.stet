@@ -31,9 +31,10 @@ fn Download.choose(edit self, peer: Peer) -> (Size, Size)? {
 // Of the started pieces that a peer can help with, this prefers the rarest, and then the one that's
 // closest to being finished.
 fn Download.best_partial(self, peer: Peer) -> Size? {
+  source = @sources[peer]
   var best: Size? = none
   for piece in @unfilled {
-    if not @may_help(peer, piece) { continue }
+    if not source.can_serve(piece) or @is_left_to_another(peer, piece) { continue }
     if best is some(other) and @urgency(other) <= @urgency(piece) { continue }
     best = piece
   }
@@ -47,7 +48,8 @@ fn Download.best_duplicate(self, peer: Peer) -> (Size, Size)? {
   source = @sources[peer]
   var best: (Size, Size)? = none, fewest: Int = @options.endgame_copies
   for piece, attempt in @started {
-    if attempt.is_full() or attempt.has_failed or not @may_help(peer, piece) { continue }
+    if attempt.is_full() or attempt.has_failed { continue }
+    if not source.can_serve(piece) or @is_left_to_another(peer, piece) { continue }
     for index, slot in attempt.slots {
       :missing(copies) = slot else continue
       if copies >= fewest or source.requests.has(@layout.block(piece, index)) { continue }
@@ -59,11 +61,9 @@ fn Download.best_duplicate(self, peer: Peer) -> (Size, Size)? {
   best
 }
 
-// Says whether a peer may be asked for blocks of a started piece.
-fn Download.may_help(self, peer: Peer, piece: Size) -> Bool {
-  source = @sources[peer]
-  if not source.can_serve(piece) or @has_better_source(source, piece) { return false }
-  (@reserved_for(piece) else peer) == peer
+// Says whether a peer should keep out of a started piece, even though it has it.
+fn Download.is_left_to_another(self, peer: Peer, piece: Size) -> Bool {
+  @has_better_source(@sources[peer], piece) or (@reserved_for(piece) else peer) != peer
 }
 
 // A piece that has failed is fetched from one peer, so that it either passes or exposes that peer.

@@ -1,0 +1,86 @@
+// Downloads 64 GiB, as 262,144 pieces and 4 million blocks, from swarms of several awkward shapes.
+// It prints how long the decisions took.
+
+import random
+import swarm { Block, Download, Layout, Peer }
+
+const piece_size = 256 << 10
+const piece_count = 1 << 18
+
+type Shape =
+  | seeds     // 200 peers have everything.
+  | halves    // 200 peers have a random half each.
+  | slivers   // 200 peers have a random fiftieth each.
+  | lopsided  // 200 peers have the same half, so the rarest pieces are the ones they lack.
+  | crowd     // 2,000 peers have one piece each, and then sit idle.
+  | churn     // 200 peers have a random half each, and they keep refusing, timing out and pausing.
+
+fn offers_of(shape: Shape, edit rng: random.Rng) -> List<Int> {
+  if shape is :crowd { return [rng.below(piece_count)] }
+
+  var pieces = List<Int>()
+  for piece in 0..piece_count {
+    is_offered = match shape {
+      :seeds | :crowd => true
+      :halves | :churn => rng.below(2) == 0
+      :slivers => rng.below(50) == 0
+      :lopsided => piece % 2 == 0
+    }
+
+    if is_offered { pieces.push(piece) }
+  }
+
+  pieces
+}
+
+fn run(shape: Shape) {
+  var rng = random.new(1)
+  var download = Download.new(Layout.new(piece_count * piece_size, piece_size), 1)
+  download.offered_all(Peer(0))
+  for number in 1..=if shape is :crowd { 2000 } else { 200 } {
+    download.offered(Peer(number), offers_of(shape, edit rng))
+  }
+
+  start = Clock.monotonic()
+  bytes = List.filled(piece_size, u8(0))
+  var in_flight = Deque<(Peer, Block)>(), stored = 0, wasted = 0
+  loop {
+    while download.next_action() is some(action) {
+      match action {
+        :request(peer, block) => in_flight.push_back((peer, block))
+        :cancel(_, _) => {}
+        :check(piece) => download.checked(piece, bytes, passed: true)
+        :distrust(_) => panic("every peer is honest")
+      }
+    }
+
+    (peer, block) = in_flight.pop_front() else break
+    if shape is :churn and peer != 0 and rng.below(200) == 0 {
+      upset(edit download, peer, block, rng.below(3))
+    } else if download.received(peer, block) {
+      stored += 1
+    } else {
+      wasted += 1
+    }
+  }
+
+  if not download.is_done() or stored != piece_count * 16 { panic("the download went wrong") }
+  if shape is not :churn and wasted > 32 { panic("more than the final few blocks came twice") }
+  took = Clock.monotonic() - start
+  Console.print("{shape.name}: {took.ms()} ms, or {took.micros() * 1000 / stored} ns a block")
+}
+
+fn upset(edit download: Download, peer: Peer, block: Block, how: Int) {
+  match how {
+    0 => download.refused(peer, block)
+    1 => download.timed_out(peer, block)
+    else => {
+      download.paused(peer)
+      download.unpaused(peer)
+    }
+  }
+}
+
+fn main() {
+  for shape in Shape.all { run(shape) }
+}
