@@ -3,12 +3,21 @@
 part of swarm
 
 fn Download.accept(edit self, piece: Size, bytes: [u8]) {
+  claim @has_no_new_offers(old self)
+  claim every other: Int {
+    @is_complete(other) == ((old self).is_complete(other) or other == piece)
+  }
+
   @started.swap_remove(piece)
   @complete.add(piece)
   @complete_count += 1
 
   exhibits = @evidence.swap_remove(piece) else return
-  for peer in blame.contradicted(exhibits, bytes) { @distrust(peer) }
+  for peer in blame.contradicted(exhibits, bytes) {
+    invariant @has_no_new_offers(old self)
+
+    @distrust(peer)
+  }
 }
 
 fn Download.reject(edit self, piece: Size, bytes: [u8]) {
@@ -26,6 +35,8 @@ fn Download.reject(edit self, piece: Size, bytes: [u8]) {
 }
 
 fn Download.distrust(edit self, peer: Peer) {
+  claim @has_no_new_offers(old self)
+
   if not @distrusted.add(peer) { return }
 
   @to_distrust.add(peer)

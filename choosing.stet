@@ -90,6 +90,9 @@ fn Download.urgency(self, piece: Size) -> (Size, Size) {
 }
 
 fn Download.assign(edit self, peer: Peer, piece: Size, index: Size) -> Block {
+  // Every request passes through here, so this holds however the choice was made.
+  require @sources[peer].can_serve(piece)
+
   @rarity.mark_started(piece)
   block_count = @layout.blocks_in(piece)
   @started.get_or_insert_by(piece, () => Attempt.new(block_count)).ask(index, peer)

@@ -12,7 +12,7 @@ pub type Count = Int where it >= 1
 pub data Source {
   queue_size: Count,
   offers: BitSet = BitSet.new(),
-  refused: Set<Size> = Set(),  // These were offered, and have been taken out of `offers`.
+  refused: BitSet = BitSet.new(),  // These were offered, and have been taken out of `offers`.
   requests: Set<Block> = Set(),
   is_paused: Bool = false,
   timeouts: Size = 0,  // This counts from the last block that it delivered.

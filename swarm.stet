@@ -5,7 +5,7 @@
 
 pub module
 
-part checking, choosing, resuming
+part checking, choosing, resuming, terms
 
 import bitset { BitSet }
 import ./attempts { Attempt }
@@ -83,10 +83,20 @@ pub type Download {
   to_distrust: Set<Peer> = Set(),
   to_check: Set<Size> = Set(),
 }
+  // Only a check changes which pieces are complete.
+  claim every pub method except [checked] {
+    identical(@complete, old @complete) and @complete_count == old @complete_count
+  }
+
+  // Only an offer adds to what a peer counts as having offered.
+  claim every pub method except [offered, offered_all] { @has_no_new_offers(old self) }
 
 // The seed breaks ties between equally rare pieces. Give each download a random one, or everyone
 // will fetch the same pieces first, and have nothing to trade.
 pub fn Download.new(layout: Layout, seed: Int, options: Options = Options {}) -> Download {
+  claim result.complete_count == 0 and every piece: Int { not result.is_complete(piece) }
+  claim result.sources.is_empty()
+
   rarity = Rarity.new(layout.piece_count(), seed)
   Download { layout, options, rarity, missing_blocks: layout.block_count() }
 }
@@ -99,6 +109,8 @@ pub fn Download.resume(
   seed: Int,
   options: Options = Options {},
 ) -> Download fails ResumeError {
+  claim if succeeds { result.sources.is_empty() }
+
   progress = record.decode(saved, layout, file_id)
   var download = Download.new(layout, seed, options)
   download.restore(progress)
@@ -120,6 +132,8 @@ pub fn Download.is_distrusted(self, peer: Peer) -> Bool { @distrusted.has(peer) 
 // Returns the next thing to do, or none if there's nothing until the next report. A request counts
 // as sent once it's returned.
 pub fn Download.next_action(edit self) -> Action? {
+  claim if result is some(:request(peer, block)) { (old self).has_offered(peer, block.piece) }
+
   // Cancellations come first, since the same block may be requested from the same peer again.
   if pop(edit @to_cancel) is some((peer, block)) { return :cancel(peer, block) }
   if pop(edit @to_distrust) is some(peer) { return :distrust(peer) }
@@ -130,6 +144,16 @@ pub fn Download.next_action(edit self) -> Action? {
 
 // Reports that a peer has these pieces, as well as any that it offered before.
 pub fn Download.offered(edit self, peer: Peer, pieces: [Int]) fails ReportError {
+  claim fails == pieces.any(piece => not @layout.has_piece(piece))
+  claim if fails { identical(self, old self) }
+  claim every other: Peer {
+    every piece: Int {
+      if @has_offered(other, piece) {
+        (old self).has_offered(other, piece) or (other == peer and pieces.has(piece))
+      }
+    }
+  }
+
   for piece in pieces {
     if not @layout.has_piece(piece) { fail :no_such_piece(piece) }
   }
@@ -139,6 +163,12 @@ pub fn Download.offered(edit self, peer: Peer, pieces: [Int]) fails ReportError 
 
 // Reports that a peer has the whole file.
 pub fn Download.offered_all(edit self, peer: Peer) {
+  claim every other: Peer {
+    every piece: Int {
+      if @has_offered(other, piece) { (old self).has_offered(other, piece) or other == peer }
+    }
+  }
+
   for piece in 0..@layout.piece_count() { @add_offer(peer, piece) }
 }
 
@@ -205,7 +235,7 @@ pub fn Download.paused(edit self, peer: Peer) {
 pub fn Download.unpaused(edit self, peer: Peer) {
   edit source = @sources.get(peer) else return
   source.is_paused = false
-  for piece in replace(edit source.refused, Set()) { @add_offer(peer, piece) }
+  for piece in replace(edit source.refused, BitSet.new()).list() { @add_offer(peer, piece) }
   @awake.add(peer)
 }
 
@@ -219,6 +249,12 @@ pub fn Download.left(edit self, peer: Peer) {
 // Reports the result of checking a piece, along with the bytes that were checked. A piece that
 // fails is fetched again. The bytes are only read if this piece has ever failed.
 pub fn Download.checked(edit self, piece: Int, bytes: [u8], passed: Bool) fails ReportError {
+  claim if fails { identical(self, old self) }
+  claim every other: Int {
+    @is_complete(other)
+      == ((old self).is_complete(other) or (succeeds and passed and other == piece))
+  }
+
   if not @layout.has_piece(piece) { fail :no_such_piece(piece) }
   if @started.get(piece)?.is_full() != true { fail :not_ready_to_check(piece) }
   if bytes.size != @layout.size_of(piece) { fail :wrong_size(piece) }
