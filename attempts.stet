@@ -14,6 +14,7 @@ pub type Attempt {
   pub readonly last_asked: Peer? = none,
   unasked: BitSet,  // These are the blocks whose slot is `:missing(0)`.
 }
+  claim @missing_count == @slots.count(slot => slot is :missing(_))
 
 pub fn Attempt.new(block_count: Size) -> Attempt {
   Attempt {
@@ -24,6 +25,8 @@ pub fn Attempt.new(block_count: Size) -> Attempt {
 }
 
 pub fn Attempt.resume(block_count: Size, stored: BitSet) -> Attempt {
+  claim every slot in result.slots { slot is not :supplied(_) }
+
   var attempt = Attempt.new(block_count)
   for index in stored.iter() { attempt.set(index, :resumed) }
   attempt
@@ -68,6 +71,8 @@ pub fn Attempt.discard_from(edit self, peer: Peer) -> Size {
 
 // Forgets every block after a failed check, so that the piece is fetched again.
 pub fn Attempt.retry(edit self) {
+  claim every slot in @slots { slot == :missing(0) }
+
   @has_failed = true
   for index in 0..@slots.size { @set(index, :missing(0)) }
 }
@@ -81,4 +86,8 @@ fn Attempt.set(edit self, index: Size, slot: Slot) {
   @missing_count += Int(slot is :missing(_)) - Int(@slots[index] is :missing(_))
   @slots[index] = slot
   if slot is :missing(0) { @unasked.add(index) } else { @unasked.remove(index) }
+}
+
+pub spec fn Attempt.has_supplier(self, index: Size, peer: Peer) -> Bool {
+  index < @slots.size and @slots[index] == :supplied(peer)
 }

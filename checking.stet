@@ -3,9 +3,16 @@
 part of swarm
 
 fn Download.accept(edit self, piece: Size, bytes: [u8]) {
-  claim @has_no_new_offers(old self)
+  claim @has_no_new_offers(old self) and @has_no_new_suppliers(old self)
+  claim if (old self).only_names_the_distrusted() { @only_names_the_distrusted() }
   claim every other: Int {
     @is_complete(other) == ((old self).is_complete(other) or other == piece)
+  }
+
+  claim @has_fair_evidence(old self, piece, bytes)
+  claim every peer: Peer {
+    @is_distrusted(peer)
+      == ((old self).is_distrusted(peer) or (old self).is_contradicted(peer, piece, bytes))
   }
 
   @started.swap_remove(piece)
@@ -13,14 +20,27 @@ fn Download.accept(edit self, piece: Size, bytes: [u8]) {
   @complete_count += 1
 
   exhibits = @evidence.swap_remove(piece) else return
-  for peer in blame.contradicted(exhibits, bytes) {
-    invariant @has_no_new_offers(old self)
+  liars = blame.contradicted(exhibits, bytes)
+  for at, peer in liars {
+    invariant @has_no_new_offers(old self) and @has_no_new_suppliers(old self)
+    invariant if (old self).only_names_the_distrusted() { @only_names_the_distrusted() }
+    invariant every other: Peer {
+      @distrusted.has(other) == ((old @distrusted).has(other) or liars[..at].has(other))
+    }
 
     @distrust(peer)
   }
 }
 
 fn Download.reject(edit self, piece: Size, bytes: [u8]) {
+  claim @has_no_new_offers(old self) and @has_no_new_suppliers(old self)
+  claim if (old self).only_names_the_distrusted() { @only_names_the_distrusted() }
+  claim @has_fair_evidence(old self, piece, bytes)
+  claim every peer: Peer {
+    @is_distrusted(peer)
+      == ((old self).is_distrusted(peer) or (old self).has_supplied_all(peer, piece))
+  }
+
   slots = @started[piece].slots
   if blame.sole_supplier(slots) is some(peer) {
     @distrust(peer)
@@ -35,7 +55,12 @@ fn Download.reject(edit self, piece: Size, bytes: [u8]) {
 }
 
 fn Download.distrust(edit self, peer: Peer) {
-  claim @has_no_new_offers(old self)
+  claim @has_no_new_offers(old self) and @has_no_new_suppliers(old self)
+  claim if (old self).only_names_the_distrusted() { @only_names_the_distrusted() }
+
+  claim every other: Peer {
+    @distrusted.has(other) == ((old @distrusted).has(other) or other == peer)
+  }
 
   if not @distrusted.add(peer) { return }
 
@@ -51,6 +76,8 @@ fn Download.distrust(edit self, peer: Peer) {
 // A liar's other blocks would probably spoil their pieces too. A full piece is left alone, since
 // the caller may be checking it.
 fn Download.discard_blocks_from(edit self, peer: Peer) {
+  claim @has_no_new_suppliers(old self)
+
   for piece in @started.keys() {
     if @started[piece].is_full() { continue }
     discarded = @started[piece].discard_from(peer)

@@ -14,6 +14,8 @@ fn Download.progress(self) -> Progress {
 
 // This is only for a new download.
 fn Download.restore(edit self, progress: Progress) {
+  claim if (old self).knows_no_peers() { @knows_no_peers() }
+
   @complete = progress.complete
   @complete_count = progress.complete.count()
   for piece in progress.complete.iter() {

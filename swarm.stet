@@ -91,11 +91,23 @@ pub type Download {
   // Only an offer adds to what a peer counts as having offered.
   claim every pub method except [offered, offered_all] { @has_no_new_offers(old self) }
 
+  // Only a check leads to blame, or to evidence.
+  claim every pub method except [checked] {
+    identical(@distrusted, old @distrusted) and identical(@evidence, old @evidence)
+  }
+
+  // A peer only answers for a block once that was received from it.
+  claim every pub method except [received] { @has_no_new_suppliers(old self) }
+
+  claim every pub method {
+    if (old self).only_names_the_distrusted() { @only_names_the_distrusted() }
+  }
+
 // The seed breaks ties between equally rare pieces. Give each download a random one, or everyone
 // will fetch the same pieces first, and have nothing to trade.
 pub fn Download.new(layout: Layout, seed: Int, options: Options = Options {}) -> Download {
   claim result.complete_count == 0 and every piece: Int { not result.is_complete(piece) }
-  claim result.sources.is_empty()
+  claim result.knows_no_peers()
 
   rarity = Rarity.new(layout.piece_count(), seed)
   Download { layout, options, rarity, missing_blocks: layout.block_count() }
@@ -109,7 +121,7 @@ pub fn Download.resume(
   seed: Int,
   options: Options = Options {},
 ) -> Download fails ResumeError {
-  claim if succeeds { result.sources.is_empty() }
+  claim if succeeds { result.knows_no_peers() }
 
   progress = record.decode(saved, layout, file_id)
   var download = Download.new(layout, seed, options)
@@ -133,6 +145,9 @@ pub fn Download.is_distrusted(self, peer: Peer) -> Bool { @distrusted.has(peer) 
 // as sent once it's returned.
 pub fn Download.next_action(edit self) -> Action? {
   claim if result is some(:request(peer, block)) { (old self).has_offered(peer, block.piece) }
+  claim if result is some(:distrust(peer)) and (old self).only_names_the_distrusted() {
+    @is_distrusted(peer)
+  }
 
   // Cancellations come first, since the same block may be requested from the same peer again.
   if pop(edit @to_cancel) is some((peer, block)) { return :cancel(peer, block) }
@@ -182,6 +197,20 @@ pub fn Download.set_queue_size(edit self, peer: Peer, size: Count) {
 // Reports a block that a peer sent, and returns whether to store it. Only store it if this returns
 // true, since anything else could overwrite good data, and get the wrong peer blamed.
 pub fn Download.received(edit self, peer: Peer, block: Block) -> Bool {
+  claim result == ((old @sources).get(peer) is some(source) and source.requests.has(block))
+  claim every other: Peer {
+    every piece: Size {
+      every index: Size {
+        if @has_supplied(other, piece, index) and not (old self).has_supplied(other, piece, index) {
+          result
+            and other == peer
+            and piece == block.piece
+            and index == block.offset / @layout.block_size
+        }
+      }
+    }
+  }
+
   edit source = @sources.get(peer) else return false
   if not source.requests.swap_remove(block) { return false }
   source.timeouts = 0
@@ -249,11 +278,29 @@ pub fn Download.left(edit self, peer: Peer) {
 // Reports the result of checking a piece, along with the bytes that were checked. A piece that
 // fails is fetched again. The bytes are only read if this piece has ever failed.
 pub fn Download.checked(edit self, piece: Int, bytes: [u8], passed: Bool) fails ReportError {
+  claim succeeds
+    == (@layout.has_piece(piece)
+      and (old self).has_every_block(piece)
+      and bytes.size == @layout.size_of(piece))
   claim if fails { identical(self, old self) }
   claim every other: Int {
     @is_complete(other)
       == ((old self).is_complete(other) or (succeeds and passed and other == piece))
   }
+
+  claim if succeeds {
+    every peer: Peer {
+      @is_distrusted(peer)
+        == ((old self).is_distrusted(peer)
+          or if passed {
+            (old self).is_contradicted(peer, piece, bytes)
+          } else {
+            (old self).has_supplied_all(peer, piece)
+          })
+    }
+  }
+
+  claim if succeeds { @has_fair_evidence(old self, piece, bytes) }
 
   if not @layout.has_piece(piece) { fail :no_such_piece(piece) }
   if @started.get(piece)?.is_full() != true { fail :not_ready_to_check(piece) }
@@ -286,6 +333,8 @@ fn Download.cancel_duplicates(edit self, block: Block) {
 }
 
 fn Download.remove_source(edit self, peer: Peer) {
+  claim @has_no_new_offers(old self) and @has_no_new_suppliers(old self)
+
   if not @sources.has(peer) { return }
 
   @end_requests(peer)
@@ -295,6 +344,8 @@ fn Download.remove_source(edit self, peer: Peer) {
 }
 
 fn Download.end_requests(edit self, peer: Peer) {
+  claim @has_no_new_offers(old self) and @has_no_new_suppliers(old self)
+
   for block in @sources[peer].requests.keys() {
     @end_request(peer, block)
     @unstart_if_untouched(block.piece)

@@ -14,3 +14,60 @@ pub spec fn Download.has_no_new_offers(self, before: Download) -> Bool {
     }
   }
 }
+
+pub spec fn Download.has_every_block(self, piece: Size) -> Bool {
+  @started.get(piece) is some(attempt) and every slot in attempt.slots { slot is not :missing(_) }
+}
+
+pub spec fn Download.has_supplied(self, peer: Peer, piece: Size, index: Size) -> Bool {
+  @started.get(piece) is some(attempt) and attempt.has_supplier(index, peer)
+}
+
+pub spec fn Download.has_no_new_suppliers(self, before: Download) -> Bool {
+  every peer: Peer {
+    every piece: Size {
+      every index: Size {
+        if @has_supplied(peer, piece, index) { before.has_supplied(peer, piece, index) }
+      }
+    }
+  }
+}
+
+pub spec fn Download.has_supplied_all(self, peer: Peer, piece: Size) -> Bool {
+  @started.get(piece) is some(attempt)
+    and attempt.slots.size > 0
+    and every slot in attempt.slots { slot == :supplied(peer) }
+}
+
+// Whether a block that a peer sent in a failed try at a piece differs from the verified one.
+pub spec fn Download.is_contradicted(self, peer: Peer, piece: Size, verified: [u8]) -> Bool {
+  @evidence.get(piece) is some(exhibits)
+    and any exhibit in exhibits { exhibit.peer == peer and not exhibit.agrees_with(verified) }
+}
+
+// Whether each new exhibit is of a block of the checked bytes, and names that block's supplier.
+pub spec fn Download.has_fair_evidence(self, before: Download, checked: Size, bytes: [u8]) -> Bool {
+  every piece, exhibits in @evidence {
+    every exhibit in exhibits {
+      (before.evidence.get(piece) is some(earlier) and earlier.has(exhibit))
+        or (piece == checked
+          and exhibit.agrees_with(bytes)
+          and before.started.get(piece) is some(attempt)
+          and exhibit.names_supplier(attempt.slots, before.layout))
+    }
+  }
+}
+
+pub spec fn Download.only_names_the_distrusted(self) -> Bool {
+  every peer in @to_distrust { @distrusted.has(peer) }
+}
+
+pub spec fn Download.knows_no_peers(self) -> Bool {
+  @sources.is_empty()
+    and @distrusted.is_empty()
+    and @to_distrust.is_empty()
+    and @evidence.is_empty()
+    and every _, attempt in @started {
+      every slot in attempt.slots { slot is not :supplied(_) }
+    }
+}
