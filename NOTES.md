@@ -12,3 +12,18 @@
 5. I don't download anything twice, apart from the final few blocks and data that's in doubt.
 6. I'm never told to overwrite a block that's being checked or has passed.
 7. Resuming gives me back exactly what I had. A damaged record, or another file's, is refused.
+
+## Other rules that a user would notice
+- A peer joins, unpaused, when it's first named in an offer, a pause or `set_queue_size`. Leaving forgets its pause, queue size and timeouts.
+- A report about a request that has already ended, or was never made, is ignored. So a block that comes after its cancellation isn't stored, unless that peer has been asked for it again.
+- `paused` and `left` end a peer's requests with no cancellations. Distrust cancels them.
+- Cancellations are returned first, then peers to distrust, then checks, and then requests. Peers take turns at getting requests.
+- A piece's rarity counts the connected peers that offer it, including paused ones, but not those that refused it. The seed breaks ties.
+- Among partial pieces the rarest comes first, and then the one with the fewest missing blocks.
+- A piece with no blocks stops being partial when its last request is refused, or its peer pauses, leaves or is distrusted. After a timeout or a failed check it stays partial.
+- A peer that has timed out is kept out of a started piece while an unpaused peer with fewer timeouts offers it. Delivering a block resets the count.
+- Duplicates go by the blocks that the whole file is missing, including those that nobody offers. Only a peer with nothing else to fetch is given one.
+- A piece that has failed is fetched again in full, from the peer that was last asked for it, and is never duplicated. Another peer takes over if that one leaves, pauses, refuses or times out.
+- Distrust lasts as long as the Download, and covers peers that have left. A distrusted peer's offers are ignored, and its blocks in unfinished pieces are fetched again.
+- Nobody is blamed for a block that was stored before a restart. A piece that was waiting for its check is checked again.
+- A resume record is refused if the file's id or any of its three sizes differs. Its checksum catches damage, and not forgery.
