@@ -4,9 +4,8 @@ part of swarm
 
 // Peers take turns, so that a few blocks are spread over all who have them.
 fn Download.next_request(edit self) -> (Peer, Block)? {
-  while not @awake.is_empty() {
-    decreases @awake.size
-
+  // Each pass either returns, or puts one peer to sleep.
+  for _ in 0..@awake.size {
     @turn = (@turn + 1) % @awake.size
     peer = copy @awake.key_at(@turn)
     if @choose(peer) is some((piece, index)) { return (peer, @assign(peer, piece, index)) }
