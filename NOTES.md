@@ -17,7 +17,7 @@
 - A peer joins, unpaused, when it's first named in an offer, a pause or `set_queue_size`. Leaving forgets its pause, queue size and timeouts.
 - A report about a request that has already ended, or was never made, is ignored. So a block that comes after its cancellation isn't stored, unless that peer has been asked for it again.
 - `paused` and `left` end a peer's requests with no cancellations. Distrust cancels them.
-- Cancellations are returned first, then peers to distrust, then checks, and then requests. Peers take turns at getting requests.
+- Cancellations are returned first, then peers to distrust, then checks, and then requests. A request goes to the peer that has waited longest since it joined or was last asked.
 - A piece's rarity counts the connected peers that offer it, including paused ones, but not those that refused it. The seed breaks ties.
 - Among partial pieces the rarest comes first, and then the one with the fewest missing blocks.
 - A piece with no blocks stops being partial when its last request is refused, or its peer pauses, leaves or is distrusted. After a timeout or a failed check it stays partial.

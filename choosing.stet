@@ -2,14 +2,13 @@
 
 part of swarm
 
-// Peers take turns, so that a few blocks are spread over all who have them.
+// The peer that has waited longest goes first. That spreads a few blocks over all who have them,
+// and a peer that gives a block back can't take it again ahead of the others, even by reconnecting.
 fn Download.next_request(edit self) -> (Peer, Block)? {
   // Each pass either returns, or puts one peer to sleep.
   for _ in 0..@awake.size {
-    @turn = (@turn + 1) % @awake.size
-    peer = copy @awake.key_at(@turn)
+    peer = (try @awake.pop_first()).value
     if @choose(peer) is some((piece, index)) { return (peer, @assign(peer, piece, index)) }
-    @awake.swap_remove(peer)
   }
 
   none
@@ -98,6 +97,9 @@ fn Download.assign(edit self, peer: Peer, piece: Size, index: Size) -> Block {
   @refile(piece)
 
   block = @layout.block(piece, index)
-  @sources[peer].requests.add(block)
+  edit source = @sources[peer]
+  source.requests.add(block)
+  source.waiting_since = next_stamp(edit @last_stamp)
+  line_up(edit @awake, peer, source)
   block
 }

@@ -8,9 +8,13 @@ pub type Peer = distinct Int
 
 pub type Count = Int where it >= 1
 
+// Says which of two events came first. A download never gives out the same one twice.
+pub type Stamp = Size
+
 // A peer that's connected.
 pub data Source {
   queue_size: Count,
+  waiting_since: Stamp,  // This is when it joined, or was last asked for a block.
   offers: BitSet = BitSet.new(),
   refused: BitSet = BitSet.new(),  // These were offered, and have been taken out of `offers`.
   requests: Set<Block> = Set(),

@@ -8,10 +8,11 @@ pub module
 part checking, choosing, resuming, terms
 
 import bitset { BitSet }
+import sorted { SortedMap }
 import ./attempts { Attempt }
 import ./blame { Exhibit }
 import ./layout as layouts
-import ./peers { Source }
+import ./peers { Source, Stamp }
 import ./rarity { Rarity }
 import ./record { Progress }
 
@@ -73,10 +74,10 @@ pub type Download {
   // The started pieces that have a block that nobody is being asked for.
   unfilled: Set<Size> = Set(),
 
-  // The peers that there may be a request for. The others are full, or have nothing that's needed,
-  // and aren't looked at until that could have changed.
-  awake: Set<Peer> = Set(),
-  turn: Size = 0,
+  // The peers that there may be a request for, by their `waiting_since`. The others are full, or
+  // have nothing that's needed, and aren't looked at until that could have changed.
+  awake: SortedMap<Stamp, Peer> = SortedMap.new(),
+  last_stamp: Stamp = 0,
 
   // What the caller is still to be told.
   to_cancel: Set<(Peer, Block)> = Set(),
@@ -174,6 +175,7 @@ pub fn Download.offered(edit self, peer: Peer, pieces: [Int]) fails ReportError 
   }
 
   for piece in pieces { @add_offer(peer, piece) }
+  if pieces.any(piece => not @complete.has(piece)) { @wake(peer) }
 }
 
 // Reports that a peer has the whole file.
@@ -185,13 +187,14 @@ pub fn Download.offered_all(edit self, peer: Peer) {
   }
 
   for piece in 0..@layout.piece_count() { @add_offer(peer, piece) }
+  @wake(peer)
 }
 
 // Sets how many requests one peer has at once. A fast or distant peer needs more to keep it busy.
 pub fn Download.set_queue_size(edit self, peer: Peer, size: Count) {
   edit source = @join(peer) else return
   source.queue_size = size
-  @awake.add(peer)
+  @wake(peer)
 }
 
 // Reports a block that a peer sent, and returns whether to store it. Only store it if this returns
@@ -214,7 +217,7 @@ pub fn Download.received(edit self, peer: Peer, block: Block) -> Bool {
   edit source = @sources.get(peer) else return false
   if not source.requests.swap_remove(block) { return false }
   source.timeouts = 0
-  @awake.add(peer)
+  line_up(edit @awake, peer, source)
 
   index = block.offset / @layout.block_size
   if @started[block.piece].asked_count(index) > 1 { @cancel_duplicates(block) }
@@ -265,7 +268,7 @@ pub fn Download.unpaused(edit self, peer: Peer) {
   edit source = @sources.get(peer) else return
   source.is_paused = false
   for piece in replace(edit source.refused, BitSet.new()).list() { @add_offer(peer, piece) }
-  @awake.add(peer)
+  @wake(peer)
 }
 
 // Reports that a peer has gone. Its requests end, with no cancellations, and its offers are
@@ -313,21 +316,20 @@ pub fn Download.checked(edit self, piece: Int, bytes: [u8], passed: Bool) fails 
 // A peer joins when it's first mentioned, unless it's distrusted.
 fn Download.join(edit self, peer: Peer) -> edit Source? {
   if @distrusted.has(peer) { return none }
-  @sources.get_or_insert(peer, Source { queue_size: @options.queue_size })
+  stamp = next_stamp(edit @last_stamp)
+  @sources.get_or_insert(peer, Source { queue_size: @options.queue_size, waiting_since: stamp })
 }
 
 fn Download.add_offer(edit self, peer: Peer, piece: Size) {
   edit source = @join(peer) else return
-  if not source.offers.add(piece) { return }
-  @rarity.add_offer(piece)
-  if not @complete.has(piece) { @awake.add(peer) }
+  if source.offers.add(piece) { @rarity.add_offer(piece) }
 }
 
 fn Download.cancel_duplicates(edit self, block: Block) {
   for peer, edit source in @sources {
     if source.requests.swap_remove(block) {
       @to_cancel.add((peer, block))
-      @awake.add(peer)
+      line_up(edit @awake, peer, source)
     }
   }
 }
@@ -339,8 +341,8 @@ fn Download.remove_source(edit self, peer: Peer) {
 
   @end_requests(peer)
   for piece in @sources[peer].offers.iter() { @rarity.remove_offer(piece) }
+  _ = @awake.remove(@sources[peer].waiting_since)
   @sources.swap_remove(peer)
-  @awake.swap_remove(peer)
 }
 
 fn Download.end_requests(edit self, peer: Peer) {
@@ -380,8 +382,21 @@ fn Download.refile(edit self, piece: Size) {
   if attempt.first_unasked() is none { @unfilled.swap_remove(piece) } else { @unfilled.add(piece) }
 }
 
+fn Download.wake(edit self, peer: Peer) {
+  if @sources.get(peer) is some(source) { line_up(edit @awake, peer, source) }
+}
+
 fn Download.wake_all(edit self) {
-  for peer, _ in @sources { @awake.add(peer) }
+  for peer, source in @sources { line_up(edit @awake, peer, source) }
+}
+
+fn line_up(edit awake: SortedMap<Stamp, Peer>, peer: Peer, source: Source) {
+  if source.has_room() { _ = awake.put(source.waiting_since, peer) }
+}
+
+fn next_stamp(edit last: Stamp) -> Stamp {
+  last += 1
+  last
 }
 
 fn pop<T: Key + Copy>(edit set: Set<T>) -> T? {

@@ -18,6 +18,7 @@ pub data Referee {
   blocks: List<Block>,
   options: Options,
   members: Map<Peer, Member> = Map(),
+  line: List<Peer> = [],  // A peer goes to the back when it joins, and whenever it's asked.
   requests: List<Request> = [],
   stored: List<Delivery> = [],
   rejected: List<Delivery> = [],
@@ -37,6 +38,8 @@ pub fn Referee.judge(edit self, action: Action?) {
     some(:request(peer, block)) => {
       expect @best_blocks(peer).has(block)
       expect not @owed.has(:cancel(peer, block))
+      expect @line.first_where(other => @best_blocks(other) != []) == peer
+      move_to_back(edit @line, peer)
       @requests.push(Request { peer, block })
       @started.add(block.piece)
       @last_asked[block.piece] = peer
@@ -110,8 +113,17 @@ pub fn Referee.is_full(self, piece: Int) -> Bool {
 // Adds a peer that's new, and returns false for one that's distrusted.
 fn Referee.admit(edit self, peer: Peer) -> Bool {
   if @distrusted.has(peer) { return false }
-  if not @members.has(peer) { @members[peer] = Member { queue_size: @options.queue_size } }
+  if not @members.has(peer) {
+    @members[peer] = Member { queue_size: @options.queue_size }
+    move_to_back(edit @line, peer)
+  }
+
   true
+}
+
+fn move_to_back(edit peers: List<Peer>, peer: Peer) {
+  peers.retain(other => other != peer)
+  peers.push(peer)
 }
 
 pub fn Referee.offered(edit self, peer: Peer, pieces: [Int]) {

@@ -95,3 +95,15 @@ test "nothing is sent to a peer that has left" {
   download.left(ann)
   expect actions(edit download) == []
 }
+
+test "peers that keep giving a block back don't keep it from the others" {
+  var download = download_of(1, 1, queue_size: 1)
+  peers = [ann, bob, cy]
+  for peer in peers { download.offered_all(peer) }
+  for round in 0..7 {
+    peer = peers[round % 3]
+    expect actions(edit download) == [:request(peer, block(0, 0))]
+    download.left(peer)
+    download.offered_all(peer)
+  }
+}
