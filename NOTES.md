@@ -3,6 +3,7 @@
 ## Open questions
 - **Should blame outlast a restart?** The spec asks for a compact record, and doesn't say how a peer is known from one run to the next. So the record names no peers, and a caller who wants lasting bans saves them itself.
 - **How long does a refusal last?** The package has no clock, and asking again at once could loop. So it lasts until the caller says that the peer is willing again.
+- **When is a peer willing, in rule 4?** It's taken to be one that, from some point on, stays connected and delivers what it's asked for before it times out. Its past doesn't matter. One that keeps having setbacks still gets its turns, but liars can spoil any piece that it never gets through without one.
 
 ## Rules that must always hold
 1. A piece counts as complete only after it has passed my check, and then it stays complete.
@@ -21,9 +22,9 @@
 - A piece's rarity counts the connected peers that offer it, including paused ones, but not those that refused it. The seed breaks ties.
 - Among partial pieces the rarest comes first, and then the one with the fewest missing blocks.
 - A piece with no blocks stops being partial when its last request is refused, or its peer pauses, leaves or is distrusted. After a timeout or a failed check it stays partial.
-- A peer that has timed out is kept out of a started piece while an unpaused peer with fewer timeouts offers it. Delivering a block resets the count.
+- A setback is a pause, a refusal, a timeout or a departure. Until it delivers a block, a peer that has timed out is kept out of a started piece while an unpaused peer offers it that has been connected for longer without a setback.
 - Duplicates go by the blocks that the whole file is missing, including those that nobody offers. Only a peer with nothing else to fetch is given one.
-- A piece that has failed is fetched again in full, from the peer that was last asked for it, and is never duplicated. Another peer takes over if that one leaves, pauses, refuses or times out.
+- A piece that has failed is fetched again in full, from the peer that was last asked for it, and is never duplicated. That peer loses it by any setback, even over another piece or if it's willing again at once, and the next peer to be asked takes over.
 - Distrust lasts as long as the Download, and covers peers that have left. A distrusted peer's offers are ignored, and its blocks in unfinished pieces are fetched again.
 - Nobody is blamed for a block that was stored before a restart. A piece that was waiting for its check is checked again.
 - A resume record is refused if the file's id or any of its three sizes differs. Its checksum catches damage, and not forgery.

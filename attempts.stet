@@ -1,7 +1,7 @@
 // The blocks of a piece that has been started, and hasn't passed its check yet.
 
 import bitset { BitSet }
-import ./peers { Peer }
+import ./peers { Peer, Stamp }
 
 // A block that's missing counts the peers that are being asked for it. One that's resumed was
 // stored in an earlier run, so nobody answers for it.
@@ -11,7 +11,7 @@ pub type Attempt {
   pub readonly slots: List<Slot>,
   pub readonly missing_count: Size,
   pub readonly has_failed: Bool = false,
-  pub readonly last_asked: Peer? = none,
+  pub readonly last_asked: (Peer, Stamp)? = none,
   unasked: BitSet,  // These are the blocks whose slot is `:missing(0)`.
 }
   claim @missing_count == @slots.count(slot => slot is :missing(_))
@@ -50,9 +50,9 @@ pub fn Attempt.is_untouched(self) -> Bool { @unasked.count() == @slots.size }
 // Returns the first missing block that nobody is being asked for.
 pub fn Attempt.first_unasked(self) -> Size? { @unasked.first_from(0) }
 
-pub fn Attempt.ask(edit self, index: Size, peer: Peer) {
+pub fn Attempt.ask(edit self, index: Size, peer: Peer, now: Stamp) {
   @set(index, :missing(@asked_count(index) + 1))
-  @last_asked = peer
+  @last_asked = (peer, now)
 }
 
 pub fn Attempt.unask(edit self, index: Size) { @set(index, :missing(@asked_count(index) - 1)) }

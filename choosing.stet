@@ -65,21 +65,24 @@ fn Download.is_left_to_another(self, peer: Peer, piece: Size) -> Bool {
 }
 
 // A piece that has failed is fetched from one peer, so that it either passes or exposes that peer.
-// Another takes over if that one can't go on, and keeps the piece even if it fails again. So a liar
-// can't spoil it forever by sending one block and stepping aside.
+// That peer loses it by any setback, however soon it's willing again, and the next in line keeps it
+// even if it fails again. So nobody can hold it, or spoil it, forever.
 fn Download.reserved_for(self, piece: Size) -> Peer? {
   attempt = @started[piece]
   if not attempt.has_failed { return none }
 
-  peer = try attempt.last_asked
+  (peer, asked_at) = try attempt.last_asked
   source = try @sources.get(peer)
-  if source.can_serve(piece) and source.timeouts == 0 { peer } else { none }
+  if source.steady_since < asked_at and not source.is_overdue { peer } else { none }
 }
 
-// Without this, a dead peer could be handed the block that it timed out on, again and again.
+// Without this, a dead peer could be handed the block that it timed out on, again and again. It
+// goes by who had a setback last, and not by how many, since a count can be reset by reconnecting.
 fn Download.has_better_source(self, source: Source, piece: Size) -> Bool {
-  source.timeouts > 0
-    and @sources.any((_, other) => other.timeouts < source.timeouts and other.can_serve(piece))
+  source.is_overdue
+    and @sources.any(
+      (_, other) => other.steady_since < source.steady_since and other.can_serve(piece)
+    )
 }
 
 // The lower this is, the sooner a started piece is worked on.
@@ -91,15 +94,16 @@ fn Download.assign(edit self, peer: Peer, piece: Size, index: Size) -> Block {
   // Every request passes through here, so this holds however the choice was made.
   require @sources[peer].can_serve(piece)
 
+  now = next_stamp(edit @last_stamp)
   @rarity.mark_started(piece)
   block_count = @layout.blocks_in(piece)
-  @started.get_or_insert_by(piece, () => Attempt.new(block_count)).ask(index, peer)
+  @started.get_or_insert_by(piece, () => Attempt.new(block_count)).ask(index, peer, now)
   @refile(piece)
 
   block = @layout.block(piece, index)
   edit source = @sources[peer]
   source.requests.add(block)
-  source.waiting_since = next_stamp(edit @last_stamp)
+  source.waiting_since = now
   line_up(edit @awake, peer, source)
   block
 }

@@ -15,16 +15,17 @@ pub type Stamp = Size
 pub data Source {
   queue_size: Count,
   waiting_since: Stamp,  // This is when it joined, or was last asked for a block.
+  steady_since: Stamp,   // This is when it joined, or last paused, refused or timed out.
   offers: BitSet = BitSet.new(),
   refused: BitSet = BitSet.new(),  // These were offered, and have been taken out of `offers`.
   requests: Set<Block> = Set(),
   is_paused: Bool = false,
-  timeouts: Size = 0,  // This counts from the last block that it delivered.
+  is_overdue: Bool = false,  // It has timed out since the last block that it delivered.
 }
 
 // A peer that may be dead gets one request at a time, so that it can't hold up much.
 pub fn Source.has_room(self) -> Bool {
-  not @is_paused and @requests.size < if @timeouts > 0 { 1 } else { @queue_size }
+  not @is_paused and @requests.size < if @is_overdue { 1 } else { @queue_size }
 }
 
 pub fn Source.can_serve(self, piece: Int) -> Bool { not @is_paused and @offers.has(piece) }

@@ -216,7 +216,7 @@ pub fn Download.received(edit self, peer: Peer, block: Block) -> Bool {
 
   edit source = @sources.get(peer) else return false
   if not source.requests.swap_remove(block) { return false }
-  source.timeouts = 0
+  source.is_overdue = false
   line_up(edit @awake, peer, source)
 
   index = block.offset / @layout.block_size
@@ -235,6 +235,7 @@ pub fn Download.refused(edit self, peer: Peer, block: Block) {
   if not @end_request(peer, block) { return }
 
   edit source = @sources[peer]
+  source.steady_since = next_stamp(edit @last_stamp)
   if source.offers.remove(block.piece) {
     source.refused.add(block.piece)
     @rarity.remove_offer(block.piece)
@@ -245,21 +246,26 @@ pub fn Download.refused(edit self, peer: Peer, block: Block) {
 }
 
 // Reports that a request has taken too long, which cancels it. Until the peer delivers a block, it
-// gets one request at a time, and leaves started pieces to peers with fewer timeouts.
+// gets one request at a time, and leaves started pieces to peers that have been steady for longer.
 pub fn Download.timed_out(edit self, peer: Peer, block: Block) {
   if not @end_request(peer, block) { return }
 
   // The piece stays started even if it's untouched, so that a better peer takes it over.
   @to_cancel.add((peer, block))
-  @sources[peer].timeouts += 1
+  edit source = @sources[peer]
+  source.is_overdue = true
+  source.steady_since = next_stamp(edit @last_stamp)
   @wake_all()
 }
 
 // Reports that a peer refuses everything for now, as when BitTorrent chokes. Its requests end, with
 // no cancellations.
 pub fn Download.paused(edit self, peer: Peer) {
+  // This is a setback even with no requests, or a paused peer could keep a failed piece.
+  now = next_stamp(edit @last_stamp)
   edit source = @join(peer) else return
   source.is_paused = true
+  source.steady_since = now
   @end_requests(peer)
 }
 
@@ -316,8 +322,12 @@ pub fn Download.checked(edit self, piece: Int, bytes: [u8], passed: Bool) fails 
 // A peer joins when it's first mentioned, unless it's distrusted.
 fn Download.join(edit self, peer: Peer) -> edit Source? {
   if @distrusted.has(peer) { return none }
-  stamp = next_stamp(edit @last_stamp)
-  @sources.get_or_insert(peer, Source { queue_size: @options.queue_size, waiting_since: stamp })
+  now = next_stamp(edit @last_stamp)
+  @sources.get_or_insert(peer, Source {
+    queue_size: @options.queue_size,
+    waiting_since: now,
+    steady_since: now,
+  })
 }
 
 fn Download.add_offer(edit self, peer: Peer, piece: Size) {

@@ -108,3 +108,17 @@ test "an idle peer takes on the blocks of a liar that had already left" {
   download.checked(0, "ok", passed: true)
   expect actions(edit download) == [:distrust(ann), :request(cy, block(1, 0))]
 }
+
+test "a peer loses a failed piece by giving a request back, however soon it's willing again" {
+  var download = after_shared_failure("oX")
+  expect actions(edit download) == [:request(bob, block(0, 0))]
+  match each(0..3) {
+    0 => download.paused(bob)
+    1 => download.refused(bob, block(0, 0))
+    else => download.left(bob)
+  }
+
+  download.unpaused(bob)
+  download.offered_all(bob)
+  expect actions(edit download) == [:request(ann, block(0, 0))]
+}

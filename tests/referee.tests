@@ -11,14 +11,15 @@ pub data Member {
   offers: Set<Int> = Set(),
   refused: Set<Int> = Set(),
   is_paused: Bool = false,
-  timeouts: Int = 0,
+  is_overdue: Bool = false,
 }
 
 pub data Referee {
   blocks: List<Block>,
   options: Options,
   members: Map<Peer, Member> = Map(),
-  line: List<Peer> = [],  // A peer goes to the back when it joins, and whenever it's asked.
+  line: List<Peer> = [],       // A peer goes to the back when it joins, and whenever it's asked.
+  steadiest: List<Peer> = [],  // A peer goes to the back when it joins, and at each setback.
   requests: List<Request> = [],
   stored: List<Delivery> = [],
   rejected: List<Delivery> = [],
@@ -54,7 +55,7 @@ pub fn Referee.judge(edit self, action: Action?) {
 // Returns the blocks that it would be right to ask a peer for now.
 fn Referee.best_blocks(self, peer: Peer) -> List<Block> {
   member = @members.get(peer) else return []
-  limit = if member.timeouts > 0 { 1 } else { member.queue_size }
+  limit = if member.is_overdue { 1 } else { member.queue_size }
   if @requests.count(request => request.peer == peer) >= limit { return [] }
 
   missing = @blocks.filter(block => not @stored.any(delivery => delivery.block == block))
@@ -87,11 +88,14 @@ fn Referee.may_ask(self, peer: Peer, piece: Int) -> Bool {
   able = @members.filter((_, member) => member.offers.has(piece) and not member.is_paused)
   if not able.has(peer) { return false }
   if not @started.has(piece) { return true }
-  if able.any((_, member) => member.timeouts < able[peer].timeouts) { return false }
+  if able[peer].is_overdue and @steadiest.first_where(other => able.has(other)) != peer {
+    return false
+  }
+
   if not @has_failed(piece) { return true }
 
   keeper = @last_asked.get(piece) else return true
-  keeper == peer or able.get(keeper)?.timeouts != 0
+  keeper == peer or able.get(keeper)?.is_overdue != false
 }
 
 fn Referee.copies(self, block: Block) -> Int { @requests.count(request => request.block == block) }
@@ -116,9 +120,15 @@ fn Referee.admit(edit self, peer: Peer) -> Bool {
   if not @members.has(peer) {
     @members[peer] = Member { queue_size: @options.queue_size }
     move_to_back(edit @line, peer)
+    @set_back(peer)
   }
 
   true
+}
+
+fn Referee.set_back(edit self, peer: Peer) {
+  move_to_back(edit @steadiest, peer)
+  @last_asked.retain((_, keeper) => keeper != peer)
 }
 
 fn move_to_back(edit peers: List<Peer>, peer: Peer) {
@@ -138,7 +148,7 @@ pub fn Referee.set_queue_size(edit self, peer: Peer, size: Int) {
 pub fn Referee.received(edit self, peer: Peer, block: Block, bytes: [u8]) -> Bool {
   if not @end(peer, block) { return false }
 
-  @members[peer].timeouts = 0
+  @members[peer].is_overdue = false
   @stored.push(Delivery { peer, block, bytes })
   for request in @requests {
     if request.block == block { @owed.push(:cancel(request.peer, block)) }
@@ -154,18 +164,21 @@ pub fn Referee.refused(edit self, peer: Peer, block: Block) {
 
   @members[peer].offers.swap_remove(block.piece)
   @members[peer].refused.add(block.piece)
+  @set_back(peer)
   @forget_if_empty(block.piece)
 }
 
 pub fn Referee.timed_out(edit self, peer: Peer, block: Block) {
   if not @end(peer, block) { return }
 
-  @members[peer].timeouts += 1
+  @members[peer].is_overdue = true
+  @set_back(peer)
   @owed.push(:cancel(peer, block))
 }
 
 pub fn Referee.paused(edit self, peer: Peer) {
   if @admit(peer) { @members[peer].is_paused = true }
+  @set_back(peer)
   @end_all(peer)
 }
 

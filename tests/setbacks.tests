@@ -107,3 +107,23 @@ test "peers that keep giving a block back don't keep it from the others" {
     download.offered_all(peer)
   }
 }
+
+test "a peer that timed out is asked again once the better peer gives the request back" {
+  var download = download_of(1, 2, queue_size: 1)
+  download.offered_all(ann)
+  deliver(edit download, ann, asked_of(ann, actions(edit download)))
+  _ = actions(edit download)
+  download.offered_all(bob)
+  download.timed_out(ann, block(0, 1))
+  expect actions(edit download) == [:cancel(ann, block(0, 1)), :request(bob, block(0, 1))]
+
+  match each(0..3) {
+    0 => download.paused(bob)
+    1 => download.refused(bob, block(0, 1))
+    else => download.left(bob)
+  }
+
+  download.unpaused(bob)
+  download.offered_all(bob)
+  expect actions(edit download) == [:request(ann, block(0, 1))]
+}

@@ -1,0 +1,219 @@
+// Downloads from one honest peer, among troublemakers that never give up. Nothing here knows how
+// peers or blocks are chosen. It only looks at whether the honest peer's pieces get finished.
+
+import random
+import swarm { Block, Download, Layout, Options, Peer }
+
+// What a troublemaker does with a request. Most make it willing again in the same batch of reports.
+type Trick =
+  | deliver
+  | lie
+  | lie_and_rest    // It then pauses for one round.
+  | lie_and_retire  // It then pauses for good.
+  | refuse_and_offer
+  | refuse_and_unpause
+  | pause_and_unpause
+  | leave_and_return
+  | leave_and_send_a_friend  // A peer that has never been seen takes its place.
+  | stay_silent
+  | stay_silent_and_reconnect
+
+// What the honest peer does with its requests in one round.
+type Manner = delivers | dawdles | times_out
+
+// It plays its tricks in order, over and over. A friend takes its place if it's distrusted.
+data Troublemaker { peer: Peer, tricks: List<Trick>, played: Size = 0, is_resting: Bool = false }
+
+const honest = Peer(0)
+
+// The real file is all zeros. The honest peer has its first pieces, and the others offer them all.
+type Siege {
+  download: Download,
+  honest_pieces: List<Int>,
+  troublemakers: List<Troublemaker> = [],
+  last_peer: Int = 0,
+  requests: Set<(Peer, Block)> = Set(),
+  file: List<u8>,
+}
+
+fn Siege.new(layout: Layout, honest_count: Int, seed: Int, options: Options) -> Siege {
+  Siege {
+    download: Download.new(layout, seed, options),
+    honest_pieces: List.filled_by(honest_count, piece => piece),
+    file: List.filled(layout.file_size, 9),
+  }
+}
+
+fn Siege.new_peer(edit self) -> Peer {
+  @last_peer += 1
+  @download.offered_all(Peer(@last_peer))
+  Peer(@last_peer)
+}
+
+fn Siege.add_troublemaker(edit self, tricks: [Trick]) {
+  peer = @new_peer()
+  @troublemakers.push(Troublemaker { peer, tricks })
+}
+
+fn Siege.bytes_of(self, piece: Int) -> [u8] {
+  @file[@download.layout.start_of(piece)..][..@download.layout.size_of(piece)]
+}
+
+fn Siege.act(edit self) {
+  while @download.next_action() is some(action) {
+    match action {
+      :request(peer, block) => expect @requests.add((peer, block))
+      :cancel(peer, block) => @requests.swap_remove((peer, block))
+      :check(piece) => {
+        bytes = copy @bytes_of(piece)
+        @download.checked(piece, bytes, passed: bytes.all(byte => byte == 0))
+      }
+      :distrust(peer) => {
+        expect peer != honest
+        if @troublemakers.find_where(one => one.peer == peer) is some(at) {
+          @troublemakers[at].peer = @new_peer()
+        }
+      }
+    }
+  }
+}
+
+fn Siege.send(edit self, peer: Peer, block: Block, byte: u8) {
+  if @download.received(peer, block) {
+    @file[@download.layout.start_of(block.piece) + block.offset] = byte
+  }
+}
+
+fn Siege.pause(edit self, peer: Peer) {
+  @download.paused(peer)
+  @requests.retain(((other, _)) => other != peer)
+}
+
+fn Siege.leave(edit self, peer: Peer) {
+  @download.left(peer)
+  @requests.retain(((other, _)) => other != peer)
+}
+
+fn Siege.play_trick(edit self, at: Size, block: Block) {
+  Troublemaker { peer, tricks, played, .. } = copy @troublemakers[at]
+  @troublemakers[at].played += 1
+  match tricks[played % tricks.size] {
+    :deliver => @send(peer, block, 0)
+    :lie => @send(peer, block, 1)
+    :lie_and_rest => {
+      @send(peer, block, 1)
+      @pause(peer)
+      @troublemakers[at].is_resting = true
+    }
+    :lie_and_retire => {
+      @send(peer, block, 1)
+      @pause(peer)
+    }
+    :refuse_and_offer => {
+      @download.refused(peer, block)
+      @download.offered(peer, [block.piece])
+    }
+    :refuse_and_unpause => {
+      @download.refused(peer, block)
+      @download.unpaused(peer)
+    }
+    :pause_and_unpause => {
+      @pause(peer)
+      @download.unpaused(peer)
+    }
+    :leave_and_return => {
+      @leave(peer)
+      @download.offered_all(peer)
+    }
+    :leave_and_send_a_friend => {
+      @leave(peer)
+      @troublemakers[at].peer = @new_peer()
+    }
+    :stay_silent => @download.timed_out(peer, block)
+    :stay_silent_and_reconnect => {
+      @download.timed_out(peer, block)
+      @leave(peer)
+      @download.offered_all(peer)
+    }
+  }
+}
+
+// Takes every action, and then reports on the requests in one batch.
+fn Siege.play_round(edit self, manner: Manner) {
+  @act()
+  for edit one in @troublemakers {
+    if replace(edit one.is_resting, false) { @download.unpaused(one.peer) }
+  }
+
+  for (peer, block) in @requests.keys() {
+    if peer == honest and manner is :dawdles { continue }
+    if not @requests.swap_remove((peer, block)) { continue }
+    if @troublemakers.find_where(one => one.peer == peer) is some(at) {
+      @play_trick(at, block)
+    } else if manner is :times_out {
+      @download.timed_out(peer, block)
+    } else {
+      @send(peer, block, 0)
+    }
+  }
+}
+
+// The honest peer lets its requests time out for the first few rounds, and then delivers in one
+// round out of every `pace`.
+fn Siege.expect_to_finish(edit self, late_rounds: Int, pace: Int) {
+  for _ in 0..late_rounds { @play_round(:times_out) }
+
+  for round in 1..=200 {
+    if @honest_pieces.all(piece => @download.is_complete(piece)) { break }
+    @play_round(if round % pace == 0 { :delivers } else { :dawdles })
+  }
+
+  for piece in @honest_pieces {
+    expect @download.is_complete(piece) and @bytes_of(piece).all(byte => byte == 0)
+  }
+}
+
+test "no one trick keeps an honest peer from finishing a piece" {
+  // A second piece, which the honest peer lacks, lets a troublemaker look busy.
+  layout = Layout.new(each(2, 4), 2, 1)
+  var siege = Siege.new(layout, 1, 0, Options { queue_size: 1, endgame_blocks: each(0, 32) })
+  trick = each(Trick.all)
+  tricks: List<Trick> = if each(false, true) { [:lie, trick] } else { [trick] }
+  count = each(1..=3)
+  honest_at = each(0, count)
+  for at in 0..=count {
+    if at == honest_at {
+      siege.download.offered(honest, [0])
+    } else {
+      siege.add_troublemaker(tricks)
+    }
+  }
+
+  siege.expect_to_finish(late_rounds: each(0, 1, 5), pace: each(1, 3))
+}
+
+test "no mix of tricks keeps an honest peer from finishing its pieces" {
+  seed = each(0..2000)
+  var rng = random.new(seed)
+  layout = Layout.new(rng.between(1, 10), rng.between(1, 4), 1)
+  var siege = Siege.new(layout, rng.between(1, layout.piece_count()), seed, Options {
+    queue_size: rng.between(1, 3),
+    endgame_blocks: rng.between(0, 4),
+    endgame_copies: rng.between(1, 3),
+  })
+
+  count = rng.between(1, 4)
+  honest_at = rng.between(0, count)
+  for at in 0..=count {
+    if at == honest_at {
+      siege.download.offered(honest, siege.honest_pieces)
+    } else {
+      tricks = List.filled_by(rng.between(1, 3), _ => Trick.all[rng.below(Trick.all.size)])
+      siege.add_troublemaker(tricks)
+    }
+
+    if rng.chance(0.3) { siege.play_round(Manner.all[rng.below(Manner.all.size)]) }
+  }
+
+  siege.expect_to_finish(late_rounds: rng.between(0, 4), pace: rng.between(1, 3))
+}
