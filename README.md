@@ -69,7 +69,7 @@ A 64 GiB file with 200 peers takes about 40 MB, and under a microsecond of decid
 
 ## What's proved
 - **Complete pieces.** A new download has none. A piece becomes complete exactly when `checked` accepts your report that it passed, and it stays complete. `checked` accepts a report exactly when the piece has all its blocks and the bytes are of its size. What a resumed download starts with is only tested.
-- **Offers.** A peer only counts as having offered a piece if you reported that. That a request is for such a piece is checked on every call, with a panic if it isn't.
+- **Offers.** A peer is only asked for a piece that you reported it offering since it last left, and never while it's paused or distrusted.
 - **Blame.** A peer becomes distrusted exactly when it supplied every block of a piece that fails, or a piece passes and the SHA-256 kept of that peer's block differs from the verified block's. A digest is only kept from the bytes that you checked, under the name of the peer that the block was received from. `:distrust` names no other peer. That every liar's block gets a digest, and that you're told of each distrusted peer, are only tested.
 
 ## What's only tested

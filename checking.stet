@@ -62,14 +62,15 @@ fn Download.distrust(edit self, peer: Peer) {
     @distrusted.has(other) == ((old @distrusted).has(other) or other == peer)
   }
 
-  if not @distrusted.add(peer) { return }
+  if @distrusted.has(peer) { return }
 
-  @to_distrust.add(peer)
   if @sources.get(peer) is some(source) {
     for block in source.requests { @to_cancel.add((peer, block)) }
   }
 
   @remove_source(peer)
+  @distrusted.add(peer)
+  @to_distrust.add(peer)
   @discard_blocks_from(peer)
 }
 

@@ -5,6 +5,8 @@ part of swarm
 // The peer that has waited longest goes first. That spreads a few blocks over all who have them,
 // and a peer that gives a block back can't take it again ahead of the others, even by reconnecting.
 fn Download.next_request(edit self) -> (Peer, Block)? {
+  claim if result is some((peer, block)) { (old self).is_willing(peer, block.piece) }
+
   // Each pass either returns, or puts one peer to sleep.
   for _ in 0..@awake.size {
     peer = (try @awake.pop_first()).value
@@ -16,6 +18,8 @@ fn Download.next_request(edit self) -> (Peer, Block)? {
 
 // Returns a piece, and the index of one of its blocks.
 fn Download.choose(edit self, peer: Peer) -> (Size, Size)? {
+  claim if result is some((piece, _)) { @is_willing(peer, piece) }
+
   if not @sources[peer].has_room() { return none }
 
   if @best_partial(peer) is some(piece) {
@@ -29,6 +33,8 @@ fn Download.choose(edit self, peer: Peer) -> (Size, Size)? {
 // Of the started pieces that a peer can help with, this prefers the rarest, and then the one that's
 // closest to being finished.
 fn Download.best_partial(self, peer: Peer) -> Size? {
+  claim if result is some(piece) { @is_willing(peer, piece) }
+
   source = @sources[peer]
   var best: Size? = none
   for piece in @unfilled {
@@ -43,6 +49,8 @@ fn Download.best_partial(self, peer: Peer) -> Size? {
 // Returns the block that the fewest other peers are being asked for. A piece that has failed is
 // left out, since duplicates would mix its suppliers.
 fn Download.best_duplicate(self, peer: Peer) -> (Size, Size)? {
+  claim if result is some((piece, _)) { @is_willing(peer, piece) }
+
   source = @sources[peer]
   var best: (Size, Size)? = none, fewest: Int = @options.endgame_copies
   for piece, attempt in @started {
@@ -91,9 +99,6 @@ fn Download.urgency(self, piece: Size) -> (Size, Size) {
 }
 
 fn Download.assign(edit self, peer: Peer, piece: Size, index: Size) -> Block {
-  // Every request passes through here, so this holds however the choice was made.
-  require @sources[peer].can_serve(piece)
-
   now = next_stamp(edit @last_stamp)
   @rarity.mark_started(piece)
   block_count = @layout.blocks_in(piece)

@@ -39,6 +39,8 @@ pub fn Rarity.mark_unstarted(edit self, piece: Size) {
 // Returns one of the rarest unstarted pieces among a peer's offers. Ties are broken at random, so
 // that downloaders who see the same offers end up with different pieces to trade.
 pub fn Rarity.rarest(edit self, offers: BitSet) -> Size? {
+  claim if result is some(piece) { offers.has(piece) }
+
   if not offers.has_any(@unstarted) { return none }
 
   start = @rng.below(@counts.size)
@@ -71,10 +73,14 @@ fn Rarity.leave_level(edit self, piece: Size) {
 
 // Returns the first number from `start` on that's in both sets, going around to 0 if need be.
 fn first_shared(a: BitSet, b: BitSet, start: Size) -> Size? {
+  claim if result is some(n) { a.has(n) and b.has(n) }
+
   first_shared_from(a.key(), b.key(), start) else first_shared_from(a.key(), b.key(), 0)
 }
 
 fn first_shared_from(a: [u64], b: [u64], start: Size) -> Size? {
+  claim if result is some(n) { has_number(a, n) and has_number(b, n) }
+
   var mask = u64.max_value() <<% (start % 64)
 
   // A set has no numbers past its last word.
@@ -85,4 +91,8 @@ fn first_shared_from(a: [u64], b: [u64], start: Size) -> Size? {
   }
 
   none
+}
+
+spec fn has_number(words: [u64], n: Int) -> Bool {
+  0 <= n and n >> 6 < words.size and ((words[n >> 6] >> (n & 63)) & 1) == 1
 }

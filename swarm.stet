@@ -84,6 +84,8 @@ pub type Download {
   to_distrust: Set<Peer> = Set(),
   to_check: Set<Size> = Set(),
 }
+  claim every peer in @distrusted { not @sources.has(peer) }
+
   // Only a check changes which pieces are complete.
   claim every pub method except [checked] {
     identical(@complete, old @complete) and @complete_count == old @complete_count
@@ -145,7 +147,11 @@ pub fn Download.is_distrusted(self, peer: Peer) -> Bool { @distrusted.has(peer) 
 // Returns the next thing to do, or none if there's nothing until the next report. A request counts
 // as sent once it's returned.
 pub fn Download.next_action(edit self) -> Action? {
-  claim if result is some(:request(peer, block)) { (old self).has_offered(peer, block.piece) }
+  claim if result is some(:request(peer, block)) {
+    (old self).has_offered(peer, block.piece) and (old self).is_willing(peer, block.piece)
+  }
+
+  claim if result is some(:request(peer, _)) { not @is_distrusted(peer) }
   claim if result is some(:distrust(peer)) and (old self).only_names_the_distrusted() {
     @is_distrusted(peer)
   }
@@ -261,6 +267,8 @@ pub fn Download.timed_out(edit self, peer: Peer, block: Block) {
 // Reports that a peer refuses everything for now, as when BitTorrent chokes. Its requests end, with
 // no cancellations.
 pub fn Download.paused(edit self, peer: Peer) {
+  claim every piece: Int { not @is_willing(peer, piece) }
+
   // This is a setback even with no requests, or a paused peer could keep a failed piece.
   now = next_stamp(edit @last_stamp)
   edit source = @join(peer) else return
@@ -280,6 +288,8 @@ pub fn Download.unpaused(edit self, peer: Peer) {
 // Reports that a peer has gone. Its requests end, with no cancellations, and its offers are
 // forgotten. The blocks that it supplied are kept.
 pub fn Download.left(edit self, peer: Peer) {
+  claim every piece: Int { not @has_offered(peer, piece) }
+
   @remove_source(peer)
   @to_cancel.retain(((other, _)) => other != peer)
 }
@@ -345,6 +355,7 @@ fn Download.cancel_duplicates(edit self, block: Block) {
 }
 
 fn Download.remove_source(edit self, peer: Peer) {
+  claim not @sources.has(peer)
   claim @has_no_new_offers(old self) and @has_no_new_suppliers(old self)
 
   if not @sources.has(peer) { return }

@@ -7,6 +7,11 @@ pub spec fn Download.has_offered(self, peer: Peer, piece: Int) -> Bool {
   @sources.get(peer) is some(source) and (source.offers.has(piece) or source.refused.has(piece))
 }
 
+// Whether a peer has offered a piece, and hasn't paused or refused it since it was last willing.
+pub spec fn Download.is_willing(self, peer: Peer, piece: Int) -> Bool {
+  @sources.get(peer) is some(source) and source.offers.has(piece) and not source.is_paused
+}
+
 pub spec fn Download.has_no_new_offers(self, before: Download) -> Bool {
   every peer: Peer {
     every piece: Int {
