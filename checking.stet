@@ -3,6 +3,7 @@
 part of swarm
 
 fn Download.accept(edit self, piece: Size, bytes: [u8]) {
+  proved require @started.has(piece)
   claim @has_no_new_offers(old self) and @has_no_new_suppliers(old self)
   claim if (old self).only_names_the_distrusted() { @only_names_the_distrusted() }
   claim every other: Int {
@@ -16,8 +17,7 @@ fn Download.accept(edit self, piece: Size, bytes: [u8]) {
   }
 
   @started.swap_remove(piece)
-  @complete.add(piece)
-  @complete_count += 1
+  @mark_complete(piece)
 
   exhibits = @evidence.swap_remove(piece) else return
   liars = blame.contradicted(exhibits, bytes)
@@ -30,6 +30,15 @@ fn Download.accept(edit self, piece: Size, bytes: [u8]) {
 
     @distrust(peer)
   }
+}
+
+fn Download.mark_complete(edit self, piece: Size) {
+  proved require @layout.has_piece(piece) and not @complete.has(piece)
+  proved require not @started.has(piece) and not @rarity.is_unstarted(piece)
+
+  @complete.add(piece)
+  @complete_count += 1
+  proof count_grows(old @complete, @complete, piece, @layout.piece_count())
 }
 
 fn Download.reject(edit self, piece: Size, bytes: [u8]) {

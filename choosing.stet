@@ -19,6 +19,7 @@ fn Download.next_request(edit self) -> (Peer, Block)? {
 // Returns a piece, and the index of one of its blocks.
 fn Download.choose(edit self, peer: Peer) -> (Size, Size)? {
   claim if result is some((piece, _)) { @is_willing(peer, piece) }
+  claim if result is some((piece, _)) { @started.has(piece) or @rarity.is_unstarted(piece) }
 
   if not @sources[peer].has_room() { return none }
 
@@ -49,7 +50,7 @@ fn Download.best_partial(self, peer: Peer) -> Size? {
 // Returns the block that the fewest other peers are being asked for. A piece that has failed is
 // left out, since duplicates would mix its suppliers.
 fn Download.best_duplicate(self, peer: Peer) -> (Size, Size)? {
-  claim if result is some((piece, _)) { @is_willing(peer, piece) }
+  claim if result is some((piece, _)) { @is_willing(peer, piece) and @started.has(piece) }
 
   source = @sources[peer]
   var best: (Size, Size)? = none, fewest: Int = @options.endgame_copies
@@ -99,6 +100,8 @@ fn Download.urgency(self, piece: Size) -> (Size, Size) {
 }
 
 fn Download.assign(edit self, peer: Peer, piece: Size, index: Size) -> Block {
+  proved require @started.has(piece) or @rarity.is_unstarted(piece)
+
   now = next_stamp(edit @last_stamp)
   @rarity.mark_started(piece)
   block_count = @layout.blocks_in(piece)

@@ -34,7 +34,12 @@ pub fn Layout.new(file_size: Int, piece_size: Int, block_size: Int = 16_384) -> 
   }
 }
 
-pub fn Layout.piece_count(self) -> Size { @file_size.ceil_div(@piece_size) }
+pub fn Layout.piece_count(self) -> Size {
+  // The pieces reach the end of the file, and none is empty.
+  claim (result - 1) * @piece_size < @file_size <= result * @piece_size
+
+  @file_size.ceil_div(@piece_size)
+}
 
 pub fn Layout.has_piece(self, piece: Int) -> Bool { 0 <= piece < @piece_count() }
 

@@ -9,9 +9,18 @@ type Level { pieces: BitSet = BitSet.new(), size: Size = 0 }
 // `levels[n]` has the unstarted pieces that n peers offer. So a count changes in constant time, and
 // a search compares a level with a peer's offers 64 pieces at a time.
 pub type Rarity { counts: List<Size>, levels: List<Level>, unstarted: BitSet, rng: random.Rng }
+  claim every count, level in @levels {
+    every piece: Int {
+      if level.pieces.has(piece) { @unstarted.has(piece) and @counts.get(piece) == count }
+    }
+  }
+
+pub spec fn Rarity.is_unstarted(self, piece: Int) -> Bool { @unstarted.has(piece) }
 
 // At first no piece is offered, and none is started.
 pub fn Rarity.new(piece_count: Size, seed: Int) -> Rarity {
+  claim every piece: Int { result.is_unstarted(piece) == (0 <= piece < piece_count) }
+
   every_piece = BitSet.new().complement(piece_count)
   Rarity {
     counts: List.filled(piece_count, 0),
@@ -29,17 +38,27 @@ pub fn Rarity.remove_offer(edit self, piece: Size) { @set_count(piece, @counts[p
 
 // Leaves a piece out of searches. Its offers are still counted.
 pub fn Rarity.mark_started(edit self, piece: Size) {
-  if @unstarted.remove(piece) { @leave_level(piece) }
+  claim every other: Int {
+    @is_unstarted(other) == ((old self).is_unstarted(other) and other != piece)
+  }
+
+  if not @unstarted.has(piece) { return }
+  @leave_level(piece)
+  @unstarted.remove(piece)
 }
 
 pub fn Rarity.mark_unstarted(edit self, piece: Size) {
+  claim every other: Int {
+    @is_unstarted(other) == ((old self).is_unstarted(other) or other == piece)
+  }
+
   if @unstarted.add(piece) { @enter_level(piece) }
 }
 
 // Returns one of the rarest unstarted pieces among a peer's offers. Ties are broken at random, so
 // that downloaders who see the same offers end up with different pieces to trade.
 pub fn Rarity.rarest(edit self, offers: BitSet) -> Size? {
-  claim if result is some(piece) { offers.has(piece) }
+  claim if result is some(piece) { offers.has(piece) and @is_unstarted(piece) }
 
   if not offers.has_any(@unstarted) { return none }
 
@@ -59,6 +78,8 @@ fn Rarity.set_count(edit self, piece: Size, count: Size) {
 }
 
 fn Rarity.enter_level(edit self, piece: Size) {
+  proved require @is_unstarted(piece)
+
   count = @counts[piece]
   if count >= @levels.size { @levels.grow_to(count + 1, Level {}) }
   @levels[count].pieces.add(piece)
@@ -66,6 +87,8 @@ fn Rarity.enter_level(edit self, piece: Size) {
 }
 
 fn Rarity.leave_level(edit self, piece: Size) {
+  claim every level in @levels { not level.pieces.has(piece) }
+
   edit level = @levels[@counts[piece]]
   level.pieces.remove(piece)
   level.size -= 1

@@ -10,6 +10,12 @@ import ./layout { Layout }
 // What a download has stored. The partial pieces include those that are waiting for their check.
 pub data Progress { complete: BitSet, partial: Map<Size, BitSet> }
 
+pub spec fn Progress.fits(self, layout: Layout) -> Bool {
+  (every piece: Int {
+    if @complete.has(piece) { layout.has_piece(piece) }
+  }) and every piece, _ in @partial { layout.has_piece(piece) and not @complete.has(piece) }
+}
+
 pub type ResumeError = damaged | other_file
 
 ResumeError is Shown {
@@ -40,6 +46,8 @@ pub fn encode(progress: Progress, layout: Layout, file_id: [u8]) -> List<u8> {
 }
 
 pub fn decode(sealed: [u8], layout: Layout, file_id: [u8]) -> Progress fails ResumeError {
+  claim if succeeds { result.fits(layout) }
+
   record = unseal(sealed) else fail :damaged
   if record.fingerprint != fingerprint(layout, file_id) { fail :other_file }
 
@@ -85,6 +93,12 @@ fn to_bitmap(set: BitSet) -> List<u8> {
 
 // Returns none if the bitmap has a number that isn't below `count`.
 fn from_bitmap(bitmap: [u8], count: Size) -> BitSet? {
+  claim if result is some(set) {
+    every n: Int {
+      if set.has(n) { 0 <= n < count }
+    }
+  }
+
   var set = BitSet.new()
   for n in 0..bitmap.size * 8 {
     if ((bitmap[n / 8] >> (n % 8)) & 1) == 0 { continue }

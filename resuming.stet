@@ -14,12 +14,19 @@ fn Download.progress(self) -> Progress {
 
 // This is only for a new download.
 fn Download.restore(edit self, progress: Progress) {
+  proved require progress.fits(@layout)
+  proved require @started.is_empty() and every piece: Int { not @complete.has(piece) }
+  claim every piece: Int { @complete.has(piece) == progress.complete.has(piece) }
   claim if (old self).knows_no_peers() { @knows_no_peers() }
 
-  @complete = progress.complete
-  @complete_count = progress.complete.count()
-  for piece in progress.complete.iter() {
+  pieces = progress.complete.list()
+  for at, piece in pieces {
+    invariant every other: Int {
+      @complete.has(other) == any done in pieces[..at] { done == other }
+    }
+
     @rarity.mark_started(piece)
+    @mark_complete(piece)
     @missing_blocks -= @layout.blocks_in(piece)
   }
 

@@ -84,6 +84,20 @@ pub type Download {
   to_distrust: Set<Peer> = Set(),
   to_check: Set<Size> = Set(),
 }
+  // No piece is in two of those states, and the file has each one.
+  claim every piece: Int {
+    if @complete.has(piece) { @layout.has_piece(piece) }
+  }
+  claim every piece, _ in @started { @layout.has_piece(piece) and not @complete.has(piece) }
+  claim every piece: Size {
+    if @rarity.is_unstarted(piece) {
+      @layout.has_piece(piece) and not @complete.has(piece) and not @started.has(piece)
+    }
+  }
+
+  // `complete_count` is how many of the file's pieces are complete.
+  claim @complete_count == count_below(@complete, @layout.piece_count())
+
   claim every peer in @distrusted { not @sources.has(peer) }
 
   // Only a check changes which pieces are complete.
@@ -140,7 +154,11 @@ pub fn Download.resume_record(self, file_id: [u8]) -> List<u8> {
 
 pub fn Download.is_complete(self, piece: Int) -> Bool { @complete.has(piece) }
 
-pub fn Download.is_done(self) -> Bool { @complete_count == @layout.piece_count() }
+pub fn Download.is_done(self) -> Bool {
+  claim result == every piece in 0..@layout.piece_count() { @is_complete(piece) }
+
+  @complete_count == @layout.piece_count()
+}
 
 pub fn Download.is_distrusted(self, peer: Peer) -> Bool { @distrusted.has(peer) }
 

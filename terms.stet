@@ -2,6 +2,21 @@
 
 part of swarm
 
+pub spec fn count_below(set: BitSet, limit: Int) -> Int {
+  claim 0 <= result <= max(limit, 0)
+  claim (result == max(limit, 0)) == every n in 0..limit { set.has(n) }
+  claim (result == 0) == every n in 0..limit { not set.has(n) }
+
+  if limit <= 0 { 0 } else { count_below(set, limit - 1) + Int(set.has(limit - 1)) }
+}
+
+proof fn count_grows(before: BitSet, after: BitSet, added: Size, limit: Int) {
+  require not before.has(added), every n: Int { after.has(n) == (before.has(n) or n == added) }
+  claim count_below(after, limit) == count_below(before, limit) + Int(added < limit)
+
+  if limit > 0 { count_grows(before, after, added, limit - 1) }
+}
+
 // A refusal doesn't undo the offer, but leaving does.
 pub spec fn Download.has_offered(self, peer: Peer, piece: Int) -> Bool {
   @sources.get(peer) is some(source) and (source.offers.has(piece) or source.refused.has(piece))
