@@ -12,11 +12,16 @@ pub type Attempt {
   pub readonly missing_count: Size,
   pub readonly has_failed: Bool = false,
   pub readonly last_asked: (Peer, Stamp)? = none,
-  unasked: BitSet,  // These are the blocks whose slot is `:missing(0)`.
+  unasked: BitSet,
 }
+  claim every index: Int {
+    @unasked.has(index) == (@slots.get(index) is some(:missing(0)))
+  }
   claim @missing_count == @slots.count(slot => slot is :missing(_))
 
 pub fn Attempt.new(block_count: Size) -> Attempt {
+  claim result.slots.size == block_count and every slot in result.slots { slot == :missing(0) }
+
   Attempt {
     slots: List.filled(block_count, Slot.missing(0)),
     missing_count: block_count,
@@ -25,6 +30,7 @@ pub fn Attempt.new(block_count: Size) -> Attempt {
 }
 
 pub fn Attempt.resume(block_count: Size, stored: BitSet) -> Attempt {
+  claim result.slots.size == block_count
   claim every slot in result.slots { slot is not :supplied(_) }
 
   var attempt = Attempt.new(block_count)
@@ -45,22 +51,37 @@ pub fn Attempt.stored(self) -> BitSet {
 pub fn Attempt.is_full(self) -> Bool { @missing_count == 0 }
 
 // Returns true if no block has arrived or is on its way.
-pub fn Attempt.is_untouched(self) -> Bool { @unasked.count() == @slots.size }
+pub fn Attempt.is_untouched(self) -> Bool { @slots.all(slot => slot is :missing(0)) }
 
 // Returns the first missing block that nobody is being asked for.
 pub fn Attempt.first_unasked(self) -> Size? { @unasked.first_from(0) }
 
 pub fn Attempt.ask(edit self, index: Size, peer: Peer, now: Stamp) {
+  proved require @is_missing(index)
+
   @set(index, :missing(@asked_count(index) + 1))
   @last_asked = (peer, now)
 }
 
-pub fn Attempt.unask(edit self, index: Size) { @set(index, :missing(@asked_count(index) - 1)) }
+pub fn Attempt.unask(edit self, index: Size) {
+  proved require @copies_of(index) > 0
 
-pub fn Attempt.supply(edit self, index: Size, peer: Peer) { @set(index, :supplied(peer)) }
+  @set(index, :missing(@asked_count(index) - 1))
+}
+
+pub fn Attempt.supply(edit self, index: Size, peer: Peer) {
+  proved require @is_missing(index)
+
+  @set(index, :supplied(peer))
+}
 
 // Forgets the blocks that a peer supplied, and returns how many there were.
 pub fn Attempt.discard_from(edit self, peer: Peer) -> Size {
+  claim @slots.size == old @slots.size
+  claim every index, slot in old @slots {
+    @slots[index] == if slot == :supplied(peer) { :missing(0) } else { slot }
+  }
+
   before = @missing_count
   for index in 0..@slots.size {
     if @slots[index] == :supplied(peer) { @set(index, :missing(0)) }
@@ -71,13 +92,15 @@ pub fn Attempt.discard_from(edit self, peer: Peer) -> Size {
 
 // Forgets every block after a failed check, so that the piece is fetched again.
 pub fn Attempt.retry(edit self) {
-  claim every slot in @slots { slot == :missing(0) }
+  claim @slots.size == old @slots.size and every slot in @slots { slot == :missing(0) }
 
   @has_failed = true
   for index in 0..@slots.size { @set(index, :missing(0)) }
 }
 
 pub fn Attempt.asked_count(self, index: Size) -> Size {
+  proved require @is_missing(index)
+
   :missing(count) = @slots[index] else panic("only a missing block is requested")
   count
 }
@@ -88,6 +111,8 @@ fn Attempt.set(edit self, index: Size, slot: Slot) {
   if slot is :missing(0) { @unasked.add(index) } else { @unasked.remove(index) }
 }
 
-pub spec fn Attempt.has_supplier(self, index: Size, peer: Peer) -> Bool {
-  index < @slots.size and @slots[index] == :supplied(peer)
+pub spec fn Attempt.is_missing(self, index: Int) -> Bool { @slots.get(index) is some(:missing(_)) }
+
+pub spec fn Attempt.copies_of(self, index: Int) -> Int {
+  if @slots.get(index) is some(:missing(copies)) { copies } else { 0 }
 }

@@ -3,7 +3,8 @@
 part of swarm
 
 fn Download.accept(edit self, piece: Size, bytes: [u8]) {
-  proved require @started.has(piece)
+  proved require @has_every_block(piece) and not @to_check.has(piece)
+  claim @keeps_other_full_pieces(old self, piece)
   claim @has_no_new_offers(old self) and @has_no_new_suppliers(old self)
   claim if (old self).only_names_the_distrusted() { @only_names_the_distrusted() }
   claim every other: Int {
@@ -23,6 +24,7 @@ fn Download.accept(edit self, piece: Size, bytes: [u8]) {
   liars = blame.contradicted(exhibits, bytes)
   for at, peer in liars {
     invariant @has_no_new_offers(old self) and @has_no_new_suppliers(old self)
+    invariant @keeps_other_full_pieces(old self, piece)
     invariant if (old self).only_names_the_distrusted() { @only_names_the_distrusted() }
     invariant every other: Peer {
       @distrusted.has(other) == ((old @distrusted).has(other) or liars[..at].has(other))
@@ -42,6 +44,8 @@ fn Download.mark_complete(edit self, piece: Size) {
 }
 
 fn Download.reject(edit self, piece: Size, bytes: [u8]) {
+  proved require @has_every_block(piece) and not @to_check.has(piece)
+  claim @keeps_other_full_pieces(old self, piece)
   claim @has_no_new_offers(old self) and @has_no_new_suppliers(old self)
   claim if (old self).only_names_the_distrusted() { @only_names_the_distrusted() }
   claim @has_fair_evidence(old self, piece, bytes)
@@ -57,6 +61,14 @@ fn Download.reject(edit self, piece: Size, bytes: [u8]) {
     @evidence.get_or_insert(piece, []).append(blame.exhibits_of(@layout, piece, slots, bytes))
   }
 
+  @fetch_again(piece)
+}
+
+fn Download.fetch_again(edit self, piece: Size) {
+  proved require @has_every_block(piece) and not @to_check.has(piece)
+  claim @keeps_other_full_pieces(old self, piece)
+  claim @has_no_new_suppliers(old self)
+
   @started[piece].retry()
   @missing_blocks += @layout.blocks_in(piece)
   @refile(piece)
@@ -64,6 +76,7 @@ fn Download.reject(edit self, piece: Size, bytes: [u8]) {
 }
 
 fn Download.distrust(edit self, peer: Peer) {
+  claim @keeps_full_pieces(old self)
   claim @has_no_new_offers(old self) and @has_no_new_suppliers(old self)
   claim if (old self).only_names_the_distrusted() { @only_names_the_distrusted() }
 
@@ -86,17 +99,25 @@ fn Download.distrust(edit self, peer: Peer) {
 // A liar's other blocks would probably spoil their pieces too. A full piece is left alone, since
 // the caller may be checking it.
 fn Download.discard_blocks_from(edit self, peer: Peer) {
-  claim @has_no_new_suppliers(old self)
+  claim @has_no_new_suppliers(old self) and @keeps_full_pieces(old self)
 
   for piece in @started.keys() {
-    if @started[piece].is_full() { continue }
-    discarded = @started[piece].discard_from(peer)
-    if discarded == 0 { continue }
+    invariant @has_no_new_suppliers(old self) and @keeps_full_pieces(old self)
 
-    @missing_blocks += discarded
-    @refile(piece)
-    @unstart_if_untouched(piece)
+    if not @started[piece].is_full() { @discard_in_piece(peer, piece) }
   }
 
   @wake_all()
+}
+
+fn Download.discard_in_piece(edit self, peer: Peer, piece: Size) {
+  proved require not @has_every_block(piece)
+  claim @has_no_new_suppliers(old self) and @keeps_full_pieces(old self)
+
+  discarded = @started[piece].discard_from(peer)
+  if discarded == 0 { return }
+
+  @missing_blocks += discarded
+  @refile(piece)
+  @unstart_if_untouched(piece)
 }

@@ -5,7 +5,11 @@ part of swarm
 // The peer that has waited longest goes first. That spreads a few blocks over all who have them,
 // and a peer that gives a block back can't take it again ahead of the others, even by reconnecting.
 fn Download.next_request(edit self) -> (Peer, Block)? {
-  claim if result is some((peer, block)) { (old self).is_willing(peer, block.piece) }
+  claim if result is some((peer, block)) {
+    (old self).is_willing(peer, block.piece) and @is_missing(block)
+  }
+
+  claim @has_no_new_offers(old self) and @has_same_blocks(old self) and @keeps_full_pieces(old self)
 
   // Each pass either returns, or puts one peer to sleep.
   for _ in 0..@awake.size {
@@ -19,7 +23,7 @@ fn Download.next_request(edit self) -> (Peer, Block)? {
 // Returns a piece, and the index of one of its blocks.
 fn Download.choose(edit self, peer: Peer) -> (Size, Size)? {
   claim if result is some((piece, _)) { @is_willing(peer, piece) }
-  claim if result is some((piece, _)) { @started.has(piece) or @rarity.is_unstarted(piece) }
+  claim if result is some((piece, index)) { @is_wanted(piece, index) }
 
   if not @sources[peer].has_room() { return none }
 
@@ -50,7 +54,7 @@ fn Download.best_partial(self, peer: Peer) -> Size? {
 // Returns the block that the fewest other peers are being asked for. A piece that has failed is
 // left out, since duplicates would mix its suppliers.
 fn Download.best_duplicate(self, peer: Peer) -> (Size, Size)? {
-  claim if result is some((piece, _)) { @is_willing(peer, piece) and @started.has(piece) }
+  claim if result is some((piece, index)) { @is_willing(peer, piece) and @is_wanted(piece, index) }
 
   source = @sources[peer]
   var best: (Size, Size)? = none, fewest: Int = @options.endgame_copies
@@ -100,7 +104,9 @@ fn Download.urgency(self, piece: Size) -> (Size, Size) {
 }
 
 fn Download.assign(edit self, peer: Peer, piece: Size, index: Size) -> Block {
-  proved require @started.has(piece) or @rarity.is_unstarted(piece)
+  proved require @is_wanted(piece, index)
+  claim result.piece == piece and @is_missing(result)
+  claim @has_no_new_offers(old self) and @has_same_blocks(old self) and @keeps_full_pieces(old self)
 
   now = next_stamp(edit @last_stamp)
   @rarity.mark_started(piece)

@@ -65,6 +65,7 @@ pub fn Layout.blocks_in(self, piece: Int) -> Size {
 // Returns one of a piece's blocks, counting from 0.
 pub fn Layout.block(self, piece: Int, index: Int) -> Block {
   require @has_piece(piece), 0 <= index < @blocks_in(piece)
+  claim @has_block(result) and result.piece == piece and @index_of(result) == index
 
   offset = index * @block_size
   Block { piece, offset, size: min(@block_size, @size_of(piece) - offset) }
@@ -75,4 +76,37 @@ pub fn Layout.block_count(self) -> Size {
   whole_pieces = @file_size / @piece_size
   rest = @file_size % @piece_size
   whole_pieces * @piece_size.ceil_div(@block_size) + rest.ceil_div(@block_size)
+}
+
+// Whether a block is exactly one of those that the file is cut into.
+pub spec fn Layout.has_block(self, block: Block) -> Bool {
+  @has_piece(block.piece)
+    and 0 <= block.offset < @size_of(block.piece)
+    and block.offset == @index_of(block) * @block_size
+    and block.size == min(@block_size, @size_of(block.piece) - block.offset)
+}
+
+pub spec fn Layout.index_of(self, block: Block) -> Int { block.offset / @block_size }
+
+// Storing a block can't touch another block's bytes, or any outside its own piece.
+pub proof fn blocks_are_apart(layout: Layout, a: Block, b: Block) {
+  require layout.has_block(a), layout.has_block(b)
+
+  spec a_start = layout.start_of(a.piece) + a.offset
+  spec b_start = layout.start_of(b.piece) + b.offset
+  claim a.offset >= 0 and a.size >= 1 and a.offset + a.size <= layout.size_of(a.piece)
+  claim a_start + a.size <= layout.file_size
+  claim a == b or a_start + a.size <= b_start or b_start + b.size <= a_start
+}
+
+// Each byte of the file is in some block, so a piece that has all its blocks has all its bytes.
+pub proof fn blocks_cover_the_file(layout: Layout, at: Size) {
+  require at < layout.file_size
+
+  spec piece = at / layout.piece_size
+  spec index = at % layout.piece_size / layout.block_size
+  claim layout.has_piece(piece) and index < layout.blocks_in(piece)
+  claim if layout.block(piece, index) returns block {
+    0 <= at - (layout.start_of(piece) + block.offset) < block.size
+  }
 }

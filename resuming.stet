@@ -31,10 +31,23 @@ fn Download.restore(edit self, progress: Progress) {
   }
 
   for piece, blocks in progress.partial {
-    @rarity.mark_started(piece)
-    @started[piece] = Attempt.resume(@layout.blocks_in(piece), blocks)
-    @missing_blocks -= blocks.count()
-    @refile(piece)
-    if @started[piece].is_full() { @to_check.add(piece) }
+    invariant every other, _ in @started { not _rest.has(other) }
+
+    @restore_piece(piece, blocks)
   }
+}
+
+fn Download.restore_piece(edit self, piece: Size, blocks: BitSet) {
+  proved require @layout.has_piece(piece) and not @complete.has(piece) and not @started.has(piece)
+  claim every other: Size {
+    @started.has(other) == ((old @started).has(other) or other == piece)
+  }
+
+  claim if (old self).knows_no_peers() { @knows_no_peers() }
+
+  @rarity.mark_started(piece)
+  @started[piece] = Attempt.resume(@layout.blocks_in(piece), blocks)
+  @missing_blocks -= blocks.count()
+  @refile(piece)
+  if @started[piece].is_full() { @to_check.add(piece) }
 }

@@ -9,7 +9,7 @@ part checking, choosing, resuming, terms
 
 import bitset { BitSet }
 import sorted { SortedMap }
-import ./attempts { Attempt }
+import ./attempts { Attempt, Slot }
 import ./blame { Exhibit }
 import ./layout as layouts
 import ./peers { Source, Stamp }
@@ -98,6 +98,12 @@ pub type Download {
   // `complete_count` is how many of the file's pieces are complete.
   claim @complete_count == count_below(@complete, @layout.piece_count())
 
+  claim every piece, attempt in @started { attempt.slots.size == @layout.blocks_in(piece) }
+
+  // Each request is counted in its block's slot, and so is for a block that's missing.
+  claim every block: Block { @asker_count(block) <= @copies_of(block) }
+
+  claim every piece in @to_check { @has_every_block(piece) }
   claim every peer in @distrusted { not @sources.has(peer) }
 
   // Only a check changes which pieces are complete.
@@ -115,6 +121,10 @@ pub type Download {
 
   // A peer only answers for a block once that was received from it.
   claim every pub method except [received] { @has_no_new_suppliers(old self) }
+
+  // Only a check discards a stored block.
+  claim every pub method except [received, checked] { @has_same_blocks(old self) }
+  claim every pub method except [checked] { @keeps_full_pieces(old self) }
 
   claim every pub method {
     if (old self).only_names_the_distrusted() { @only_names_the_distrusted() }
@@ -170,6 +180,8 @@ pub fn Download.next_action(edit self) -> Action? {
   }
 
   claim if result is some(:request(peer, _)) { not @is_distrusted(peer) }
+  claim if result is some(:request(_, block)) { @is_missing(block) }
+  claim if result is some(:check(piece)) { @layout.has_piece(piece) and @has_every_block(piece) }
   claim if result is some(:distrust(peer)) and (old self).only_names_the_distrusted() {
     @is_distrusted(peer)
   }
@@ -225,6 +237,27 @@ pub fn Download.set_queue_size(edit self, peer: Peer, size: Count) {
 // true, since anything else could overwrite good data, and get the wrong peer blamed.
 pub fn Download.received(edit self, peer: Peer, block: Block) -> Bool {
   claim result == ((old @sources).get(peer) is some(source) and source.requests.has(block))
+  claim result or identical(self, old self)
+
+  // It never says to write into a piece that's being checked, or has passed.
+  claim if result {
+    @layout.has_block(block)
+      and not (old self).has_every_block(block.piece)
+      and not (old self).is_complete(block.piece)
+  }
+
+  // A block to store was missing, and is now under this peer's name. No other block changes.
+  claim if result {
+    (old self).is_missing(block) and @has_supplied(peer, block.piece, @layout.index_of(block))
+  }
+
+  claim every piece: Size {
+    every index: Size {
+      @stored_at(piece, index) == (old self).stored_at(piece, index)
+        or (result and piece == block.piece and index == @layout.index_of(block))
+    }
+  }
+
   claim every other: Peer {
     every piece: Size {
       every index: Size {
@@ -245,8 +278,7 @@ pub fn Download.received(edit self, peer: Peer, block: Block) -> Bool {
 
   index = block.offset / @layout.block_size
   if @started[block.piece].asked_count(index) > 1 { @cancel_duplicates(block) }
-  @started[block.piece].supply(index, peer)
-  if @started[block.piece].is_full() { @to_check.add(block.piece) }
+  @store(peer, block)
 
   @missing_blocks -= 1
   if @missing_blocks == @options.endgame_blocks { @wake_all() }
@@ -299,7 +331,12 @@ pub fn Download.paused(edit self, peer: Peer) {
 pub fn Download.unpaused(edit self, peer: Peer) {
   edit source = @sources.get(peer) else return
   source.is_paused = false
-  for piece in replace(edit source.refused, BitSet.new()).list() { @add_offer(peer, piece) }
+  for piece in replace(edit source.refused, BitSet.new()).list() {
+    invariant @has_no_new_offers(old self)
+
+    @add_offer(peer, piece)
+  }
+
   @wake(peer)
 }
 
@@ -339,6 +376,9 @@ pub fn Download.checked(edit self, piece: Int, bytes: [u8], passed: Bool) fails 
 
   claim if succeeds { @has_fair_evidence(old self, piece, bytes) }
 
+  // Another piece that's being checked keeps its blocks, even a liar's.
+  claim @keeps_other_full_pieces(old self, piece)
+
   if not @layout.has_piece(piece) { fail :no_such_piece(piece) }
   if @started.get(piece)?.is_full() != true { fail :not_ready_to_check(piece) }
   if bytes.size != @layout.size_of(piece) { fail :wrong_size(piece) }
@@ -359,11 +399,41 @@ fn Download.join(edit self, peer: Peer) -> edit Source? {
 }
 
 fn Download.add_offer(edit self, peer: Peer, piece: Size) {
+  claim every other: Peer {
+    every offer: Int {
+      if @has_offered(other, offer) {
+        (old self).has_offered(other, offer) or (other == peer and offer == piece)
+      }
+    }
+  }
+
   edit source = @join(peer) else return
   if source.offers.add(piece) { @rarity.add_offer(piece) }
 }
 
+fn Download.store(edit self, peer: Peer, block: Block) {
+  proved require @is_missing(block) and @asker_count(block) == 0
+  claim @keeps_full_pieces(old self)
+  claim every piece: Size {
+    every index: Size {
+      @stored_at(piece, index)
+        == if piece == block.piece and index == @layout.index_of(block) {
+          :supplied(peer)
+        } else {
+          (old self).stored_at(piece, index)
+        }
+    }
+  }
+
+  edit attempt = @started[block.piece]
+  attempt.supply(block.offset / @layout.block_size, peer)
+  if attempt.is_full() { @to_check.add(block.piece) }
+}
+
 fn Download.cancel_duplicates(edit self, block: Block) {
+  claim @has_no_new_offers(old self)
+  claim @asker_count(block) == 0
+
   for peer, edit source in @sources {
     if source.requests.swap_remove(block) {
       @to_cancel.add((peer, block))
@@ -373,8 +443,8 @@ fn Download.cancel_duplicates(edit self, block: Block) {
 }
 
 fn Download.remove_source(edit self, peer: Peer) {
-  claim not @sources.has(peer)
-  claim @has_no_new_offers(old self) and @has_no_new_suppliers(old self)
+  claim not @sources.has(peer) and @keeps_full_pieces(old self)
+  claim @has_no_new_offers(old self) and @has_same_blocks(old self)
 
   if not @sources.has(peer) { return }
 
@@ -385,9 +455,13 @@ fn Download.remove_source(edit self, peer: Peer) {
 }
 
 fn Download.end_requests(edit self, peer: Peer) {
-  claim @has_no_new_offers(old self) and @has_no_new_suppliers(old self)
+  claim @has_no_new_offers(old self) and @has_same_blocks(old self) and @keeps_full_pieces(old self)
 
   for block in @sources[peer].requests.keys() {
+    invariant @has_no_new_offers(old self)
+      and @has_same_blocks(old self)
+      and @keeps_full_pieces(old self)
+
     @end_request(peer, block)
     @unstart_if_untouched(block.piece)
   }
@@ -397,8 +471,17 @@ fn Download.end_requests(edit self, peer: Peer) {
 
 // Ends a request that won't be answered. Returns false if there's no such request.
 fn Download.end_request(edit self, peer: Peer, block: Block) -> ignorable Bool {
+  claim @has_no_new_offers(old self) and @has_same_blocks(old self) and @keeps_full_pieces(old self)
+
   edit source = @sources.get(peer) else return false
   if not source.requests.swap_remove(block) { return false }
+
+  // No other block's slot changes.
+  prove every other: Block {
+    if @layout.has_block(other) and other.piece == block.piece and other != block {
+      @layout.index_of(other) != @layout.index_of(block)
+    }
+  }
 
   @started[block.piece].unask(block.offset / @layout.block_size)
   @refile(block.piece)
@@ -408,6 +491,8 @@ fn Download.end_request(edit self, peer: Peer, block: Block) -> ignorable Bool {
 // A piece with nothing to show isn't partial, and shouldn't come before rarer ones. But one that
 // has failed keeps its place, since a liar goes unnoticed until it passes.
 fn Download.unstart_if_untouched(edit self, piece: Size) {
+  claim @has_same_blocks(old self) and @keeps_full_pieces(old self)
+
   if @started[piece].has_failed or not @started[piece].is_untouched() { return }
 
   @started.swap_remove(piece)

@@ -39,8 +39,65 @@ pub spec fn Download.has_every_block(self, piece: Size) -> Bool {
   @started.get(piece) is some(attempt) and every slot in attempt.slots { slot is not :missing(_) }
 }
 
+// Whether a block is one of a started piece's, and nothing is stored there.
+pub spec fn Download.is_missing(self, block: Block) -> Bool {
+  @layout.has_block(block)
+    and @started.get(block.piece) is some(attempt)
+    and attempt.is_missing(@layout.index_of(block))
+}
+
+spec fn Download.is_wanted(self, piece: Size, index: Size) -> Bool {
+  if @started.get(piece) is some(attempt) {
+    attempt.is_missing(index)
+  } else {
+    @rarity.is_unstarted(piece) and index == 0
+  }
+}
+
+// How many peers a block's slot counts as being asked for it.
+pub spec fn Download.copies_of(self, block: Block) -> Int {
+  if @layout.has_block(block) and @started.get(block.piece) is some(attempt) {
+    attempt.copies_of(@layout.index_of(block))
+  } else {
+    0
+  }
+}
+
+pub spec fn Download.asker_count(self, block: Block) -> Int {
+  @sources.values().count(source => source.requests.has(block))
+}
+
+// Where a block of a started piece came from, or none if it's missing.
+spec fn Download.stored_at(self, piece: Size, index: Size) -> Slot? {
+  if @started.get(piece) is some(attempt)
+      and index < attempt.slots.size
+      and attempt.slots[index] is not :missing(_) {
+    attempt.slots[index]
+  } else {
+    none
+  }
+}
+
+pub spec fn Download.has_same_blocks(self, before: Download) -> Bool {
+  every piece: Size {
+    every index: Size { @stored_at(piece, index) == before.stored_at(piece, index) }
+  }
+}
+
+pub spec fn Download.keeps_full_pieces(self, before: Download) -> Bool {
+  every piece: Size {
+    if before.has_every_block(piece) { @has_every_block(piece) }
+  }
+}
+
+pub spec fn Download.keeps_other_full_pieces(self, before: Download, checked: Int) -> Bool {
+  every piece: Size {
+    if piece != checked and before.has_every_block(piece) { @has_every_block(piece) }
+  }
+}
+
 pub spec fn Download.has_supplied(self, peer: Peer, piece: Size, index: Size) -> Bool {
-  @started.get(piece) is some(attempt) and attempt.has_supplier(index, peer)
+  @stored_at(piece, index) == :supplied(peer)
 }
 
 pub spec fn Download.has_no_new_suppliers(self, before: Download) -> Bool {
