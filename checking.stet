@@ -6,7 +6,6 @@ fn Download.accept(edit self, piece: Size, bytes: [u8]) {
   proved require @has_every_block(piece) and not @to_check.has(piece)
   claim @keeps_other_full_pieces(old self, piece)
   claim @has_no_new_offers(old self) and @has_no_new_suppliers(old self)
-  claim if (old self).only_names_the_distrusted() { @only_names_the_distrusted() }
   claim every other: Int {
     @is_complete(other) == ((old self).is_complete(other) or other == piece)
   }
@@ -25,7 +24,6 @@ fn Download.accept(edit self, piece: Size, bytes: [u8]) {
   for at, peer in liars {
     invariant @has_no_new_offers(old self) and @has_no_new_suppliers(old self)
     invariant @keeps_other_full_pieces(old self, piece)
-    invariant if (old self).only_names_the_distrusted() { @only_names_the_distrusted() }
     invariant every other: Peer {
       @distrusted.has(other) == ((old @distrusted).has(other) or liars[..at].has(other))
     }
@@ -47,7 +45,6 @@ fn Download.reject(edit self, piece: Size, bytes: [u8]) {
   proved require @has_every_block(piece) and not @to_check.has(piece)
   claim @keeps_other_full_pieces(old self, piece)
   claim @has_no_new_offers(old self) and @has_no_new_suppliers(old self)
-  claim if (old self).only_names_the_distrusted() { @only_names_the_distrusted() }
   claim @has_fair_evidence(old self, piece, bytes)
   claim every peer: Peer {
     @is_distrusted(peer)
@@ -78,7 +75,6 @@ fn Download.fetch_again(edit self, piece: Size) {
 fn Download.distrust(edit self, peer: Peer) {
   claim @keeps_full_pieces(old self)
   claim @has_no_new_offers(old self) and @has_no_new_suppliers(old self)
-  claim if (old self).only_names_the_distrusted() { @only_names_the_distrusted() }
 
   claim every other: Peer {
     @distrusted.has(other) == ((old @distrusted).has(other) or other == peer)

@@ -108,16 +108,30 @@ fn Download.assign(edit self, peer: Peer, piece: Size, index: Size) -> Block {
   claim result.piece == piece and @is_missing(result)
   claim @has_no_new_offers(old self) and @has_same_blocks(old self) and @keeps_full_pieces(old self)
 
-  now = next_stamp(edit @last_stamp)
-  @rarity.mark_started(piece)
-  block_count = @layout.blocks_in(piece)
-  @started.get_or_insert_by(piece, () => Attempt.new(block_count)).ask(index, peer, now)
-  @refile(piece)
-
+  if not @started.has(piece) { @start(piece) }
   block = @layout.block(piece, index)
+  now = next_stamp(edit @last_stamp)
+  @started[piece].ask(index, peer, now)
+  @refile(piece)
+  @add_request(peer, block, now)
+  block
+}
+
+fn Download.start(edit self, piece: Size) {
+  proved require @rarity.is_unstarted(piece)
+  claim @started.get(piece) is some(attempt) and attempt.is_missing(0)
+  claim @has_same_blocks(old self) and @keeps_full_pieces(old self)
+
+  @rarity.mark_started(piece)
+  @started[piece] = Attempt.new(@layout.blocks_in(piece))
+}
+
+fn Download.add_request(edit self, peer: Peer, block: Block, now: Stamp) {
+  proved require @asker_count(block) < @copies_of(block)
+  claim @has_no_new_offers(old self)
+
   edit source = @sources[peer]
   source.requests.add(block)
   source.waiting_since = now
   line_up(edit @awake, peer, source)
-  block
 }

@@ -103,7 +103,9 @@ pub type Download {
   // Each request is counted in its block's slot, and so is for a block that's missing.
   claim every block: Block { @asker_count(block) <= @copies_of(block) }
 
+  // Only a full piece is to be checked, and only a distrusted peer is named, which isn't connected.
   claim every piece in @to_check { @has_every_block(piece) }
+  claim every peer in @to_distrust { @distrusted.has(peer) }
   claim every peer in @distrusted { not @sources.has(peer) }
 
   // Only a check changes which pieces are complete.
@@ -125,10 +127,6 @@ pub type Download {
   // Only a check discards a stored block.
   claim every pub method except [received, checked] { @has_same_blocks(old self) }
   claim every pub method except [checked] { @keeps_full_pieces(old self) }
-
-  claim every pub method {
-    if (old self).only_names_the_distrusted() { @only_names_the_distrusted() }
-  }
 
 // The seed breaks ties between equally rare pieces. Give each download a random one, or everyone
 // will fetch the same pieces first, and have nothing to trade.
@@ -182,9 +180,7 @@ pub fn Download.next_action(edit self) -> Action? {
   claim if result is some(:request(peer, _)) { not @is_distrusted(peer) }
   claim if result is some(:request(_, block)) { @is_missing(block) }
   claim if result is some(:check(piece)) { @layout.has_piece(piece) and @has_every_block(piece) }
-  claim if result is some(:distrust(peer)) and (old self).only_names_the_distrusted() {
-    @is_distrusted(peer)
-  }
+  claim if result is some(:distrust(peer)) { @is_distrusted(peer) }
 
   // Cancellations come first, since the same block may be requested from the same peer again.
   if pop(edit @to_cancel) is some((peer, block)) { return :cancel(peer, block) }

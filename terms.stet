@@ -135,10 +135,6 @@ pub spec fn Download.has_fair_evidence(self, before: Download, checked: Size, by
   }
 }
 
-pub spec fn Download.only_names_the_distrusted(self) -> Bool {
-  every peer in @to_distrust { @distrusted.has(peer) }
-}
-
 pub spec fn Download.knows_no_peers(self) -> Bool {
   @sources.is_empty()
     and @distrusted.is_empty()
