@@ -32,14 +32,22 @@ pub fn Attempt.new(block_count: Size) -> Attempt {
 pub fn Attempt.resume(block_count: Size, stored: BitSet) -> Attempt {
   claim result.slots.size == block_count
   claim every slot in result.slots { slot is not :supplied(_) }
+  claim every index, slot in result.slots { (slot is not :missing(_)) == stored.has(index) }
 
   var attempt = Attempt.new(block_count)
-  for index in stored.iter() { attempt.set(index, :resumed) }
+  for index in 0..block_count {
+    if stored.has(index) { attempt.set(index, :resumed) }
+  }
+
   attempt
 }
 
 // Returns the blocks that have arrived.
 pub fn Attempt.stored(self) -> BitSet {
+  claim every index: Int {
+    result.has(index) == (0 <= index < @slots.size and not @is_missing(index))
+  }
+
   var stored = BitSet.new()
   for index, slot in @slots {
     if slot is not :missing(_) { stored.add(index) }

@@ -3,8 +3,22 @@
 part of swarm
 
 fn Download.progress(self) -> Progress {
+  claim result.fits(@layout) and @has_progress(result)
+
   var partial = Map<Size, BitSet>()
   for piece, attempt in @started {
+    invariant every other, blocks in partial {
+      not _rest.has(other) and @started.has(other) and every index: Int {
+        blocks.has(index) == (Size.of(index) is some(at) and @has_block(other, at))
+      }
+    }
+
+    invariant every other: Size {
+      every index: Size {
+        if @has_block(other, index) { _rest.has(other) or partial.has(other) }
+      }
+    }
+
     blocks = attempt.stored()
     if not blocks.is_empty() { partial[piece] = blocks }
   }
@@ -16,7 +30,7 @@ fn Download.progress(self) -> Progress {
 fn Download.restore(edit self, progress: Progress) {
   proved require progress.fits(@layout)
   proved require @started.is_empty() and every piece: Int { not @complete.has(piece) }
-  claim every piece: Int { @complete.has(piece) == progress.complete.has(piece) }
+  claim @has_progress(progress)
   claim if (old self).knows_no_peers() { @knows_no_peers() }
 
   pieces = progress.complete.list()
@@ -32,6 +46,11 @@ fn Download.restore(edit self, progress: Progress) {
 
   for piece, blocks in progress.partial {
     invariant every other, _ in @started { not _rest.has(other) }
+    invariant every other: Size {
+      every index: Size {
+        @has_block(other, index) == (progress.has_block(other, index) and not _rest.has(other))
+      }
+    }
 
     @restore_piece(piece, blocks)
   }
@@ -44,10 +63,26 @@ fn Download.restore_piece(edit self, piece: Size, blocks: BitSet) {
   }
 
   claim if (old self).knows_no_peers() { @knows_no_peers() }
+  claim every other: Size {
+    every index: Size {
+      @has_block(other, index)
+        == if other == piece {
+          index < @layout.blocks_in(piece) and blocks.has(index)
+        } else {
+          (old self).has_block(other, index)
+        }
+    }
+  }
 
   @rarity.mark_started(piece)
   @started[piece] = Attempt.resume(@layout.blocks_in(piece), blocks)
   @missing_blocks -= blocks.count()
   @refile(piece)
   if @started[piece].is_full() { @to_check.add(piece) }
+}
+
+spec fn Download.has_progress(self, progress: Progress) -> Bool {
+  (every piece: Int { @is_complete(piece) == progress.complete.has(piece) }) and every piece: Size {
+    every index: Size { @has_block(piece, index) == progress.has_block(piece, index) }
+  }
 }

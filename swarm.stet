@@ -146,7 +146,10 @@ pub fn Download.resume(
   seed: Int,
   options: Options = Options {},
 ) -> Download fails ResumeError {
-  claim if succeeds { result.knows_no_peers() }
+  claim if succeeds { result.knows_no_peers() and result.layout == layout }
+  claim every kept: Progress {
+    if record.is_record_of(saved, kept, layout, file_id) { succeeds and result.has_progress(kept) }
+  }
 
   progress = record.decode(saved, layout, file_id)
   var download = Download.new(layout, seed, options)
@@ -157,6 +160,10 @@ pub fn Download.resume(
 // Returns a record of the complete pieces and the stored blocks. Make sure that those are on disk
 // before you save it. `file_id` is anything that tells this file from others, such as its hash.
 pub fn Download.resume_record(self, file_id: [u8]) -> List<u8> {
+  claim any kept: Progress {
+    @has_progress(kept) and record.is_record_of(result, kept, @layout, file_id)
+  }
+
   record.encode(@progress(), @layout, file_id)
 }
 

@@ -78,6 +78,10 @@ spec fn Download.stored_at(self, piece: Size, index: Size) -> Slot? {
   }
 }
 
+pub spec fn Download.has_block(self, piece: Size, index: Size) -> Bool {
+  @stored_at(piece, index) is not none
+}
+
 pub spec fn Download.has_same_blocks(self, before: Download) -> Bool {
   every piece: Size {
     every index: Size { @stored_at(piece, index) == before.stored_at(piece, index) }
