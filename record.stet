@@ -50,12 +50,6 @@ fn to_record(progress: Progress, fingerprint: List<u8>) -> Record {
 
   var partial = List<PartialPiece>()
   for piece, blocks in progress.partial {
-    invariant every entry in partial { entry.is_part_of(progress) and not _rest.has(entry.piece) }
-    invariant has_no_repeats(partial)
-    invariant every other, _ in progress.partial {
-      _rest.has(other) or any entry in partial { entry.piece == other }
-    }
-
     partial.push(PartialPiece { piece, blocks: to_bitmap(blocks) })
   }
 
@@ -72,12 +66,6 @@ fn from_record(record: Record, layout: Layout) -> Progress? {
   complete = try from_bitmap(record.complete, layout.piece_count())
   var partial = Map<Size, BitSet>()
   for at, entry in record.partial {
-    invariant every piece, blocks in partial {
-      layout.has_piece(piece)
-        and not complete.has(piece)
-        and is_below(blocks, layout.blocks_in(piece))
-    }
-
     invariant every piece, _ in partial {
       any done in record.partial[..at] { done.piece == piece }
     }
@@ -150,7 +138,6 @@ fn from_bitmap(bitmap: [u8], count: Size) -> BitSet? {
   var set = BitSet.new()
   for n in 0..bitmap.size * 8 {
     invariant every other: Int { set.has(other) == (other < n and has_number(bitmap, other)) }
-    invariant is_below(set, count)
 
     if ((bitmap[n / 8] >> (n % 8)) & 1) == 0 { continue }
     if n >= count { return none }

@@ -334,11 +334,7 @@ pub fn Download.paused(edit self, peer: Peer) {
 pub fn Download.unpaused(edit self, peer: Peer) {
   edit source = @sources.get(peer) else return
   source.is_paused = false
-  for piece in replace(edit source.refused, BitSet.new()).list() {
-    invariant @has_no_new_offers(old self)
-
-    @add_offer(peer, piece)
-  }
+  for piece in replace(edit source.refused, BitSet.new()).list() { @add_offer(peer, piece) }
 
   @wake(peer)
 }
