@@ -65,20 +65,24 @@ Read progress with `is_done()`, `is_complete(piece)`, `complete_count` and `is_d
 - **`Options`**, the last argument of `new` and `resume`, sets `queue_size` (16 requests for each peer), `endgame_blocks` (duplicates begin when 32 blocks are missing) and `endgame_copies` (2 peers for a block). `set_queue_size(peer, size)` sets one peer's queue, to 1 or more.
 - **Memory** is 8 bytes for each piece, and a few bits more for each piece and peer. If the sizes come from a stranger, look at `layout.piece_count()` and `layout.piece_size` before you start.
 
-A 64 GiB file with 200 peers takes about 40 MB, and under a microsecond of deciding for each 16 KiB block (test/large.stet).
+A 64 GiB file with 200 peers takes about 40 MB, and about a microsecond of deciding for each 16 KiB block (test/large.stet).
 
 ## What's proved
-- **Complete pieces.** A new download has none. A piece becomes complete exactly when `checked` accepts your report that it passed, and it stays complete. `checked` accepts a report exactly when the piece has all its blocks and the bytes are of its size. `complete_count` is always the number of complete pieces, and `is_done` is true exactly when every piece is complete, and those pieces reach the end of the file.
-- **Offers.** A peer is only asked for a piece that you reported it offering since it last left, and never while it's paused or distrusted.
-- **Storing blocks.** `received` returns true exactly when that peer has an open request for that block. The block was then missing, is now under that peer's name, and no other has changed. It's never in a piece that's being checked or has passed, and it overlaps no other block. Only `checked` discards stored blocks, and a piece that has all its blocks keeps them until its own check. A request is only for a block that's missing, and a `:check` only for a piece that has them all.
-- **Blame.** A peer becomes distrusted exactly when it supplied every block of a piece that fails, or a piece passes and the SHA-256 kept of that peer's block differs from the verified block's. A digest is only kept from the bytes that you checked, under the name of the peer that the block was received from. `:distrust` names no other peer. That every liar's block gets a digest, and that you're told of each distrusted peer, are only tested.
-- **Resuming.** A download's own record is accepted, and gives back exactly its complete pieces and stored blocks.
+- **Complete pieces.** A new download has none. A piece becomes complete exactly when `checked` accepts your report that it passed, and it stays complete. `checked` accepts a report exactly when the piece has all its blocks and the bytes are of its size.
+- **Progress.** `complete_count` is always the number of complete pieces, and `is_done` is true exactly when every piece is complete. The pieces and their blocks cover the file, and don't overlap.
+- **Requests.** A peer is only asked for a piece that you've reported it offering since it last left. It's only asked for a block that's missing, and never once it's distrusted.
+- **Storing blocks.** `received` returns true exactly when that peer has an open request for that block. The block was then missing, is now under that peer's name, and no other has changed. It's never in a piece that's being checked or has passed. Only `checked` discards stored blocks. You're only told to check a piece that has all its blocks, and it keeps them until its own check.
+- **Blame.** A peer becomes distrusted exactly when it supplied every block of a piece that fails, or a piece passes and the SHA-256 kept of that peer's block differs from the verified block's. A digest is only kept from the bytes that you checked, under the name of the peer that the block was received from. `:distrust` names no other peer.
+- **Resuming.** A download's own record is accepted, and gives back exactly its complete pieces and stored blocks (proved.stet).
+
+The proofs never see your file. They rely on you storing a block only when you're told to, and reporting each check truly. They're about calls that return, and it isn't proved that the package never panics.
 
 ## What's only tested
-A plain model judges every action of 2,000 random downloads, with liars, departures, stale reports and restarts (tests/referee.tests). That and the example tests cover:
-- partial pieces first, rarest first, full queues, and the limits on duplicates
-- cancellations, and which requests are open
-- that one honest, willing peer is enough to finish the file, and that no honest peer is blamed
-- refusing a record that's damaged or for another file
+**That a download never stalls.** In tests/stalls.tests, one honest peer has to finish its pieces in about 7,000 small downloads, even if it's slow or has timed out before. Up to four other peers keep lying, refusing, pausing, going silent, reconnecting or being replaced by new ones, and the reports come in batches. Those tests know nothing of how peers are chosen.
 
-It isn't proved that the package never panics.
+A plain model judges every action of 2,000 random downloads, with liars, departures, stale reports and restarts (tests/referee.tests). That and the example tests cover:
+- partial pieces first, rarest first, whose turn it is, full queues, and the limits on duplicates
+- which requests are open, cancellations, and that a peer isn't asked while it's paused or refusing
+- that you're told of each piece to check and each distrusted peer
+- that every liar's block gets a digest, and that no honest peer is blamed in a whole download
+- refusing a record that's damaged or for another file

@@ -147,6 +147,8 @@ fn from_bitmap(bitmap: [u8], count: Size) -> BitSet? {
   set
 }
 
+// The rest of this file has the terms that its claims are written in.
+
 pub spec fn Progress.fits(self, layout: Layout) -> Bool {
   is_below(@complete, layout.piece_count()) and every piece, blocks in @partial {
     layout.has_piece(piece)

@@ -335,7 +335,6 @@ pub fn Download.unpaused(edit self, peer: Peer) {
   edit source = @sources.get(peer) else return
   source.is_paused = false
   for piece in replace(edit source.refused, BitSet.new()).list() { @add_offer(peer, piece) }
-
   @wake(peer)
 }
 

@@ -2,6 +2,7 @@
 
 part of swarm
 
+// How many of the numbers below a limit are in a set.
 pub spec fn count_below(set: BitSet, limit: Int) -> Int {
   claim 0 <= result <= max(limit, 0)
   claim (result == max(limit, 0)) == every n in 0..limit { set.has(n) }
@@ -46,6 +47,7 @@ pub spec fn Download.is_missing(self, block: Block) -> Bool {
     and attempt.is_missing(@layout.index_of(block))
 }
 
+// Whether a block may be requested, which for an unstarted piece is its first.
 spec fn Download.is_wanted(self, piece: Size, index: Size) -> Bool {
   if @started.get(piece) is some(attempt) {
     attempt.is_missing(index)
