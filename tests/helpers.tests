@@ -1,3 +1,4 @@
+import sim
 import swarm { Action, Block, Count, Download, Layout, Options, Peer }
 
 pub const ann = Peer(1)
@@ -31,4 +32,10 @@ pub fn asked_of(peer: Peer, all: [Action]) -> List<Block> {
 
 pub fn deliver(edit download: Download, peer: Peer, blocks: [Block]) {
   for one in blocks { expect download.received(peer, one) }
+}
+
+// Returns how many bytes a download holds on the heap, which is what it takes to copy it.
+pub fn memory_of(download: Download) -> Int {
+  var kept: Download? = none
+  sim.bytes_allocated(() => { kept = download })
 }
