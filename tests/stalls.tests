@@ -1,8 +1,10 @@
 // Downloads from one honest peer, among troublemakers that never give up. Nothing here knows how
-// peers or blocks are chosen. It only looks at whether the honest peer's pieces get finished.
+// peers or blocks are chosen. It only looks at whether the honest peer's pieces get finished, and
+// at how much memory the download holds.
 
 import random
 import swarm { Block, Download, Layout, Options, Peer }
+import ./helpers { memory_of }
 
 // What a troublemaker does with a request. Most make it willing again in the same batch of reports.
 type Trick =
@@ -55,6 +57,10 @@ fn Siege.add_troublemaker(edit self, tricks: [Trick]) {
   @troublemakers.push(Troublemaker { peer, tricks })
 }
 
+fn some_tricks(edit rng: random.Rng) -> List<Trick> {
+  List.filled_by(rng.between(1, 3), _ => Trick.all[rng.below(Trick.all.size)])
+}
+
 fn Siege.bytes_of(self, piece: Int) -> [u8] {
   @file[@download.layout.start_of(piece)..][..@download.layout.size_of(piece)]
 }
@@ -97,16 +103,17 @@ fn Siege.leave(edit self, peer: Peer) {
 fn Siege.play_trick(edit self, at: Size, block: Block) {
   Troublemaker { peer, tricks, played, .. } = copy @troublemakers[at]
   @troublemakers[at].played += 1
+  junk = u8(1 + played % 255)
   match tricks[played % tricks.size] {
     :deliver => @send(peer, block, 0)
-    :lie => @send(peer, block, 1)
+    :lie => @send(peer, block, junk)
     :lie_and_rest => {
-      @send(peer, block, 1)
+      @send(peer, block, junk)
       @pause(peer)
       @troublemakers[at].is_resting = true
     }
     :lie_and_retire => {
-      @send(peer, block, 1)
+      @send(peer, block, junk)
       @pause(peer)
     }
     :refuse_and_offer => {
@@ -208,12 +215,22 @@ test "no mix of tricks keeps an honest peer from finishing its pieces" {
     if at == honest_at {
       siege.download.offered(honest, siege.honest_pieces)
     } else {
-      tricks = List.filled_by(rng.between(1, 3), _ => Trick.all[rng.below(Trick.all.size)])
-      siege.add_troublemaker(tricks)
+      siege.add_troublemaker(some_tricks(edit rng))
     }
 
     if rng.chance(0.3) { siege.play_round(Manner.all[rng.below(Manner.all.size)]) }
   }
 
   siege.expect_to_finish(late_rounds: rng.between(0, 4), pace: rng.between(1, 3))
+}
+
+test "memory goes by the number of peers and blocks, however long the trouble lasts" {
+  seed = each(0..200)
+  var rng = random.new(seed)
+  layout = Layout.new(rng.between(2, 6), rng.between(2, 4), 1)
+  var siege = Siege.new(layout, 0, seed, Options { queue_size: rng.between(1, 2) })
+  for _ in 0..rng.between(2, 4) { siege.add_troublemaker(some_tricks(edit rng)) }
+  for _ in 0..1000 { siege.play_round(:delivers) }
+
+  expect memory_of(siege.download) <= 4096 + 512 * siege.last_peer * layout.block_count()
 }
