@@ -72,7 +72,7 @@ A 64 GiB file with 200 peers takes about 40 MB, and about a microsecond of decid
 - **Progress.** `complete_count` is always the number of complete pieces, and `is_done` is true exactly when every piece is complete. The pieces and their blocks cover the file, and don't overlap.
 - **Requests.** A peer is only asked for a piece that you've reported it offering since it last left. It's only asked for a block that's missing, and never once it's distrusted.
 - **Storing blocks.** `received` returns true exactly when that peer has an open request for that block. The block was then missing, is now under that peer's name, and no other has changed. It's never in a piece that's being checked or has passed. Only `checked` discards stored blocks. You're only told to check a piece that has all its blocks, and it keeps them until its own check.
-- **Blame.** A peer becomes distrusted exactly when it supplied every block of a piece that fails, or a piece passes and the SHA-256 kept of that peer's block differs from the verified block's. A digest is only kept from the bytes that you checked, under the name of the peer that the block was received from. `:distrust` names no other peer.
+- **Blame.** A peer becomes distrusted exactly when it supplied every block of a piece that fails, or a piece passes and a block from that peer, in a failed check of it since the last restart, had another SHA-256 than the verified block. That goes by the bytes that you checked, and the peer that each block was received from. `:distrust` names no other peer.
 - **Resuming.** A download's own record is accepted, and gives back exactly its complete pieces and stored blocks (proved.stet).
 
 The proofs never see your file. They rely on you storing a block only when you're told to, and reporting each check truly. They're about calls that return, and it isn't proved that the package never panics.
@@ -84,5 +84,5 @@ A plain model judges every action of 2,000 random downloads, with liars, departu
 - partial pieces first, rarest first, whose turn it is, full queues, and the limits on duplicates
 - which requests are open, cancellations, and that a peer isn't asked while it's paused or refusing
 - that you're told of each piece to check and each distrusted peer
-- that every liar's block gets a digest, and that no honest peer is blamed in a whole download
+- that no honest peer is blamed in a whole download
 - refusing a record that's damaged or for another file

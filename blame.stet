@@ -6,12 +6,74 @@
 
 import sha256 { sha256, sha256_of }
 import ./attempts { Slot }
-import ./layout { Block, Layout }
+import ./layout { Layout }
 import ./peers { Peer }
 
-// What one peer sent for one block of a piece that failed. The digest is cryptographic, since a
-// peer could otherwise choose bad data that has the good block's digest.
-pub data Exhibit { peer: Peer, block: Block, digest: [u8; 32] }
+// This is cryptographic, or a peer could choose bad data that has the good block's digest.
+pub type Digest = [u8; 32]
+
+// What one peer sent for one block. The two are the same until it sends something else. Two that
+// differ can't both be right, so no more are needed, however often the piece fails.
+data Versions { first: Digest, other: Digest }
+
+// What peers sent in the failed tries at one piece, by the peer and the block's index.
+pub type Evidence { sent: Map<(Peer, Size), Versions> = Map() }
+
+pub fn Evidence.new() -> Evidence { Evidence {} }
+
+// Adds the blocks that peers supplied in a try that failed.
+pub fn Evidence.add(edit self, layout: Layout, slots: [Slot], bytes: [u8]) {
+  claim every peer: Peer {
+    every index: Size {
+      every digest: Digest {
+        @has_other_than(peer, index, digest)
+          == ((old self).has_other_than(peer, index, digest)
+            or (slots.get(index) == :supplied(peer) and digest_at(layout, bytes, index) != digest))
+      }
+    }
+  }
+
+  for at, slot in slots {
+    invariant every peer: Peer {
+      every index: Size {
+        every digest: Digest {
+          @has_other_than(peer, index, digest)
+            == ((old self).has_other_than(peer, index, digest)
+              or (index < at
+                and slots[index] == :supplied(peer)
+                and digest_at(layout, bytes, index) != digest))
+        }
+      }
+    }
+
+    :supplied(supplier) = slot else continue
+    sent = hash_block(layout, bytes, at)
+    edit versions = @sent.get_or_insert((supplier, at), Versions { first: sent, other: sent })
+    if sent != versions.first { versions.other = sent }
+  }
+}
+
+// Returns the peers that sent a block that differs from the verified piece's.
+pub fn Evidence.contradicted(self, layout: Layout, verified: [u8]) -> List<Peer> {
+  claim every peer: Peer { result.has(peer) == @contradicts(peer, layout, verified) }
+
+  var liars = List<Peer>()
+  for (peer, index), versions in @sent {
+    invariant every liar in liars { @contradicts(liar, layout, verified) }
+    invariant every other: Peer {
+      every at: Size {
+        if @has_other_than(other, at, digest_at(layout, verified, at)) {
+          _rest.has((other, at)) or liars.has(other)
+        }
+      }
+    }
+
+    good = hash_block(layout, verified, index)
+    if versions.first != good or versions.other != good { liars.push(peer) }
+  }
+
+  liars
+}
 
 // Returns the peer that supplied every block, if there is one.
 pub fn sole_supplier(slots: [Slot]) -> Peer? {
@@ -23,49 +85,26 @@ pub fn sole_supplier(slots: [Slot]) -> Peer? {
   if slots.all(slot => slot == :supplied(peer)) { peer } else { none }
 }
 
-// Returns an exhibit for each block of a failed piece that a peer supplied.
-pub fn exhibits_of(layout: Layout, piece: Int, slots: [Slot], bytes: [u8]) -> List<Exhibit> {
-  claim every exhibit in result {
-    exhibit.agrees_with(bytes) and exhibit.names_supplier(slots, layout)
+fn hash_block(layout: Layout, piece_bytes: [u8], index: Size) -> Digest {
+  claim result == digest_at(layout, piece_bytes, index)
+
+  sha256(piece_bytes[index * layout.block_size..].first_items(layout.block_size))
+}
+
+// The SHA-256 of one of a piece's blocks.
+pub spec fn digest_at(layout: Layout, piece_bytes: [u8], index: Size) -> Digest {
+  start = min(index * layout.block_size, piece_bytes.size)
+  sha256_of(piece_bytes[start..min(start + layout.block_size, piece_bytes.size)])
+}
+
+// Whether a peer has sent anything for a block that doesn't have this digest.
+pub spec fn Evidence.has_other_than(self, peer: Peer, index: Size, digest: Digest) -> Bool {
+  @sent.get((peer, index)) is some(versions)
+    and (versions.first != digest or versions.other != digest)
+}
+
+pub spec fn Evidence.contradicts(self, peer: Peer, layout: Layout, verified: [u8]) -> Bool {
+  any index: Size {
+    @has_other_than(peer, index, digest_at(layout, verified, index))
   }
-
-  var exhibits = List<Exhibit>()
-  for index, slot in slots {
-    :supplied(peer) = slot else continue
-    block = layout.block(piece, index)
-    exhibits.push(Exhibit { peer, block, digest: digest_of(block, bytes) })
-  }
-
-  exhibits
-}
-
-// Returns the peer of each exhibit that differs from the verified piece.
-pub fn contradicted(exhibits: [Exhibit], verified: [u8]) -> List<Peer> {
-  claim every peer: Peer {
-    result.has(peer)
-      == any exhibit in exhibits { exhibit.peer == peer and not exhibit.agrees_with(verified) }
-  }
-
-  exhibits
-    .filter(exhibit => exhibit.digest != digest_of(exhibit.block, verified))
-    .map(exhibit => exhibit.peer)
-}
-
-fn digest_of(block: Block, piece_bytes: [u8]) -> [u8; 32] {
-  sha256(piece_bytes[block.offset..block.offset + block.size])
-}
-
-pub spec fn Exhibit.agrees_with(self, piece_bytes: [u8]) -> Bool {
-  start = @block.offset
-  end = start + @block.size
-  0 <= start <= end <= piece_bytes.size and @digest == sha256_of(piece_bytes[start..end])
-}
-
-// Whether the exhibit's bytes lie inside one block, and its peer is the one that supplied that.
-pub spec fn Exhibit.names_supplier(self, slots: [Slot], layout: Layout) -> Bool {
-  index = @block.offset / layout.block_size
-  @block.offset == index * layout.block_size
-    and @block.size <= layout.block_size
-    and 0 <= index < slots.size
-    and slots[index] == :supplied(@peer)
 }

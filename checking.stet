@@ -10,7 +10,7 @@ fn Download.accept(edit self, piece: Size, bytes: [u8]) {
     @is_complete(other) == ((old self).is_complete(other) or other == piece)
   }
 
-  claim @has_fair_evidence(old self, piece, bytes)
+  claim @has_fair_evidence(old self, piece, bytes, passed: true)
   claim every peer: Peer {
     @is_distrusted(peer)
       == ((old self).is_distrusted(peer) or (old self).is_contradicted(peer, piece, bytes))
@@ -19,8 +19,8 @@ fn Download.accept(edit self, piece: Size, bytes: [u8]) {
   @started.swap_remove(piece)
   @mark_complete(piece)
 
-  exhibits = @evidence.swap_remove(piece) else return
-  liars = blame.contradicted(exhibits, bytes)
+  evidence = @evidence.swap_remove(piece) else return
+  liars = evidence.contradicted(@layout, bytes)
   for at, peer in liars {
     invariant @has_no_new_offers(old self) and @has_no_new_suppliers(old self)
     invariant @keeps_other_full_pieces(old self, piece)
@@ -45,7 +45,7 @@ fn Download.reject(edit self, piece: Size, bytes: [u8]) {
   proved require @has_every_block(piece) and not @to_check.has(piece)
   claim @keeps_other_full_pieces(old self, piece)
   claim @has_no_new_offers(old self) and @has_no_new_suppliers(old self)
-  claim @has_fair_evidence(old self, piece, bytes)
+  claim @has_fair_evidence(old self, piece, bytes, passed: false)
   claim every peer: Peer {
     @is_distrusted(peer)
       == ((old self).is_distrusted(peer) or (old self).has_supplied_all(peer, piece))
@@ -55,7 +55,7 @@ fn Download.reject(edit self, piece: Size, bytes: [u8]) {
   if blame.sole_supplier(slots) is some(peer) {
     @distrust(peer)
   } else {
-    @evidence.get_or_insert(piece, []).append(blame.exhibits_of(@layout, piece, slots, bytes))
+    @evidence.get_or_insert(piece, Evidence.new()).add(@layout, slots, bytes)
   }
 
   @fetch_again(piece)

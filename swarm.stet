@@ -10,7 +10,7 @@ part checking, choosing, resuming, terms
 import bitset { BitSet }
 import sorted { SortedMap }
 import ./attempts { Attempt, Slot }
-import ./blame { Exhibit }
+import ./blame { Digest, Evidence }
 import ./layout as layouts
 import ./peers { Source, Stamp }
 import ./rarity { Rarity }
@@ -69,7 +69,7 @@ pub type Download {
   distrusted: Set<Peer> = Set(),
 
   // What peers sent for each piece that has failed, and is still to pass.
-  evidence: Map<Size, List<Exhibit>> = Map(),
+  evidence: Map<Size, Evidence> = Map(),
 
   // The started pieces that have a block that nobody is being asked for.
   unfilled: Set<Size> = Set(),
@@ -372,7 +372,7 @@ pub fn Download.checked(edit self, piece: Int, bytes: [u8], passed: Bool) fails 
     }
   }
 
-  claim if succeeds { @has_fair_evidence(old self, piece, bytes) }
+  claim if succeeds { @has_fair_evidence(old self, piece, bytes, passed) }
 
   // Another piece that's being checked keeps its blocks, even a liar's.
   claim @keeps_other_full_pieces(old self, piece)

@@ -124,19 +124,42 @@ pub spec fn Download.has_supplied_all(self, peer: Peer, piece: Size) -> Bool {
 
 // Whether a block that a peer sent in a failed try at a piece differs from the verified one.
 pub spec fn Download.is_contradicted(self, peer: Peer, piece: Size, verified: [u8]) -> Bool {
-  @evidence.get(piece) is some(exhibits)
-    and any exhibit in exhibits { exhibit.peer == peer and not exhibit.agrees_with(verified) }
+  @evidence.get(piece) is some(evidence) and evidence.contradicts(peer, @layout, verified)
 }
 
-// Whether each new exhibit is of a block of the checked bytes, and names that block's supplier.
-pub spec fn Download.has_fair_evidence(self, before: Download, checked: Size, bytes: [u8]) -> Bool {
-  every piece, exhibits in @evidence {
-    every exhibit in exhibits {
-      (before.evidence.get(piece) is some(earlier) and earlier.has(exhibit))
-        or (piece == checked
-          and exhibit.agrees_with(bytes)
-          and before.started.get(piece) is some(attempt)
-          and exhibit.names_supplier(attempt.slots, before.layout))
+// Whether a block that a peer sent in a failed try at a piece doesn't have this digest.
+spec fn Download.has_sent_other_than(
+  self,
+  peer: Peer,
+  piece: Size,
+  index: Size,
+  digest: Digest,
+) -> Bool {
+  @evidence.get(piece) is some(evidence) and evidence.has_other_than(peer, index, digest)
+}
+
+// Whether a failed check has put each block of the checked bytes down to its supplier, unless one
+// peer supplied them all. Nothing else is added, and nothing is forgotten until its piece passes.
+pub spec fn Download.has_fair_evidence(
+  self,
+  before: Download,
+  checked: Size,
+  bytes: [u8],
+  passed: Bool,
+) -> Bool {
+  every peer: Peer {
+    every piece: Size {
+      every index: Size {
+        every digest: Digest {
+          earlier = before.has_sent_other_than(peer, piece, index, digest)
+          now = before.has_supplied(peer, piece, index)
+            and not before.has_supplied_all(peer, piece)
+            and blame.digest_at(before.layout, bytes, index) != digest
+
+          @has_sent_other_than(peer, piece, index, digest)
+            == if piece == checked { not passed and (earlier or now) } else { earlier }
+        }
+      }
     }
   }
 }
