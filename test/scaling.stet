@@ -1,6 +1,8 @@
-// Fails if a peer's habits can make a download's decisions much slower than a calm download's.
+// Fails if a peer's habits, or the shape of the swarm, make a download's decisions much slower than
+// a calm download's.
 
-import swarm { Download, Layout, Peer }
+import random
+import swarm { Block, Download, Layout, Peer }
 import tasks
 
 const piece_count = 8192
@@ -9,21 +11,39 @@ const blocks_each = 16
 // This leaves room for a noisy machine. Work that grows with the file comes to hundreds of times.
 const slowdown_limit = 30
 
-const seed = Peer(0)
-const troublemaker = Peer(1)
+// What the troublemaker does with each piece, before any other peer is of use.
+type Habit =
+  | refuses_after_one_block
+  | leaves_after_one_block  // A new peer comes for each piece.
+  | stays_silent            // A steadier peer has the whole file, but is busy.
+
+// What the peers that finish the file have.
+type Supply = everything | evens_then_odds | random_halves
+
+data Scene {
+  habit: Habit,
+  supply: Supply,
+  has_bystanders: Bool,  // They're paused, and only make some pieces rarer than others.
+  restarts: Bool,
+}
+
+const troublemaker = Peer(0)
+const busy = Peer(1)
 
 // Each block has one byte, so its offset is also its index.
 fn new_download() -> Download {
   Download.new(Layout.new(piece_count * blocks_each, blocks_each, 1), 1)
 }
 
-// Answers every request, except that the troublemaker only sends each piece's first block.
-fn play(edit download: Download) {
-  bytes = List.filled(blocks_each, u8(0))
+fn pieces_where(is_wanted: fn(Int) -> Bool) -> List<Int> {
+  List.filled_by(piece_count, piece => piece).filter(is_wanted)
+}
+
+// Answers every request at once, and passes every check.
+fn serve(edit download: Download) {
+  bytes = List.filled(download.layout.piece_size, u8(0))
   while download.next_action() is some(action) {
     match action {
-      :request(peer, block) if peer == troublemaker and block.offset > 0 =>
-        download.refused(peer, block)
       :request(peer, block) => _ = download.received(peer, block)
       :check(piece) => download.checked(piece, bytes, passed: true)
       :cancel(_, _) | :distrust(_) => {}
@@ -31,25 +51,91 @@ fn play(edit download: Download) {
   }
 }
 
-fn time_calm_download() -> Duration {
-  start = Clock.monotonic()
-  var download = new_download()
-  download.offered_all(seed)
-  play(edit download)
-  Clock.monotonic() - start
+fn make_trouble(edit download: Download, habit: Habit) {
+  match habit {
+    :refuses_after_one_block => {
+      download.offered_all(troublemaker)
+      while download.next_action() is some(:request(peer, block)) {
+        if block.offset > 0 {
+          download.refused(peer, block)
+        } else {
+          _ = download.received(peer, block)
+        }
+      }
+    }
+    :leaves_after_one_block => {
+      for piece in 0..piece_count {
+        download.offered(troublemaker, [piece])
+        some(:request(peer, block)) = download.next_action() else panic("the piece is needed")
+        _ = download.received(peer, block)
+        download.left(peer)
+      }
+    }
+    :stays_silent => {
+      download.set_queue_size(busy, 1)
+      for peer in [busy, troublemaker] { download.offered_all(peer) }
+      while download.next_action() is some(action) {
+        if action is :request(peer, block) and peer != busy { download.timed_out(peer, block) }
+      }
+
+      for peer in [busy, troublemaker] { download.paused(peer) }
+    }
+  }
 }
 
-fn download_with_trouble() {
-  var download = new_download()
-  for peer in [troublemaker, seed] {
-    download.offered_all(peer)
-    play(edit download)
+fn play(scene: Scene) {
+  var rng = random.new(1), download = new_download()
+  if scene.has_bystanders {
+    for number in 100..110 {
+      download.paused(Peer(number))
+      download.offered(Peer(number), pieces_where(_ => rng.chance(0.5)))
+    }
   }
 
+  make_trouble(edit download, scene.habit)
+  if scene.restarts {
+    saved = download.resume_record("id")
+    download = Download.resume(download.layout, "id", saved, 1)
+  }
+
+  match scene.supply {
+    :everything => {}
+    :evens_then_odds => download.offered(Peer(2), pieces_where(piece => piece % 2 == 0))
+    :random_halves => {
+      for number in 2..6 {
+        download.offered(Peer(number), pieces_where(_ => rng.chance(0.5)))
+      }
+    }
+  }
+
+  serve(edit download)
+  finish_from_seed(edit download)
+}
+
+fn finish_from_seed(edit download: Download) {
+  download.offered_all(Peer(9))
+  serve(edit download)
   if not download.is_done() { panic("the download didn't finish") }
 }
 
+fn time_calm_download() -> Duration {
+  start = Clock.monotonic()
+  var download = new_download()
+  finish_from_seed(edit download)
+  Clock.monotonic() - start
+}
+
 fn main() {
-  limits = tasks.Limits { cpu: :total(time_calm_download() * slowdown_limit) }
-  tasks.isolated(limits: limits, () => download_with_trouble())
+  calm = time_calm_download()
+  limits = tasks.Limits { cpu: :total(calm * slowdown_limit) }
+  for habit in Habit.all {
+    for supply in Supply.all {
+      for (has_bystanders, restarts) in [(false, false), (true, false), (false, true)] {
+        scene = Scene { habit, supply, has_bystanders, restarts }
+        start = Clock.monotonic()
+        tasks.isolated(limits: limits, () => play(scene))
+        Console.print("{scene}: {(Clock.monotonic() - start).micros() / calm.micros()} times")
+      }
+    }
+  }
 }
