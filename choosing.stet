@@ -35,20 +35,15 @@ fn Download.choose(edit self, peer: Peer) -> (Size, Size)? {
   if @missing_blocks <= @options.endgame_blocks { @best_duplicate(peer) } else { none }
 }
 
-// Of the started pieces that a peer can help with, this prefers the rarest, and then the one that's
-// closest to being finished.
+// Returns the most urgent of the started pieces that a peer can help with.
 fn Download.best_partial(self, peer: Peer) -> Size? {
   claim if result is some(piece) { @is_willing(peer, piece) }
 
   source = @sources[peer]
-  var best: Size? = none
-  for piece in @unfilled {
-    if not source.can_serve(piece) or @is_left_to_another(peer, piece) { continue }
-    if best is some(other) and @urgency(other) <= @urgency(piece) { continue }
-    best = piece
-  }
-
-  best
+  @unfilled.most_urgent(
+    (row, pieces) => @open_to(source, row, pieces),
+    piece => @may_help_with(peer, piece),
+  )
 }
 
 // Returns the block that the fewest other peers are being asked for. A piece that has failed is
@@ -60,7 +55,7 @@ fn Download.best_duplicate(self, peer: Peer) -> (Size, Size)? {
   var best: (Size, Size)? = none, fewest: Int = @options.endgame_copies
   for piece, attempt in @started {
     if attempt.is_full() or attempt.has_failed { continue }
-    if not source.can_serve(piece) or @is_left_to_another(peer, piece) { continue }
+    if not @may_help_with(peer, piece) { continue }
     for index, slot in attempt.slots {
       :missing(copies) = slot else continue
       if copies >= fewest or source.requests.has(@layout.block(piece, index)) { continue }
@@ -72,9 +67,12 @@ fn Download.best_duplicate(self, peer: Peer) -> (Size, Size)? {
   best
 }
 
-// Says whether a peer should keep out of a started piece, even though it has it.
-fn Download.is_left_to_another(self, peer: Peer, piece: Size) -> Bool {
-  @has_better_source(@sources[peer], piece) or (@reserved_for(piece) else peer) != peer
+// Says whether a peer can serve a started piece, and needn't leave it to another.
+fn Download.may_help_with(self, peer: Peer, piece: Size) -> Bool {
+  claim if result { @is_willing(peer, piece) }
+
+  @open_to(@sources[peer], row_of(piece), bit_of(piece)) != 0
+    and (@reserved_for(piece) else peer) == peer
 }
 
 // A piece that has failed is fetched from one peer, so that it either passes or exposes that peer.
@@ -89,18 +87,23 @@ fn Download.reserved_for(self, piece: Size) -> Peer? {
   if source.steady_since < asked_at and not source.is_overdue { peer } else { none }
 }
 
-// Without this, a dead peer could be handed the block that it timed out on, again and again. It
-// goes by who had a setback last, and not by how many, since a count can be reset by reconnecting.
-fn Download.has_better_source(self, source: Source, piece: Size) -> Bool {
-  source.is_overdue
-    and @sources.any(
-      (_, other) => other.steady_since < source.steady_since and other.can_serve(piece)
-    )
-}
+// Of some started pieces in one row, returns those that a peer can serve and has no better source.
+//
+// A peer that's overdue gives way, or a dead one could be handed the block that it timed out on,
+// again and again. That goes by who had a setback last, and not by how many, since a count can be
+// reset by reconnecting.
+fn Download.open_to(self, source: Source, row: Size, pieces: Bits) -> Bits {
+  claim if result != 0 { (pieces & source.serves_in(row)) != 0 }
 
-// The lower this is, the sooner a started piece is worked on.
-fn Download.urgency(self, piece: Size) -> (Size, Size) {
-  (@rarity.offer_count(piece), @started[piece].missing_count)
+  var open = pieces & source.serves_in(row)
+  if open == 0 or not source.is_overdue { return open }
+
+  for _, other in @sources {
+    if other.steady_since < source.steady_since { open &= ~other.serves_in(row) }
+    if open == 0 { break }
+  }
+
+  open
 }
 
 fn Download.assign(edit self, peer: Peer, piece: Size, index: Size) -> Block {

@@ -2,6 +2,7 @@
 
 import bitset { BitSet }
 import ./layout { Block }
+import ./unfilled { Bits }
 
 // The caller's own number for a peer.
 pub type Peer = distinct Int
@@ -28,4 +29,7 @@ pub fn Source.has_room(self) -> Bool {
   not @is_paused and @requests.size < if @is_overdue { 1 } else { @queue_size }
 }
 
-pub fn Source.can_serve(self, piece: Int) -> Bool { not @is_paused and @offers.has(piece) }
+// Returns the pieces of one row that it can serve now. A set has no numbers past its last word.
+pub fn Source.serves_in(self, row: Size) -> Bits {
+  if @is_paused { 0 } else { @offers.key().get(row) else 0 }
+}

@@ -15,6 +15,7 @@ import ./layout as layouts
 import ./peers { Source, Stamp }
 import ./rarity { Rarity }
 import ./record { Progress }
+import ./unfilled { Bits, Unfilled, bit_of, row_of }
 
 pub type Block = layouts.Block
 pub type Layout = layouts.Layout
@@ -72,7 +73,7 @@ pub type Download {
   evidence: Map<Size, Evidence> = Map(),
 
   // The started pieces that have a block that nobody is being asked for.
-  unfilled: Set<Size> = Set(),
+  unfilled: Unfilled = Unfilled.new(),
 
   // The peers that there may be a request for, by their `waiting_since`. The others are full, or
   // have nothing that's needed, and aren't looked at until that could have changed.
@@ -298,6 +299,7 @@ pub fn Download.refused(edit self, peer: Peer, block: Block) {
   if source.offers.remove(block.piece) {
     source.refused.add(block.piece)
     @rarity.remove_offer(block.piece)
+    @refile(block.piece)
   }
 
   @unstart_if_untouched(block.piece)
@@ -406,7 +408,10 @@ fn Download.add_offer(edit self, peer: Peer, piece: Size) {
   }
 
   edit source = @join(peer) else return
-  if source.offers.add(piece) { @rarity.add_offer(piece) }
+  if source.offers.add(piece) {
+    @rarity.add_offer(piece)
+    @refile(piece)
+  }
 }
 
 fn Download.store(edit self, peer: Peer, block: Block) {
@@ -426,6 +431,7 @@ fn Download.store(edit self, peer: Peer, block: Block) {
   edit attempt = @started[block.piece]
   attempt.supply(block.offset / @layout.block_size, peer)
   if attempt.is_full() { @to_check.add(block.piece) }
+  @refile(block.piece)
 }
 
 fn Download.cancel_duplicates(edit self, block: Block) {
@@ -447,7 +453,11 @@ fn Download.remove_source(edit self, peer: Peer) {
   if not @sources.has(peer) { return }
 
   @end_requests(peer)
-  for piece in @sources[peer].offers.iter() { @rarity.remove_offer(piece) }
+  for piece in @sources[peer].offers.list() {
+    @rarity.remove_offer(piece)
+    @refile(piece)
+  }
+
   _ = @awake.remove(@sources[peer].waiting_since)
   @sources.swap_remove(peer)
 }
@@ -494,14 +504,19 @@ fn Download.unstart_if_untouched(edit self, piece: Size) {
   if @started[piece].has_failed or not @started[piece].is_untouched() { return }
 
   @started.swap_remove(piece)
-  @unfilled.swap_remove(piece)
+  @unfilled.remove(piece)
   @rarity.mark_unstarted(piece)
 }
 
-// Brings the indexes up to date after a started piece's blocks have changed.
+// Brings `unfilled` up to date after a piece's blocks or offers have changed. The rarest piece is
+// the most urgent, and then the one that's closest to being finished.
 fn Download.refile(edit self, piece: Size) {
-  attempt = @started[piece]
-  if attempt.first_unasked() is none { @unfilled.swap_remove(piece) } else { @unfilled.add(piece) }
+  attempt = @started.get(piece) else return
+  if attempt.first_unasked() is none {
+    @unfilled.remove(piece)
+  } else {
+    @unfilled.put(piece, (@rarity.offer_count(piece), attempt.missing_count))
+  }
 }
 
 fn Download.wake(edit self, peer: Peer) {

@@ -9,12 +9,13 @@ const peer_count = 5
 
 fn is_honest(peer: Peer) -> Bool { peer < 2 }
 
-// The real file is all zeros.
-type Game { download: Download, referee: Referee, rng: random.Rng }
+// The real file is all zeros. Reports are only made about `pieces`.
+type Game { download: Download, referee: Referee, pieces: List<Int>, rng: random.Rng }
 
-fn Game.new(seed: Int) -> Game {
+// The pieces that are played for are `spacing` apart.
+fn Game.new(seed: Int, spacing: Int = 1) -> Game {
   var rng = random.new(seed)
-  file_size = rng.between(1, 30)
+  file_size = rng.between(1, 30) * spacing
   piece_size = rng.between(1, 8)
   block_size = rng.between(1, 3)
   options = Options {
@@ -34,11 +35,8 @@ fn Game.new(seed: Int) -> Game {
   }
 
   download = Download.new(Layout.new(file_size, piece_size, block_size), seed, options)
-  Game { download, referee: Referee { blocks, options }, rng }
-}
-
-fn Game.pieces(self) -> List<Int> {
-  List.filled_by(@download.layout.piece_count(), piece => piece)
+  pieces = List.filled_by(download.layout.piece_count().ceil_div(spacing), at => at * spacing)
+  Game { download, referee: Referee { blocks, options }, pieces, rng }
 }
 
 fn Game.act(edit self) -> Bool {
@@ -90,8 +88,8 @@ fn Game.report_something(edit self) {
   peer = Peer(@rng.below(peer_count))
   match @rng.below(100) {
     0..=39 => @deliver(request)
-    40..=54 => @check(@rng.below(@pieces().size))
-    55..=69 => @offer(peer, @rng.sample(@pieces(), @rng.between(1, @pieces().size)))
+    40..=54 => @check(@pieces[@rng.below(@pieces.size)])
+    55..=69 => @offer(peer, @rng.sample(@pieces, @rng.between(1, @pieces.size)))
     70..=74 => {
       @download.refused(request.peer, request.block)
       @referee.refused(request.peer, request.block)
@@ -133,7 +131,7 @@ fn Game.play(edit self, reports: Int) {
     if @rng.chance(0.6) { @act_on_all() } else if @rng.chance(0.5) { _ = @act() }
 
     expect @download.complete_count == @referee.complete.size
-    for piece in @pieces() {
+    for piece in @pieces {
       expect @download.is_complete(piece) == @referee.complete.has(piece)
     }
 
@@ -150,12 +148,17 @@ test "every action is right, and none is left out" {
   game.play(150)
 }
 
+test "every action is right when the pieces are in different words of a bit set" {
+  var game = Game.new(each(0..100), spacing: 21)
+  game.play(150)
+}
+
 test "whatever has happened, one honest peer can finish the file" {
   var game = Game.new(each(0..1000))
   game.play(game.rng.below(80))
 
   steady = Peer(0)
-  game.offer(steady, game.pieces())
+  game.offer(steady, game.pieces)
   game.download.unpaused(steady)
   game.referee.unpaused(steady)
 
@@ -171,7 +174,7 @@ test "whatever has happened, one honest peer can finish the file" {
       }
     }
 
-    for piece in game.pieces() { game.check(piece) }
+    for piece in copy game.pieces { game.check(piece) }
     if game.download.is_done() { break }
   }
 

@@ -1,0 +1,88 @@
+// Finds the most urgent of the started pieces that have a block that nobody is being asked for.
+//
+// There are usually few, but one peer can leave every piece of the file partial. So they're kept in
+// rows of 64, and a search compares a whole row with a peer's offers at once.
+
+// The lower this is, the sooner a piece is worked on.
+pub type Urgency = (Size, Size)
+
+// Some of the pieces of one row, as a bit for each.
+pub type Bits = u64
+
+pub fn row_of(piece: Size) -> Size { piece >> 6 }
+
+pub fn bit_of(piece: Size) -> Bits { u64(1) << (piece & 63) }
+
+// The pieces of a row that are equally urgent.
+type Tier { urgency: Urgency, pieces: Bits }
+
+// The most urgent tier comes first, and `pieces` has those of every tier.
+type Row { pieces: Bits = 0, tiers: List<Tier> = [] }
+
+pub type Unfilled { rows: Map<Size, Row> = Map() }
+
+pub fn Unfilled.new() -> Unfilled { Unfilled {} }
+
+// Adds a piece, or changes its urgency.
+pub fn Unfilled.put(edit self, piece: Size, urgency: Urgency) {
+  edit row = @rows.get_or_insert(row_of(piece), Row {})
+  row.remove(bit_of(piece))
+  row.add(bit_of(piece), urgency)
+}
+
+pub fn Unfilled.remove(edit self, piece: Size) {
+  edit row = @rows.get(row_of(piece)) else return
+  row.remove(bit_of(piece))
+  if row.pieces == 0 { @rows.swap_remove(row_of(piece)) }
+}
+
+// Returns the most urgent piece that `accepts` is true of. That's only asked about the pieces that
+// `narrow` keeps, when it's given a row's number and its pieces.
+pub fn Unfilled.most_urgent(
+  self,
+  narrow: pure fn(Size, Bits) -> Bits,
+  accepts: pure fn(Size) -> Bool,
+) -> Size? {
+  claim if result is some(piece) { accepts(piece) }
+
+  var best: (Size, Urgency)? = none
+  for number, row in @rows {
+    kept = narrow(number, row.pieces)
+    if kept == 0 { continue }
+    for tier in row.tiers {
+      if best is some((_, urgency)) and urgency <= tier.urgency { break }
+      if first_accepted(number, tier.pieces & kept, accepts) is some(piece) {
+        best = (piece, tier.urgency)
+      }
+    }
+  }
+
+  (try best).0
+}
+
+fn first_accepted(row: Size, pieces: Bits, accepts: pure fn(Size) -> Bool) -> Size? {
+  var rest = pieces
+  while rest != 0 {
+    piece = row * 64 + rest.trailing_zeros()
+    if accepts(piece) { return piece }
+    rest &= rest - 1
+  }
+
+  none
+}
+
+fn Row.add(edit self, bit: Bits, urgency: Urgency) {
+  @pieces |= bit
+  at = @tiers.partition_point(tier => tier.urgency < urgency)
+  if @tiers.get(at)?.urgency == urgency {
+    @tiers[at].pieces |= bit
+  } else {
+    @tiers.insert(at, Tier { urgency, pieces: bit })
+  }
+}
+
+fn Row.remove(edit self, bit: Bits) {
+  @pieces &= ~bit
+  for edit tier in @tiers { tier.pieces &= ~bit }
+  @tiers.retain(tier => tier.pieces != 0)
+}
