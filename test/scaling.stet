@@ -1,5 +1,5 @@
-// Fails if a peer's habits, or the shape of the swarm, make a download's decisions much slower than
-// a calm download's.
+// Fails if a peer's habits, or the shape of the swarm or the file, make a download's decisions much
+// slower than a calm download's.
 
 import random
 import swarm { Block, Download, Layout, Peer }
@@ -125,17 +125,30 @@ fn time_calm_download() -> Duration {
   Clock.monotonic() - start
 }
 
+// Runs as much work as `downloads` calm ones are, and fails if it takes too much longer than them.
+fn expect_quick<E: Copy>(name: Str, downloads: Int, work: fn() fails E) {
+  calm = time_calm_download() * downloads
+  start = Clock.monotonic()
+  tasks.isolated(limits: tasks.Limits { cpu: :total(calm * slowdown_limit) }, () => work())
+  Console.print("{name}: {(Clock.monotonic() - start).micros() / calm.micros()} times")
+}
+
 fn main() {
-  calm = time_calm_download()
-  limits = tasks.Limits { cpu: :total(calm * slowdown_limit) }
   for habit in Habit.all {
     for supply in Supply.all {
       for (has_bystanders, restarts) in [(false, false), (true, false), (false, true)] {
         scene = Scene { habit, supply, has_bystanders, restarts }
-        start = Clock.monotonic()
-        tasks.isolated(limits: limits, () => play(scene))
-        Console.print("{scene}: {(Clock.monotonic() - start).micros() / calm.micros()} times")
+        expect_quick("{scene}", downloads: 1, () => play(scene))
       }
     }
+  }
+
+  // A file that has only one hash is one long piece.
+  size = 32 * piece_count * blocks_each
+  for pieces in [1, 8, 64] {
+    expect_quick("{pieces} long pieces", downloads: 32, () => {
+      var download = Download.new(Layout.new(size, size / pieces, 1), 1)
+      finish_from_seed(edit download)
+    })
   }
 }
