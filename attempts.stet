@@ -12,20 +12,26 @@ pub type Attempt {
   pub readonly missing_count: Size,
   pub readonly has_failed: Bool = false,
   pub readonly last_asked: (Peer, Stamp)? = none,
+
+  // The missing blocks that nobody is being asked for, and the first of them.
   unasked: BitSet,
+  pub readonly first_unasked: Size?,
 }
   claim every index: Int {
     @unasked.has(index) == (@slots.get(index) is some(:missing(0)))
   }
+  claim @first_unasked == @unasked.first_from(0)
   claim @missing_count == @slots.count(slot => slot is :missing(_))
 
 pub fn Attempt.new(block_count: Size) -> Attempt {
   claim result.slots.size == block_count and every slot in result.slots { slot == :missing(0) }
 
+  unasked = BitSet.new().complement(block_count)
   Attempt {
     slots: List.filled(block_count, Slot.missing(0)),
     missing_count: block_count,
-    unasked: BitSet.new().complement(block_count),
+    unasked,
+    first_unasked: unasked.first_from(0),
   }
 }
 
@@ -60,9 +66,6 @@ pub fn Attempt.is_full(self) -> Bool { @missing_count == 0 }
 
 // Returns true if no block has arrived or is on its way.
 pub fn Attempt.is_untouched(self) -> Bool { @slots.all(slot => slot is :missing(0)) }
-
-// Returns the first missing block that nobody is being asked for.
-pub fn Attempt.first_unasked(self) -> Size? { @unasked.first_from(0) }
 
 pub fn Attempt.ask(edit self, index: Size, peer: Peer, now: Stamp) {
   proved require @is_missing(index)
@@ -116,7 +119,13 @@ pub fn Attempt.asked_count(self, index: Size) -> Size {
 fn Attempt.set(edit self, index: Size, slot: Slot) {
   @missing_count += Int(slot is :missing(_)) - Int(@slots[index] is :missing(_))
   @slots[index] = slot
-  if slot is :missing(0) { @unasked.add(index) } else { @unasked.remove(index) }
+  if slot is :missing(0) {
+    @unasked.add(index)
+    @first_unasked = min(index, @first_unasked else index)
+  } else {
+    @unasked.remove(index)
+    if @first_unasked == index { @first_unasked = @unasked.first_from(index) }
+  }
 }
 
 pub spec fn Attempt.is_missing(self, index: Int) -> Bool { @slots.get(index) is some(:missing(_)) }

@@ -28,7 +28,7 @@ fn Download.choose(edit self, peer: Peer) -> (Size, Size)? {
   if not @sources[peer].has_room() { return none }
 
   if @best_partial(peer) is some(piece) {
-    return (piece, @started[piece].first_unasked() else panic("the piece is unfilled"))
+    return (piece, @started[piece].first_unasked else panic("the piece is unfilled"))
   }
 
   if @rarity.rarest(@sources[peer].offers) is some(piece) { return (piece, 0) }

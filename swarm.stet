@@ -512,7 +512,7 @@ fn Download.unstart_if_untouched(edit self, piece: Size) {
 // the most urgent, and then the one that's closest to being finished.
 fn Download.refile(edit self, piece: Size) {
   attempt = @started.get(piece) else return
-  if attempt.first_unasked() is none {
+  if attempt.first_unasked is none {
     @unfilled.remove(piece)
   } else {
     @unfilled.put(piece, (@rarity.offer_count(piece), attempt.missing_count))
