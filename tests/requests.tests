@@ -96,3 +96,11 @@ test "an empty file is done at once" {
   download.set_queue_size(ann, 1)
   expect download.is_done() and actions(edit download) == []
 }
+
+test "a peer that joins with nothing to offer has its place in line from then on" {
+  var download = download_of(1, 1, queue_size: 1)
+  download.offered(ann, [])
+  download.offered(bob, [0])
+  download.offered(ann, [0])
+  expect actions(edit download) == [:request(ann, block(0, 0))]
+}
