@@ -89,7 +89,7 @@ fn Game.report_something(edit self) {
   match @rng.below(100) {
     0..=39 => @deliver(request)
     40..=54 => @check(@pieces[@rng.below(@pieces.size)])
-    55..=69 => @offer(peer, @rng.sample(@pieces, @rng.between(1, @pieces.size)))
+    55..=69 => @offer(peer, @rng.sample(@pieces, @rng.between(0, @pieces.size)))
     70..=74 => {
       @download.refused(request.peer, request.block)
       @referee.refused(request.peer, request.block)
