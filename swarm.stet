@@ -214,7 +214,19 @@ pub fn Download.offered(edit self, peer: Peer, pieces: [Int]) fails ReportError 
     if not @layout.has_piece(piece) { fail :no_such_piece(piece) }
   }
 
-  for piece in pieces { @add_offer(peer, piece) }
+  _ = @join(peer)
+  for piece in pieces {
+    invariant every other: Peer {
+      every offer: Int {
+        if @has_offered(other, offer) {
+          (old self).has_offered(other, offer) or (other == peer and pieces.has(offer))
+        }
+      }
+    }
+
+    @add_offer(peer, piece)
+  }
+
   if pieces.any(piece => not @complete.has(piece)) { @wake(peer) }
 }
 
@@ -226,6 +238,7 @@ pub fn Download.offered_all(edit self, peer: Peer) {
     }
   }
 
+  _ = @join(peer)
   for piece in 0..@layout.piece_count() { @add_offer(peer, piece) }
   @wake(peer)
 }
