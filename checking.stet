@@ -46,6 +46,7 @@ fn Download.reject(edit self, piece: Size, bytes: [u8]) {
   claim @keeps_other_full_pieces(old self, piece)
   claim @has_no_new_offers(old self) and @has_no_new_suppliers(old self)
   claim @has_fair_evidence(old self, piece, bytes, passed: false)
+  claim every index: Size { not @has_block(piece, index) }
   claim every peer: Peer {
     @is_distrusted(peer)
       == ((old self).is_distrusted(peer) or (old self).has_supplied_all(peer, piece))
@@ -65,6 +66,7 @@ fn Download.fetch_again(edit self, piece: Size) {
   proved require @has_every_block(piece) and not @to_check.has(piece)
   claim @keeps_other_full_pieces(old self, piece)
   claim @has_no_new_suppliers(old self)
+  claim every index: Size { not @has_block(piece, index) }
 
   @started[piece].retry()
   @missing_blocks += @layout.blocks_in(piece)

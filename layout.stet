@@ -27,6 +27,14 @@ LayoutError is Shown {
 // The file's last piece may be short, and so may each piece's last block.
 pub fn Layout.new(file_size: Int, piece_size: Int, block_size: Int = 16_384) -> Layout
     fails LayoutError {
+  claim succeeds
+    == (Size.of(file_size) is not none
+      and Length.of(piece_size) is not none
+      and Length.of(block_size) is not none)
+  claim if succeeds {
+    (result.file_size, result.piece_size, result.block_size) == (file_size, piece_size, block_size)
+  }
+
   Layout {
     file_size: Size.of(file_size) else fail LayoutError.bad_file_size(file_size),
     piece_size: Length.of(piece_size) else fail LayoutError.bad_piece_size(piece_size),

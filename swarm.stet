@@ -109,6 +109,8 @@ pub type Download {
   claim every peer in @to_distrust { @distrusted.has(peer) }
   claim every peer in @distrusted { not @sources.has(peer) }
 
+  claim every pub method { @layout == old @layout }
+
   // Only a check changes which pieces are complete.
   claim every pub method except [checked] {
     identical(@complete, old @complete) and @complete_count == old @complete_count
@@ -133,7 +135,7 @@ pub type Download {
 // will fetch the same pieces first, and have nothing to trade.
 pub fn Download.new(layout: Layout, seed: Int, options: Options = Options {}) -> Download {
   claim result.complete_count == 0 and every piece: Int { not result.is_complete(piece) }
-  claim result.knows_no_peers()
+  claim result.knows_no_peers() and result.layout == layout
 
   rarity = Rarity.new(layout.piece_count(), seed)
   Download { layout, options, rarity, missing_blocks: layout.block_count() }
@@ -391,6 +393,11 @@ pub fn Download.checked(edit self, piece: Int, bytes: [u8], passed: Bool) fails 
 
   // Another piece that's being checked keeps its blocks, even a liar's.
   claim @keeps_other_full_pieces(old self, piece)
+
+  // None of a failed piece's blocks count as stored.
+  claim if succeeds and not passed {
+    every index: Size { not @has_block(piece, index) }
+  }
 
   if not @layout.has_piece(piece) { fail :no_such_piece(piece) }
   if @started.get(piece)?.is_full() != true { fail :not_ready_to_check(piece) }
