@@ -1,9 +1,11 @@
 # Notes
 
 ## Open questions
+- **Must rule 4 hold for an honest peer that keeps having setbacks? Today it doesn't.** A willing peer is taken to be one that, from some point on, stays connected and delivers what it's asked for before it times out. Take an honest peer and one that corrupts everything, each pausing or timing out after every 15 blocks. They hand a piece of 16 blocks back and forth, it fails forever, and nobody is blamed. The package has no clock, so it can't tell a peer that will be back from one that has paused for good. For now the caller has to step in (README.md). Each of the other ways asks something new of every caller:
+  - Keep one peer's blocks when a piece fails, so that its share grows from one try to the next. A caller could then no longer throw a failed piece's bytes away, and one that did would get an honest peer blamed.
+  - Hold a failed piece for its peer through setbacks, until the caller reports that it has waited long enough. A caller that never did would stall on a peer that pauses for good. This is the simpler one.
 - **Should blame outlast a restart?** The spec asks for a compact record, and doesn't say how a peer is known from one run to the next. So the record names no peers, and a caller who wants lasting bans saves them itself.
 - **How long does a refusal last?** The package has no clock, and asking again at once could loop. So it lasts until the caller says that the peer is willing again.
-- **When is a peer willing, in rule 4?** It's taken to be one that, from some point on, stays connected and delivers what it's asked for before it times out. Its past doesn't matter. One that keeps having setbacks still gets its turns, but liars can spoil any piece that it never gets through without one.
 
 ## Rules that must always hold
 1. A piece counts as complete only after it has passed my check, and then it stays complete.

@@ -61,6 +61,7 @@ Read progress with `is_done()`, `is_complete(piece)`, `complete_count` and `is_d
 
 - **Peers** are numbers that you choose. Give a peer that comes back the same one, so that blame follows it.
 - **Finish storing a piece's blocks before you check it,** and pass `checked` the bytes that you checked. Blame rests on them.
+- **If a piece keeps failing, leave it to one peer.** A liar can spoil it forever, and never be blamed, if no honest peer gets through it without a pause or a timeout. Report the others' requests for it as `refused`, until it passes, that peer is distrusted or you're tired of waiting. Then report their offers again (tests/pinning.tests).
 - **`resume_record(file_id)`** takes about a bit for each piece. Sync your file before you save it. It names no peers, so save those that you distrust yourself.
 - **`Options`**, the last argument of `new` and `resume`, sets `queue_size` (16 requests for each peer), `endgame_blocks` (duplicates begin when 32 blocks are missing) and `endgame_copies` (2 peers for a block). `set_queue_size(peer, size)` sets one peer's queue, to 1 or more.
 - **Memory** is 8 bytes for each piece, and a few bits more for each piece and peer. If the sizes come from a stranger, look at `layout.piece_count()` and `layout.piece_size` before you start.
@@ -78,7 +79,7 @@ A 64 GiB file with 200 peers takes about 40 MB, and about a microsecond of decid
 The proofs never see your file. They rely on you storing a block only when you're told to, and reporting each check truly. They're about calls that return, and it isn't proved that the package never panics.
 
 ## What's only tested
-**That a download never stalls.** In tests/stalls.tests, one honest peer has to finish its pieces in about 7,000 small downloads, even if it's slow or has timed out before. Up to four other peers keep lying, refusing, pausing, going silent, reconnecting or being replaced by new ones, and the reports come in batches. Those tests know nothing of how peers are chosen.
+**That a download never stalls** while an honest peer keeps delivering with no more setbacks. In tests/stalls.tests, one honest peer has to finish its pieces in about 7,000 small downloads, even if it's slow or has timed out before. Up to four other peers keep lying, refusing, pausing, going silent, reconnecting or being replaced by new ones, and the reports come in batches. Those tests know nothing of how peers are chosen.
 
 A plain model judges every action of 2,000 random downloads, with liars, departures, stale reports and restarts (tests/referee.tests). That and the example tests cover:
 - partial pieces first, rarest first, whose turn it is, full queues, and the limits on duplicates
