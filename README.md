@@ -24,8 +24,8 @@ fn main() {
     match action {
       :request(peer, block) => {
         // Send the request, and start a timer. When the block comes, store it only if told to.
-        at = layout.start_of(block.piece) + block.offset
         if download.received(peer, block) {
+          at = layout.start_of(block.piece) + block.offset
           file[at..][..block.size].copy_from(original.bytes[at..][..block.size])
         }
       }
@@ -63,16 +63,17 @@ Read progress with `is_done()`, `is_complete(piece)`, `complete_count` and `is_d
 - **Finish storing a piece's blocks before you check it,** and pass `checked` the bytes that you checked. Blame rests on them.
 - **If a piece keeps failing, leave it to one peer.** A liar can spoil it forever, and never be blamed, if no honest peer gets through it without a pause or a timeout. Report the others' requests for it as `refused`, until it passes, that peer is distrusted or you're tired of waiting. Then report their offers again (tests/pinning.tests).
 - **`resume_record(file_id)`** takes about a bit for each piece. Sync your file before you save it. It names no peers, so save those that you distrust yourself.
+- **`layout.start_of` and `size_of` panic** if there's no such piece, so only use a peer's numbers once `received` has returned true.
 - **`Options`**, the last argument of `new` and `resume`, sets `queue_size` (16 requests for each peer), `endgame_blocks` (duplicates begin when 32 blocks are missing) and `endgame_copies` (2 peers for a block). `set_queue_size(peer, size)` sets one peer's queue, to 1 or more.
-- **Memory** is 8 bytes for each piece, and a few bits more for each piece and peer. If the sizes come from a stranger, look at `layout.piece_count()` and `layout.piece_size` before you start.
+- **Memory** is 8 bytes for each piece, a few bits more for each piece and peer, and 16 bytes for each block of a started piece. Until a failed piece passes, it also keeps two digests for each block and each peer that sent it. If the sizes come from a stranger, look at `layout.piece_count()` and `layout.piece_size` before you start.
 
-A 64 GiB file with 200 peers takes about 40 MB, and about a microsecond of deciding for each 16 KiB block (test/large.stet).
+A 64 GiB file with 200 peers takes about 40 MB, and usually a microsecond or two of deciding for each 16 KiB block (test/large.stet). The worst that we've measured is 14 microseconds and 85 MB, after a peer had left every piece partial. Each pause, refusal, timeout or departure has every idle peer looked at again, which at that size can take half a millisecond, so disconnect a peer that floods you with them.
 
 ## What's proved
 - **Complete pieces.** A new download has none. A piece becomes complete exactly when `checked` accepts your report that it passed, and it stays complete. `checked` accepts a report exactly when the piece has all its blocks and the bytes are of its size.
-- **Progress.** `complete_count` is always the number of complete pieces, and `is_done` is true exactly when every piece is complete. The pieces and their blocks cover the file, and don't overlap.
+- **Progress.** `complete_count` is always the number of complete pieces, and `is_done` is true exactly when every piece is complete. The pieces and their blocks cover a file of the size that you gave, and don't overlap.
 - **Requests.** A peer is only asked for a piece that you've reported it offering since it last left. It's only asked for a block that's missing, and never once it's distrusted.
-- **Storing blocks.** `received` returns true exactly when that peer has an open request for that block. The block was then missing, is now under that peer's name, and no other has changed. It's never in a piece that's being checked or has passed. Only `checked` discards stored blocks. You're only told to check a piece that has all its blocks, and it keeps them until its own check.
+- **Storing blocks.** `received` returns true exactly when that peer has an open request for that block. The block was then missing, is now under that peer's name, and no other has changed. It's never in a piece that's being checked or has passed. Only `checked` discards stored blocks, and a piece that fails has none left. You're only told to check a piece that has all its blocks, and it keeps them until its own check.
 - **Blame.** A peer becomes distrusted exactly when it supplied every block of a piece that fails, or a piece passes and a block from that peer, in a failed check of it since the last restart, had another SHA-256 than the verified block. That goes by the bytes that you checked, and the peer that each block was received from. `:distrust` names no other peer.
 - **Resuming.** A download's own record is accepted, and gives back exactly its complete pieces and stored blocks (proved.stet).
 
@@ -86,4 +87,7 @@ A plain model judges every action of 2,000 random downloads, with liars, departu
 - which requests are open, cancellations, and that a peer isn't asked while it's paused or refusing
 - that you're told of each piece to check and each distrusted peer
 - that no honest peer is blamed in a whole download
+- that a check discards no other piece's blocks but a liar's
 - refusing a record that's damaged or for another file
+
+Memory doesn't grow with how long the trouble lasts (tests/stalls.tests), and neither many partial pieces nor long ones make a download much slower (test/scaling.stet).
