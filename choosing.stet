@@ -87,7 +87,7 @@ fn Download.reserved_for(self, piece: Size) -> Peer? {
   if source.steady_since < asked_at and not source.is_overdue { peer } else { none }
 }
 
-// Of some started pieces in one row, returns those that a peer can serve and has no better source.
+// Of some started pieces in one row, returns those that a peer can serve and needn't give way on.
 //
 // A peer that's overdue gives way, or a dead one could be handed the block that it timed out on,
 // again and again. That goes by who had a setback last, and not by how many, since a count can be
