@@ -21,7 +21,7 @@ type Trick =
   | stay_silent_and_reconnect
 
 // What the honest peer does with its requests in one round.
-type Manner = delivers | dawdles | times_out
+type Manner = delivers | dawdles | times_out | pauses | refuses | leaves
 
 // It plays its tricks in order, over and over. A friend takes its place if it's distrusted.
 data Troublemaker { peer: Peer, tricks: List<Trick>, played: Size = 0, is_resting: Bool = false }
@@ -36,6 +36,9 @@ type Siege {
   last_peer: Int = 0,
   requests: Set<(Peer, Block)> = Set(),
   file: List<u8>,
+  round: Int = 0,
+  absence: Int = 0,  // How many rounds the honest peer is unwilling for, after a setback.
+  honest_returns_at: Int? = none,
 }
 
 fn Siege.new(layout: Layout, honest_count: Int, seed: Int, options: Options) -> Siege {
@@ -59,6 +62,23 @@ fn Siege.add_troublemaker(edit self, tricks: [Trick]) {
 
 fn some_tricks(edit rng: random.Rng) -> List<Trick> {
   List.filled_by(rng.between(1, 3), _ => Trick.all[rng.below(Trick.all.size)])
+}
+
+fn some_manner(edit rng: random.Rng) -> Manner { Manner.all[rng.below(Manner.all.size)] }
+
+// Has the honest peer and a few troublemakers join, in any order.
+fn Siege.gather(edit self, edit rng: random.Rng) {
+  count = rng.between(1, 4)
+  honest_at = rng.between(0, count)
+  for at in 0..=count {
+    if at == honest_at {
+      @download.offered(honest, @honest_pieces)
+    } else {
+      @add_troublemaker(some_tricks(edit rng))
+    }
+
+    if rng.chance(0.3) { @play_round(some_manner(edit rng)) }
+  }
 }
 
 fn Siege.bytes_of(self, piece: Int) -> [u8] {
@@ -145,23 +165,39 @@ fn Siege.play_trick(edit self, at: Size, block: Block) {
   }
 }
 
+fn Siege.answer_honestly(edit self, block: Block, manner: Manner) {
+  match manner {
+    :delivers => @send(honest, block, 0)
+    :dawdles => @requests.add((honest, block))
+    :times_out => @download.timed_out(honest, block)
+    :pauses => @pause(honest)
+    :refuses => @download.refused(honest, block)
+    :leaves => @leave(honest)
+  }
+
+  if manner is :pauses | :refuses | :leaves { @honest_returns_at = @round + @absence }
+}
+
 // Takes every action, and then reports on the requests in one batch.
 fn Siege.play_round(edit self, manner: Manner) {
+  @round += 1
   @act()
   for edit one in @troublemakers {
     if replace(edit one.is_resting, false) { @download.unpaused(one.peer) }
   }
 
   for (peer, block) in @requests.keys() {
-    if peer == honest and manner is :dawdles { continue }
     if not @requests.swap_remove((peer, block)) { continue }
     if @troublemakers.find_where(one => one.peer == peer) is some(at) {
       @play_trick(at, block)
-    } else if manner is :times_out {
-      @download.timed_out(peer, block)
     } else {
-      @send(peer, block, 0)
+      @answer_honestly(block, manner)
     }
+  }
+
+  if @honest_returns_at == @round {
+    @download.unpaused(honest)
+    @download.offered(honest, @honest_pieces)
   }
 }
 
@@ -171,10 +207,30 @@ fn Siege.expect_to_finish(edit self, late_rounds: Int, pace: Int) {
   for _ in 0..late_rounds { @play_round(:times_out) }
 
   for round in 1..=200 {
-    if @honest_pieces.all(piece => @download.is_complete(piece)) { break }
+    if @is_finished() { break }
     @play_round(if round % pace == 0 { :delivers } else { :dawdles })
   }
 
+  @expect_good_pieces()
+}
+
+// The honest peer takes its manners in order, over and over, in the rounds that it's asked in.
+fn Siege.expect_to_finish_despite(edit self, manners: [Manner]) {
+  var played = 0
+  for _ in 0..1000 {
+    @act()
+    if @is_finished() { break }
+    is_asked = @requests.any(((peer, _)) => peer == honest)
+    @play_round(manners[played % manners.size])
+    played += Int(is_asked)
+  }
+
+  @expect_good_pieces()
+}
+
+fn Siege.is_finished(self) -> Bool { @honest_pieces.all(piece => @download.is_complete(piece)) }
+
+fn Siege.expect_good_pieces(self) {
   for piece in @honest_pieces {
     expect @download.is_complete(piece) and @bytes_of(piece).all(byte => byte == 0)
   }
@@ -209,19 +265,23 @@ test "no mix of tricks keeps an honest peer from finishing its pieces" {
     endgame_copies: rng.between(1, 3),
   })
 
-  count = rng.between(1, 4)
-  honest_at = rng.between(0, count)
-  for at in 0..=count {
-    if at == honest_at {
-      siege.download.offered(honest, siege.honest_pieces)
-    } else {
-      siege.add_troublemaker(some_tricks(edit rng))
-    }
-
-    if rng.chance(0.3) { siege.play_round(Manner.all[rng.below(Manner.all.size)]) }
-  }
-
+  siege.gather(edit rng)
   siege.expect_to_finish(late_rounds: rng.between(0, 4), pace: rng.between(1, 3))
+}
+
+test "an honest peer finishes its pieces, however many setbacks it has" {
+  seed = each(0..2000)
+  var rng = random.new(seed)
+  layout = Layout.new(rng.between(2, 16), rng.between(2, 8), 1)
+  var siege = Siege.new(layout, rng.between(1, layout.piece_count()), seed, Options {
+    queue_size: rng.between(1, 3),
+    endgame_blocks: rng.between(0, 4),
+  })
+
+  siege.absence = rng.between(0, 2)
+  siege.gather(edit rng)
+  manners = List.filled_by(rng.between(1, 3), _ => some_manner(edit rng))
+  siege.expect_to_finish_despite(manners + [Manner.delivers])
 }
 
 test "memory goes by the number of peers and blocks, however long the trouble lasts" {
