@@ -37,6 +37,7 @@ fn main() {
         download.checked(piece, bytes, passed)
       }
       :distrust(_peer) => {}  // Disconnect it.
+      :hold(_peer, _piece) => {}  // Start a timer, and call `gave_up` if it runs out. See below.
     }
   }
 
@@ -56,13 +57,17 @@ fn main() {
 | `paused(peer)`, `unpaused(peer)` | A peer chokes or unchokes you | A pause ends its requests |
 | `left(peer)` | A peer disconnected | Its requests end, and its offers are forgotten |
 | `checked(piece, bytes, passed)` | You checked a piece | It's complete, or it's fetched again. Peers may be distrusted |
+| `gave_up(peer, piece)` | A hold's timer ran out | The hold ends, and the next peer to be asked holds the piece. Nobody is blamed |
 
 Read progress with `is_done()`, `is_complete(piece)`, `complete_count` and `is_distrusted(peer)`.
 
 - **Peers** are numbers that you choose. Give a peer that comes back the same one, so that blame follows it.
 - **Finish storing a piece's blocks before you check it,** and pass `checked` the bytes that you checked. Blame rests on them.
-- **If a piece keeps failing, leave it to one peer.** A liar can spoil it forever, and never be blamed, if no honest peer gets through it without a pause or a timeout. Report the others' requests for it as `refused`, until it passes, that peer is distrusted or you're tired of waiting. Then report their offers again (tests/pinning.tests).
-- **`resume_record(file_id)`** takes about a bit for each piece. Sync your file before you save it. It names no peers, so save those that you distrust yourself.
+- **Run a timer for each `:hold(peer, piece)`.** From its second failure, a piece is held for one peer, so that it either passes or exposes that peer. Nobody else is asked for it, even while the holder pauses, refuses, times out or is gone.
+  - Start the piece's timer afresh at each `:hold`, and restart it at each stored block of that piece. Allow longer than an ordinary pause or timeout. If it runs out, call `gave_up(peer, piece)`.
+  - Stop it when you check the piece, or the holder is distrusted. `gave_up` is ignored unless that peer still holds that piece.
+  - If you never give up, you can wait forever. And a peer that's unwilling whenever the piece changes hands gets no turn. Nor may one that keeps reconnecting while it waits, since that sends it to the back of the line.
+- **`resume_record(file_id)`** takes about a bit for each piece. Sync your file before you save it. It keeps no holds and names no peers, so save those that you distrust yourself.
 - **`layout.start_of` and `size_of` panic** if there's no such piece, so only use a peer's numbers once `received` has returned true.
 - **`Options`**, the last argument of `new` and `resume`, sets `queue_size` (16 requests for each peer), `endgame_blocks` (duplicates begin when 32 blocks are missing) and `endgame_copies` (2 peers for a block). `set_queue_size(peer, size)` sets one peer's queue, to 1 or more.
 - **Memory** is 8 bytes for each piece, a few bits more for each piece and peer, and 16 bytes for each block of a started piece. Until a failed piece passes, it also keeps two digests for each block and each peer that sent it. If the sizes come from a stranger, look at `layout.piece_count()` and `layout.piece_size` before you start.
@@ -80,7 +85,7 @@ A 64 GiB file with 200 peers takes about 40 MB, and usually a microsecond or two
 The proofs never see your file. They rely on you storing a block only when you're told to, and reporting each check truly. They're about calls that return, and it isn't proved that the package never panics.
 
 ## What's only tested
-**That a download never stalls** while an honest peer keeps delivering with no more setbacks. In tests/stalls.tests, one honest peer has to finish its pieces in about 7,000 small downloads, even if it's slow or has timed out before. Up to four other peers keep lying, refusing, pausing, going silent, reconnecting or being replaced by new ones, and the reports come in batches. Those tests know nothing of how peers are chosen.
+**That a download finishes** while an honest peer keeps delivering, however many setbacks it has, so long as it gets its turn and you run the hold timer. In tests/stalls.tests, one honest peer has to finish its pieces in about 9,000 small downloads, even if it's slow, or keeps pausing, refusing, timing out and leaving. Up to four other peers keep lying, refusing, pausing, going silent, reconnecting or being replaced by new ones, and the reports come in batches. Those tests know nothing of how peers are chosen.
 
 A plain model judges every action of 2,000 random downloads, with liars, departures, stale reports and restarts (tests/referee.tests). That and the example tests cover:
 - partial pieces first, rarest first, whose turn it is, full queues, and the limits on duplicates

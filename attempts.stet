@@ -10,7 +10,7 @@ pub type Slot = missing(Size) | supplied(Peer) | resumed
 pub type Attempt {
   pub readonly slots: List<Slot>,
   pub readonly missing_count: Size,
-  pub readonly has_failed: Bool = false,
+  pub readonly failure_count: Size = 0,
   pub readonly last_asked: (Peer, Stamp)? = none,
 
   // The missing blocks that nobody is being asked for, and the first of them.
@@ -64,6 +64,11 @@ pub fn Attempt.stored(self) -> BitSet {
 
 pub fn Attempt.is_full(self) -> Bool { @missing_count == 0 }
 
+pub fn Attempt.has_failed(self) -> Bool { @failure_count > 0 }
+
+// One failure isn't enough, so that an ordinary bad piece never waits for the caller's timer.
+pub fn Attempt.needs_holder(self) -> Bool { @failure_count >= 2 }
+
 // Returns true if no block has arrived or is on its way.
 pub fn Attempt.is_untouched(self) -> Bool { @slots.all(slot => slot is :missing(0)) }
 
@@ -105,7 +110,7 @@ pub fn Attempt.discard_from(edit self, peer: Peer) -> Size {
 pub fn Attempt.retry(edit self) {
   claim @slots.size == old @slots.size and every slot in @slots { slot == :missing(0) }
 
-  @has_failed = true
+  @failure_count += 1
   for index in 0..@slots.size { @set(index, :missing(0)) }
 }
 

@@ -60,6 +60,7 @@ fn Download.reject(edit self, piece: Size, bytes: [u8]) {
   }
 
   @fetch_again(piece)
+  @hold_if_due(piece)
 }
 
 fn Download.fetch_again(edit self, piece: Size) {
@@ -89,6 +90,7 @@ fn Download.distrust(edit self, peer: Peer) {
   }
 
   @remove_source(peer)
+  @end_holds_of(peer)
   @distrusted.add(peer)
   @to_distrust.add(peer)
   @discard_blocks_from(peer)

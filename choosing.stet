@@ -41,7 +41,7 @@ fn Download.best_partial(self, peer: Peer) -> Size? {
 
   source = @sources[peer]
   @unfilled.most_urgent(
-    (row, pieces) => @open_to(source, row, pieces),
+    (row, pieces) => @open_to(peer, source, row, pieces),
     piece => @may_help_with(peer, piece),
   )
 }
@@ -54,7 +54,7 @@ fn Download.best_duplicate(self, peer: Peer) -> (Size, Size)? {
   source = @sources[peer]
   var best: (Size, Size)? = none, fewest: Int = @options.endgame_copies
   for piece, attempt in @started {
-    if attempt.is_full() or attempt.has_failed { continue }
+    if attempt.is_full() or attempt.has_failed() { continue }
     if not @may_help_with(peer, piece) { continue }
     for index, slot in attempt.slots {
       :missing(copies) = slot else continue
@@ -71,16 +71,17 @@ fn Download.best_duplicate(self, peer: Peer) -> (Size, Size)? {
 fn Download.may_help_with(self, peer: Peer, piece: Size) -> Bool {
   claim if result { @is_willing(peer, piece) }
 
-  @open_to(@sources[peer], row_of(piece), bit_of(piece)) != 0
+  @open_to(peer, @sources[peer], row_of(piece), bit_of(piece)) != 0
     and (@reserved_for(piece) else peer) == peer
 }
 
 // A piece that has failed is fetched from one peer, so that it either passes or exposes that peer.
-// That peer loses it by any setback, however soon it's willing again, and the next in line keeps it
-// even if it fails again. So nobody can hold it, or spoil it, forever.
+// After one failure, that peer loses it by any setback, however soon it's willing again. After
+// more, it's the holder, if there is one.
 fn Download.reserved_for(self, piece: Size) -> Peer? {
   attempt = @started[piece]
-  if not attempt.has_failed { return none }
+  if not attempt.has_failed() { return none }
+  if attempt.needs_holder() { return @holds.holders.get(piece) }
 
   (peer, asked_at) = try attempt.last_asked
   source = try @sources.get(peer)
@@ -91,19 +92,20 @@ fn Download.reserved_for(self, piece: Size) -> Peer? {
 //
 // A peer that's overdue gives way, or a dead one could be handed the block that it timed out on,
 // again and again. That goes by who had a setback last, and not by how many, since a count can be
-// reset by reconnecting.
-fn Download.open_to(self, source: Source, row: Size, pieces: Bits) -> Bits {
+// reset by reconnecting. A holder doesn't give way, since nobody else may be asked.
+fn Download.open_to(self, peer: Peer, source: Source, row: Size, pieces: Bits) -> Bits {
   claim if result != 0 { (pieces & source.serves_in(row)) != 0 }
 
-  var open = pieces & source.serves_in(row)
-  if open == 0 or not source.is_overdue { return open }
+  (free, own) = @holds.free_and_own(peer, row, pieces & source.serves_in(row))
+  if free == 0 or not source.is_overdue { return free | own }
 
+  var open = free
   for _, other in @sources {
     if other.steady_since < source.steady_since { open &= ~other.serves_in(row) }
     if open == 0 { break }
   }
 
-  open
+  open | own
 }
 
 fn Download.assign(edit self, peer: Peer, piece: Size, index: Size) -> Block {
@@ -117,6 +119,7 @@ fn Download.assign(edit self, peer: Peer, piece: Size, index: Size) -> Block {
   @started[piece].ask(index, peer, now)
   @refile(piece)
   @add_request(peer, block, now)
+  @hold_if_due(piece)
   block
 }
 

@@ -5,12 +5,13 @@
 
 pub module
 
-part checking, choosing, resuming, terms
+part checking, choosing, holding, resuming, terms
 
 import bitset { BitSet }
 import sorted { SortedMap }
 import ./attempts { Attempt, Slot }
 import ./blame { Digest, Evidence }
+import ./holds { Holds }
 import ./layout as layouts
 import ./peers { Source, Stamp }
 import ./rarity { Rarity }
@@ -40,8 +41,9 @@ pub data Options {
 pub type Action =
   | request(Peer, Block)
   | cancel(Peer, Block)
-  | check(Int)      // This piece has all its blocks. Check it, and call `checked`.
-  | distrust(Peer)  // This peer supplied corrupt data, and won't be asked for anything again.
+  | check(Int)       // This piece has all its blocks. Check it, and call `checked`.
+  | distrust(Peer)   // This peer supplied corrupt data, and won't be asked for anything again.
+  | hold(Peer, Int)  // Only this peer will be asked for this piece. Start a timer, for `gave_up`.
 
 // A report that's rejected changes nothing.
 pub type ReportError = no_such_piece(Int) | not_ready_to_check(Int) | wrong_size(Int)
@@ -72,6 +74,9 @@ pub type Download {
   // What peers sent for each piece that has failed, and is still to pass.
   evidence: Map<Size, Evidence> = Map(),
 
+  // The pieces that have failed twice, and that only one peer may be asked for.
+  holds: Holds = Holds.new(),
+
   // The started pieces that have a block that nobody is being asked for.
   unfilled: Unfilled = Unfilled.new(),
 
@@ -84,6 +89,7 @@ pub type Download {
   to_cancel: Set<(Peer, Block)> = Set(),
   to_distrust: Set<Peer> = Set(),
   to_check: Set<Size> = Set(),
+  to_announce: Set<Size> = Set(),  // These pieces are newly held.
 }
   // No piece is in two of those states, and the file has each one.
   claim every piece: Int {
@@ -196,6 +202,7 @@ pub fn Download.next_action(edit self) -> Action? {
   if pop(edit @to_cancel) is some((peer, block)) { return :cancel(peer, block) }
   if pop(edit @to_distrust) is some(peer) { return :distrust(peer) }
   if pop(edit @to_check) is some(piece) { return :check(piece) }
+  if pop(edit @to_announce) is some(piece) { return :hold(@holds.holders[piece], piece) }
   (peer, block) = try @next_request()
   :request(peer, block)
 }
@@ -322,7 +329,8 @@ pub fn Download.refused(edit self, peer: Peer, block: Block) {
 }
 
 // Reports that a request has taken too long, which cancels it. Until the peer delivers a block, it
-// gets one request at a time, and leaves started pieces to peers that have been steady for longer.
+// gets one request at a time, and leaves started pieces to peers that have been steady for longer,
+// apart from those that it holds.
 pub fn Download.timed_out(edit self, peer: Peer, block: Block) {
   if not @end_request(peer, block) { return }
 
@@ -356,12 +364,21 @@ pub fn Download.unpaused(edit self, peer: Peer) {
 }
 
 // Reports that a peer has gone. Its requests end, with no cancellations, and its offers are
-// forgotten. The blocks that it supplied are kept.
+// forgotten. The blocks that it supplied are kept, and so are its holds.
 pub fn Download.left(edit self, peer: Peer) {
   claim every piece: Int { not @has_offered(peer, piece) }
 
   @remove_source(peer)
   @to_cancel.retain(((other, _)) => other != peer)
+}
+
+// Reports that you've waited long enough for a piece's holder. The next peer to be asked for the
+// piece then holds it. This is ignored unless that peer holds that piece now.
+pub fn Download.gave_up(edit self, peer: Peer, piece: Int) {
+  if not @layout.has_piece(piece) or @holds.holders.get(piece) != peer { return }
+
+  @end_hold(piece)
+  @wake_all()
 }
 
 // Reports the result of checking a piece, along with the bytes that were checked. A piece that
@@ -404,6 +421,7 @@ pub fn Download.checked(edit self, piece: Int, bytes: [u8], passed: Bool) fails 
   if bytes.size != @layout.size_of(piece) { fail :wrong_size(piece) }
 
   @to_check.swap_remove(piece)
+  @end_hold(piece)
   if passed { @accept(piece, bytes) } else { @reject(piece, bytes) }
 }
 
@@ -521,7 +539,7 @@ fn Download.end_request(edit self, peer: Peer, block: Block) -> ignorable Bool {
 fn Download.unstart_if_untouched(edit self, piece: Size) {
   claim @has_same_blocks(old self) and @keeps_full_pieces(old self)
 
-  if @started[piece].has_failed or not @started[piece].is_untouched() { return }
+  if @started[piece].has_failed() or not @started[piece].is_untouched() { return }
 
   @started.swap_remove(piece)
   @unfilled.remove(piece)

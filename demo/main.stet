@@ -17,6 +17,12 @@ table Character | delay: Int | offers: [Int] {
 
 const timeout = 5
 
+// How long a holder has for each block. It's longer than an ordinary pause or timeout.
+const patience = 3 * timeout
+
+// A hold's timer runs from when it began, or when a block of its piece was last stored.
+data Hold { peer: Peer, since: Int }
+
 fn peer_of(character: Character) -> Peer { Peer(Int(character)) }
 
 fn character_of(peer: Peer) -> Character { Character.all[Int(peer)] }
@@ -26,6 +32,7 @@ type Client {
   digests: List<[u8; 32]>,  // A real client gets these from someone that it trusts.
   stored: List<u8>,
   sent_at: Map<(Peer, Block), Int> = Map(),
+  held: Map<Int, Hold> = Map(),
   now: Int = 0,
 }
 
@@ -38,12 +45,20 @@ fn Client.act(edit self) {
       :request(peer, block) => @sent_at[(peer, block)] = @now
       :cancel(peer, block) => @sent_at.swap_remove((peer, block))
       :check(piece) => @check(piece)
-      :distrust(peer) => @say("the {character_of(peer).name} is distrusted")
+      :distrust(peer) => {
+        @held.retain((_, hold) => hold.peer != peer)
+        @say("the {character_of(peer).name} is distrusted")
+      }
+      :hold(peer, piece) => {
+        @held[piece] = Hold { peer, since: @now }
+        @say("the {character_of(peer).name} holds piece {piece}")
+      }
     }
   }
 }
 
 fn Client.check(edit self, piece: Int) {
+  @held.swap_remove(piece)
   bytes = piece_of(@stored, @download.layout, piece)
   passed = sha256(bytes) == @digests[piece]
   @download.checked(piece, bytes, passed)
@@ -54,10 +69,12 @@ fn Client.receive(edit self, peer: Peer, block: Block, bytes: [u8]) {
   if @download.received(peer, Block { ..block, size: bytes.size }) {
     start = @download.layout.start_of(block.piece) + block.offset
     @stored[start..start + bytes.size].copy_from(bytes)
+    if edit @held.get(block.piece) is some(hold) { hold.since = @now }
   }
 }
 
-// Reports the requests that have been answered, and those that have taken too long.
+// Reports the requests that have been answered, and the requests and holds that have taken too
+// long.
 fn Client.tick(edit self) {
   @now += 1
   for (peer, block), sent in copy @sent_at {
@@ -68,6 +85,14 @@ fn Client.tick(edit self) {
     } else if @now - sent >= timeout {
       @download.timed_out(peer, block)
       @say("the {character.name} timed out")
+    }
+  }
+
+  for piece, hold in copy @held {
+    if @now - hold.since >= patience {
+      @held.swap_remove(piece)
+      @download.gave_up(hold.peer, piece)
+      @say("gave up on the {character_of(hold.peer).name} for piece {piece}")
     }
   }
 
@@ -120,6 +145,7 @@ fn main() {
   )
   client.say("restarting from a record of {saved.size} bytes")
   client.sent_at.clear()
+  client.held.clear()
   client.download = Download.resume(layout, file_id, saved, seed: Random.below(1 << 62), options)
 
   client.connect(trusted)

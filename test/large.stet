@@ -50,7 +50,7 @@ fn run(shape: Shape) {
         :request(peer, block) => in_flight.push_back((peer, block))
         :cancel(_, _) => {}
         :check(piece) => download.checked(piece, bytes, passed: true)
-        :distrust(_) => panic("every peer is honest")
+        :distrust(_) | :hold(_, _) => panic("every peer is honest")
       }
     }
 

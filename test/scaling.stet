@@ -46,7 +46,7 @@ fn serve(edit download: Download) {
     match action {
       :request(peer, block) => _ = download.received(peer, block)
       :check(piece) => download.checked(piece, bytes, passed: true)
-      :cancel(_, _) | :distrust(_) => {}
+      :cancel(_, _) | :distrust(_) | :hold(_, _) => {}
     }
   }
 }

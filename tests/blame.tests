@@ -58,7 +58,7 @@ test "a failed piece is fetched from one peer, with no duplicates" {
   }
 
   download.checked(0, "oX", passed: false)
-  expect actions(edit download) == [:distrust(bob), :request(ann, block(0, 0))]
+  expect actions(edit download) == [:distrust(bob), :request(ann, block(0, 0)), :hold(ann, 0)]
 }
 
 test "a liar can't spoil a piece forever by sending one block and stepping aside" {
@@ -69,6 +69,7 @@ test "a liar can't spoil a piece forever by sending one block and stepping aside
   download.unpaused(bob)
   download.checked(0, "Xk", passed: false)
 
+  expect download.next_action() == :hold(ann, 0)
   for index in 0..2 {
     expect actions(edit download) == [:request(ann, block(0, index))]
     deliver(edit download, ann, [block(0, index)])

@@ -54,6 +54,11 @@ fn Game.offer(edit self, peer: Peer, pieces: [Int]) {
   @referee.offered(peer, pieces)
 }
 
+fn Game.give_up(edit self, peer: Peer, piece: Int) {
+  @download.gave_up(peer, piece)
+  @referee.gave_up(peer, piece)
+}
+
 fn Game.deliver(edit self, request: Request) {
   Request { peer, block } = request
   var bytes = List.filled(block.size, u8(0))
@@ -163,7 +168,7 @@ test "whatever has happened, one honest peer can finish the file" {
   game.referee.unpaused(steady)
 
   // The others carry on, and lie or go silent as they please.
-  for _ in 0..200 {
+  for round in 1..=200 {
     game.act_on_all()
     for request in copy game.referee.requests {
       if request.peer == steady or game.rng.chance(0.6) {
@@ -176,6 +181,9 @@ test "whatever has happened, one honest peer can finish the file" {
 
     for piece in copy game.pieces { game.check(piece) }
     if game.download.is_done() { break }
+    for piece, holder in copy game.referee.holders {
+      if holder != steady and round % 5 == 0 { game.give_up(holder, piece) }
+    }
   }
 
   expect game.download.is_done()

@@ -1,5 +1,5 @@
 import swarm { Block, Download, Layout, Peer }
-import ./helpers { actions, ann, bob }
+import ./helpers { actions, ann, block, bob, deliver, download_of }
 
 type Setback = pause | timeout | refusal | departure
 
@@ -46,4 +46,116 @@ test "a piece is finished though its peers have a setback after every 15 blocks"
 
   expect failures <= 3 and download.is_done()
   expect download.is_distrusted(bob) and not download.is_distrusted(ann)
+}
+
+// Ann is honest, and Bob spoils every block. They've shared the piece twice, and Ann was last
+// asked.
+fn after_two_failures() -> Download {
+  var download = download_of(1, 2, queue_size: 1)
+  for peer in [ann, bob] { download.offered_all(peer) }
+  expect actions(edit download) == [:request(ann, block(0, 0)), :request(bob, block(0, 1))]
+  deliver(edit download, ann, [block(0, 0)])
+  deliver(edit download, bob, [block(0, 1)])
+  expect actions(edit download) == [:check(0)]
+  download.checked(0, "oX", passed: false)
+
+  expect actions(edit download) == [:request(bob, block(0, 0))]
+  deliver(edit download, bob, [block(0, 0)])
+  download.paused(bob)
+  download.unpaused(bob)
+  expect actions(edit download) == [:request(ann, block(0, 1))]
+  deliver(edit download, ann, [block(0, 1)])
+  expect actions(edit download) == [:check(0)]
+  download.checked(0, "Xk", passed: false)
+  download
+}
+
+fn held_by_ann() -> Download {
+  var download = after_two_failures()
+  expect actions(edit download) == [:hold(ann, 0), :request(ann, block(0, 0))]
+  download
+}
+
+fn after_ann_pauses_halfway() -> Download {
+  var download = held_by_ann()
+  deliver(edit download, ann, [block(0, 0)])
+  download.paused(ann)
+  expect actions(edit download) == []
+  download
+}
+
+test "a holder carries on after a pause" {
+  var download = after_ann_pauses_halfway()
+  download.unpaused(ann)
+  expect actions(edit download) == [:request(ann, block(0, 1))]
+  deliver(edit download, ann, [block(0, 1)])
+  download.checked(0, "ok", passed: true)
+  expect actions(edit download) == [:distrust(bob)] and download.is_done()
+}
+
+test "a holder that times out doesn't give way" {
+  var download = held_by_ann()
+  download.timed_out(ann, block(0, 0))
+  expect actions(edit download) == [:cancel(ann, block(0, 0)), :request(ann, block(0, 0))]
+}
+
+test "a holder carries on after leaving or refusing, and isn't announced again" {
+  var download = held_by_ann()
+  if each(true, false) { download.left(ann) } else { download.refused(ann, block(0, 0)) }
+  expect actions(edit download) == []
+  download.offered(ann, [0])
+  expect actions(edit download) == [:request(ann, block(0, 0))]
+}
+
+test "after giving up, the next peer holds the piece until it's exposed" {
+  var download = after_ann_pauses_halfway()
+  download.gave_up(ann, 0)
+  expect actions(edit download) == [:request(bob, block(0, 1)), :hold(bob, 0)]
+  deliver(edit download, bob, [block(0, 1)])
+  download.checked(0, "oX", passed: false)
+  expect actions(edit download) == [:hold(bob, 0), :request(bob, block(0, 0))]
+
+  download.unpaused(ann)
+  deliver(edit download, bob, [block(0, 0)])
+  download.paused(bob)
+  expect actions(edit download) == []
+  download.unpaused(bob)
+  expect actions(edit download) == [:request(bob, block(0, 1))]
+  deliver(edit download, bob, [block(0, 1)])
+  download.checked(0, "XX", passed: false)
+  expect actions(edit download) == [:distrust(bob), :request(ann, block(0, 0)), :hold(ann, 0)]
+}
+
+test "giving up is ignored unless it names a piece and its holder" {
+  var download = after_ann_pauses_halfway()
+  download.gave_up(bob, 0)
+  for piece in [5, -1, Int.max_value(), Int.min_value()] { download.gave_up(ann, piece) }
+  expect actions(edit download) == []
+
+  download.unpaused(ann)
+  expect actions(edit download) == [:request(ann, block(0, 1))]
+}
+
+test "giving up on a holder that has had no setback frees the piece, and leaves its request open" {
+  var download = held_by_ann()
+  download.gave_up(ann, 0)
+  expect actions(edit download) == [:request(bob, block(0, 1)), :hold(bob, 0)]
+  expect download.received(ann, block(0, 0)) and not download.is_distrusted(ann)
+}
+
+test "a hold that has already ended isn't announced" {
+  var download = after_two_failures()
+  download.gave_up(ann, 0)
+  expect actions(edit download) == [:request(bob, block(0, 0)), :hold(bob, 0)]
+}
+
+test "a record keeps no holds, and no count of failures" {
+  before = after_ann_pauses_halfway()
+  var download = Download.resume(before.layout, "id", before.resume_record("id"), 0)
+  download.offered(bob, [0])
+  expect actions(edit download) == [:request(bob, block(0, 1))]
+
+  deliver(edit download, bob, [block(0, 1)])
+  download.checked(0, "oX", passed: false)
+  expect actions(edit download) == [:request(bob, block(0, 0)), :request(bob, block(0, 1))]
 }

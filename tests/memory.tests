@@ -8,7 +8,9 @@ test "liars who take turns at spoiling a piece don't fill the memory" {
   for failures in 1..=200 {
     for peer in [ann, bob] {
       download.unpaused(peer)
-      download.paused(if peer == ann { bob } else { ann })
+      other = if peer == ann { bob } else { ann }
+      download.paused(other)
+      download.gave_up(other, 0)
       deliver(edit download, peer, asked_of(peer, actions(edit download)))
     }
 

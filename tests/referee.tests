@@ -26,6 +26,9 @@ pub data Referee {
   complete: Set<Int> = Set(),
   started: Set<Int> = Set(),
   last_asked: Map<Int, Peer> = Map(),
+  keepers: Map<Int, Peer> = Map(),  // These were last asked, and have had no setback since.
+  failures: List<Int> = [],         // This has a piece once for each of its failed checks.
+  holders: Map<Int, Peer> = Map(),
   distrusted: Set<Peer> = Set(),
   owed: List<Action> = [],  // These are the actions that are due, other than requests.
 }
@@ -38,15 +41,20 @@ pub fn Referee.judge(edit self, action: Action?) {
     }
     some(:request(peer, block)) => {
       expect @best_blocks(peer).has(block)
-      expect not @owed.has(:cancel(peer, block))
+      expect @owed == []
       expect @line.first_where(other => @best_blocks(other) != []) == peer
       move_to_back(edit @line, peer)
       @requests.push(Request { peer, block })
       @started.add(block.piece)
       @last_asked[block.piece] = peer
+      @keepers[block.piece] = peer
+      if @failure_count(block.piece) >= 2 and not @holders.has(block.piece) {
+        @hold(peer, block.piece)
+      }
     }
     some(other) => {
       expect @owed.has(other)
+      if other is :hold(_, _) { expect @owed.all(due => due is :hold(_, _)) }
       @owed.retain(due => due != other)
     }
   }
@@ -88,13 +96,14 @@ fn Referee.may_ask(self, peer: Peer, piece: Int) -> Bool {
   able = @members.filter((_, member) => member.offers.has(piece) and not member.is_paused)
   if not able.has(peer) { return false }
   if not @started.has(piece) { return true }
+  if @holders.get(piece) is some(holder) { return holder == peer }
   if able[peer].is_overdue and @steadiest.first_where(other => able.has(other)) != peer {
     return false
   }
 
-  if not @has_failed(piece) { return true }
+  if @failure_count(piece) != 1 { return true }
 
-  keeper = @last_asked.get(piece) else return true
+  keeper = @keepers.get(piece) else return true
   keeper == peer or able.get(keeper)?.is_overdue != false
 }
 
@@ -104,7 +113,9 @@ fn Referee.offer_count(self, piece: Int) -> Int {
   @members.count((_, one) => one.offers.has(piece))
 }
 
-fn Referee.has_failed(self, piece: Int) -> Bool { @rejected.any(one => one.block.piece == piece) }
+fn Referee.failure_count(self, piece: Int) -> Int { @failures.count(failed => failed == piece) }
+
+fn Referee.has_failed(self, piece: Int) -> Bool { @failures.has(piece) }
 
 pub fn Referee.stored_of(self, piece: Int) -> List<Delivery> {
   @stored.filter(one => one.block.piece == piece).sorted_by(one => one.block.offset)
@@ -128,7 +139,7 @@ fn Referee.admit(edit self, peer: Peer) -> Bool {
 
 fn Referee.set_back(edit self, peer: Peer) {
   move_to_back(edit @steadiest, peer)
-  @last_asked.retain((_, keeper) => keeper != peer)
+  @keepers.retain((_, keeper) => keeper != peer)
 }
 
 fn move_to_back(edit peers: List<Peer>, peer: Peer) {
@@ -195,7 +206,12 @@ pub fn Referee.left(edit self, peer: Peer) {
   @owed.retain(due => not (due is :cancel(other, _) and other == peer))
 }
 
+pub fn Referee.gave_up(edit self, peer: Peer, piece: Int) {
+  if @holders.get(piece) == peer { @release(piece) }
+}
+
 pub fn Referee.checked(edit self, piece: Int, passed: Bool) {
+  @release(piece)
   @owed.retain(due => due != :check(piece))
   deliveries = @stored_of(piece)
   if passed {
@@ -208,7 +224,22 @@ pub fn Referee.checked(edit self, piece: Int, passed: Bool) {
     @rejected.extend(deliveries)
     @stored.retain(one => one.block.piece != piece)
     if deliveries[0].peer is some(peer) and deliveries.all(one => one.peer == peer) { @blame(peer) }
+
+    @failures.push(piece)
+    if @failure_count(piece) >= 2 and not @distrusted.has(@last_asked[piece]) {
+      @hold(copy @last_asked[piece], piece)
+    }
   }
+}
+
+fn Referee.hold(edit self, peer: Peer, piece: Int) {
+  @holders[piece] = peer
+  @owed.push(:hold(peer, piece))
+}
+
+fn Referee.release(edit self, piece: Int) {
+  holder = @holders.swap_remove(piece) else return
+  @owed.retain(due => due != :hold(holder, piece))
 }
 
 // Returns the model of a download that was resumed from this one's record.
@@ -228,6 +259,7 @@ fn Referee.blame(edit self, peer: Peer) {
   if not @distrusted.add(peer) { return }
 
   @owed.push(:distrust(peer))
+  for piece in @holders.keys() { @gave_up(peer, piece) }
   for request in @requests {
     if request.peer == peer { @owed.push(:cancel(peer, request.block)) }
   }

@@ -28,6 +28,9 @@ data Troublemaker { peer: Peer, tricks: List<Trick>, played: Size = 0, is_restin
 
 const honest = Peer(0)
 
+// How many rounds a holder has to supply its next block. The honest peer may need ten.
+const patience = 12
+
 // The real file is all zeros. The honest peer has its first pieces, and the others offer them all.
 type Siege {
   download: Download,
@@ -35,6 +38,7 @@ type Siege {
   troublemakers: List<Troublemaker> = [],
   last_peer: Int = 0,
   requests: Set<(Peer, Block)> = Set(),
+  timers: Map<Int, (Peer, Int)> = Map(),  // Each held piece's holder, and the round it has until.
   file: List<u8>,
   round: Int = 0,
   absence: Int = 0,  // How many rounds the honest peer is unwilling for, after a setback.
@@ -88,14 +92,20 @@ fn Siege.bytes_of(self, piece: Int) -> [u8] {
 fn Siege.act(edit self) {
   while @download.next_action() is some(action) {
     match action {
-      :request(peer, block) => expect @requests.add((peer, block))
+      :request(peer, block) => {
+        expect @requests.add((peer, block))
+        if @timers.get(block.piece) is some((holder, _)) { expect peer == holder }
+      }
+      :hold(peer, piece) => @timers[piece] = (peer, @round + patience)
       :cancel(peer, block) => @requests.swap_remove((peer, block))
       :check(piece) => {
+        @timers.swap_remove(piece)
         bytes = copy @bytes_of(piece)
         @download.checked(piece, bytes, passed: bytes.all(byte => byte == 0))
       }
       :distrust(peer) => {
         expect peer != honest
+        @timers.retain((_, (holder, _)) => holder != peer)
         if @troublemakers.find_where(one => one.peer == peer) is some(at) {
           @troublemakers[at].peer = @new_peer()
         }
@@ -107,6 +117,16 @@ fn Siege.act(edit self) {
 fn Siege.send(edit self, peer: Peer, block: Block, byte: u8) {
   if @download.received(peer, block) {
     @file[@download.layout.start_of(block.piece) + block.offset] = byte
+    if edit @timers.get(block.piece) is some(timer) { timer.1 = @round + patience }
+  }
+}
+
+fn Siege.give_up_on_late_holders(edit self) {
+  for piece, (holder, deadline) in copy @timers {
+    if @round >= deadline {
+      @timers.swap_remove(piece)
+      @download.gave_up(holder, piece)
+    }
   }
 }
 
@@ -182,6 +202,7 @@ fn Siege.answer_honestly(edit self, block: Block, manner: Manner) {
 fn Siege.play_round(edit self, manner: Manner) {
   @round += 1
   @act()
+  @give_up_on_late_holders()
   for edit one in @troublemakers {
     if replace(edit one.is_resting, false) { @download.unpaused(one.peer) }
   }

@@ -1,0 +1,30 @@
+// Begins and ends holds.
+//
+// A piece that fails with several suppliers exposes nobody, and peers that keep having setbacks can
+// share it forever. So from its second failure it's held for one peer, whatever setbacks that has.
+// With no clock, only the caller can tell that a holder isn't coming back.
+
+part of swarm
+
+// A failure or a request calls this, so that a piece is held for the peer that was last asked.
+fn Download.hold_if_due(edit self, piece: Size) {
+  attempt = @started[piece]
+  if not attempt.needs_holder() or @holds.holders.has(piece) { return }
+
+  (peer, _) = attempt.last_asked else panic("a piece is requested between its failures")
+  if @distrusted.has(peer) { return }
+
+  @holds.add(piece, peer)
+  @to_announce.add(piece)
+}
+
+fn Download.end_hold(edit self, piece: Size) {
+  @holds.remove(piece)
+  @to_announce.swap_remove(piece)
+}
+
+fn Download.end_holds_of(edit self, peer: Peer) {
+  for piece, holder in copy @holds.holders {
+    if holder == peer { @end_hold(piece) }
+  }
+}
