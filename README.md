@@ -87,7 +87,7 @@ The proofs never see your file. They rely on you storing a block only when you'r
 ## What's only tested
 **That a download finishes** while an honest peer keeps delivering, however many setbacks it has, so long as it gets its turn and you run the hold timer. In tests/stalls.tests, one honest peer has to finish its pieces in about 9,000 small downloads, even if it's slow, or keeps pausing, refusing, timing out and leaving. Up to four other peers keep lying, refusing, pausing, going silent, reconnecting or being replaced by new ones, and the reports come in batches. Those tests know nothing of how peers are chosen.
 
-A plain model judges every action of 2,000 random downloads, with liars, departures, stale reports and restarts (tests/referee.tests). That and the example tests cover:
+A plain model judges every action of 3,700 random downloads, with liars, departures, holds, stale reports and restarts (tests/referee.tests). That and the example tests cover:
 - partial pieces first, rarest first, whose turn it is, full queues, and the limits on duplicates
 - which requests are open, cancellations, and that a peer isn't asked while it's paused or refusing
 - that you're told of each piece to check and each distrusted peer

@@ -59,10 +59,10 @@ fn Game.give_up(edit self, peer: Peer, piece: Int) {
   @referee.gave_up(peer, piece)
 }
 
-fn Game.deliver(edit self, request: Request) {
+fn Game.deliver(edit self, request: Request, lie_chance: F64 = 0.4) {
   Request { peer, block } = request
   var bytes = List.filled(block.size, u8(0))
-  if not is_honest(peer) and @rng.chance(0.4) {
+  if not is_honest(peer) and @rng.chance(lie_chance) {
     bytes[@rng.below(block.size)] = u8(@rng.between(1, 2))
   }
 
@@ -128,9 +128,33 @@ fn Game.report_something(edit self) {
   }
 }
 
-fn Game.play(edit self, reports: Int) {
+// Makes the reports that lead to holds, try them and end them.
+fn Game.stir_up_holds(edit self) {
+  request = @some_request()
+  piece = @pieces[@rng.below(@pieces.size)]
+  peer = Peer(@rng.below(peer_count))
+  match @rng.below(12) {
+    0..=5 => {
+      @deliver(request, lie_chance: 1.0)
+      if @rng.chance(0.7) { @check(request.block.piece) }
+      @download.paused(request.peer)
+      @referee.paused(request.peer)
+      @download.unpaused(request.peer)
+      @referee.unpaused(request.peer)
+    }
+    6..=7 => @offer(peer, @pieces)
+    8 => @give_up(@referee.holders.get(piece) else peer, piece)
+    9 => @give_up(peer, piece)
+    else => {
+      @download.timed_out(request.peer, request.block)
+      @referee.timed_out(request.peer, request.block)
+    }
+  }
+}
+
+fn Game.play(edit self, reports: Int, stir_chance: F64 = 0.0) {
   for _ in 0..reports {
-    @report_something()
+    if @rng.chance(stir_chance) { @stir_up_holds() } else { @report_something() }
 
     // A caller may make several reports before it has taken every action.
     if @rng.chance(0.6) { @act_on_all() } else if @rng.chance(0.5) { _ = @act() }
@@ -158,9 +182,19 @@ test "every action is right when the pieces are in different words of a bit set"
   game.play(150)
 }
 
+test "every action is right when pieces keep failing" {
+  var game = Game.new(each(0..500))
+  game.play(300, stir_chance: 0.6)
+}
+
+test "every action is right when pieces in different words of a bit set keep failing" {
+  var game = Game.new(each(0..100), spacing: 21)
+  game.play(300, stir_chance: 0.6)
+}
+
 test "whatever has happened, one honest peer can finish the file" {
   var game = Game.new(each(0..1000))
-  game.play(game.rng.below(80))
+  game.play(game.rng.below(80), stir_chance: each(0.0, 0.6))
 
   steady = Peer(0)
   game.offer(steady, game.pieces)
