@@ -95,4 +95,4 @@ A plain model judges every action of 3,700 random downloads, with liars, departu
 - that a check discards no other piece's blocks but a liar's
 - refusing a record that's damaged or for another file
 
-Memory doesn't grow with how long the trouble lasts (tests/stalls.tests), and neither many partial pieces nor long ones make a download much slower (test/scaling.stet).
+Memory doesn't grow with how long the trouble lasts (tests/stalls.tests), and neither many partial or held pieces nor long ones make a download much slower (test/scaling.stet).

@@ -96,7 +96,10 @@ fn Download.reserved_for(self, piece: Size) -> Peer? {
 fn Download.open_to(self, peer: Peer, source: Source, row: Size, pieces: Bits) -> Bits {
   claim if result != 0 { (pieces & source.serves_in(row)) != 0 }
 
-  (free, own) = @holds.free_and_own(peer, row, pieces & source.serves_in(row))
+  served = pieces & source.serves_in(row)
+  if served == 0 { return 0 }
+
+  (free, own) = @holds.free_and_own(peer, row, served)
   if free == 0 or not source.is_overdue { return free | own }
 
   var open = free

@@ -112,6 +112,39 @@ fn play(scene: Scene) {
   finish_from_seed(edit download)
 }
 
+// Two liars share each even piece until it has failed twice, and then its holder leaves.
+fn get_even_pieces_held(edit download: Download) -> List<(Peer, Int)> {
+  bytes = List.filled(blocks_each, u8(0))
+  var holds = List<(Peer, Int)>()
+  for piece in 0..piece_count by 2 {
+    for turn in 0..2 * blocks_each {
+      liar = Peer(turn % 2)
+      download.offered(liar, [piece])
+      some(:request(_, block)) = download.next_action() else panic("the piece is needed")
+      _ = download.received(liar, block)
+      download.left(liar)
+      if download.next_action() is some(:check(_)) { download.checked(piece, bytes, passed: false) }
+    }
+
+    some(:hold(holder, _)) = download.next_action() else panic("the piece has failed twice")
+    holds.push((holder, piece))
+  }
+
+  holds
+}
+
+// A seed has to pass over the held pieces to fetch the others, and then the timers run out.
+fn outlast_holds() {
+  var download = new_download()
+  holds = get_even_pieces_held(edit download)
+  download.offered_all(Peer(9))
+  serve(edit download)
+  if download.complete_count != piece_count - holds.size { panic("the wrong pieces were held") }
+
+  for (holder, piece) in holds { download.gave_up(holder, piece) }
+  finish_from_seed(edit download)
+}
+
 fn finish_from_seed(edit download: Download) {
   download.offered_all(Peer(9))
   serve(edit download)
@@ -142,6 +175,9 @@ fn main() {
       }
     }
   }
+
+  // The held half of the file is fetched three times.
+  expect_quick("many held pieces", downloads: 2, () => outlast_holds())
 
   // A file that has only one hash is one long piece.
   size = 32 * piece_count * blocks_each
