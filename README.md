@@ -46,7 +46,7 @@ fn main() {
 }
 ```
 
-[demo/main.stet](demo/main.stet) is a fuller client to start from, with timers, a restart, and peers that leave, lie and sleep. To watch it, run `stet build demo/main.stet -o tmp/demo && tmp/demo`.
+[demo/main.stet](demo/main.stet) is a fuller client to start from, with timers for requests and holds, a restart, and peers that leave, lie and sleep. To watch it, run `stet build demo/main.stet -o tmp/demo && tmp/demo`.
 
 | Report | When | What follows |
 |-|-|-|

@@ -36,6 +36,17 @@ type Client {
   now: Int = 0,
 }
 
+fn Client.new(layout: Layout, options: Options) -> Client {
+  Client {
+    download: Download.new(layout, seed: Random.below(1 << 62), options),
+    digests: List.filled_by(
+      layout.piece_count(),
+      piece => sha256(piece_of(original, layout, piece)),
+    ),
+    stored: List.filled(layout.file_size, 0),
+  }
+}
+
 fn Client.say(self, news: Str) { Console.print("{@now.zero_pad(2)} {news}") }
 
 // Does all that the download asks for. Call this after any report.
@@ -124,14 +135,7 @@ fn answer(character: Character, layout: Layout, block: Block) -> List<u8> {
 fn main() {
   layout = Layout.new(original.size, piece_size: 12, block_size: 4)
   options = Options { queue_size: 1, endgame_blocks: 2 }
-  var client = Client {
-    download: Download.new(layout, seed: Random.below(1 << 62), options),
-    digests: List.filled_by(
-      layout.piece_count(),
-      piece => sha256(piece_of(original, layout, piece)),
-    ),
-    stored: List.filled(layout.file_size, 0),
-  }
+  var client = Client.new(layout, options)
 
   client.connect(Character.all)
   for _ in 0..3 { client.tick() }
