@@ -72,7 +72,7 @@ Read progress with `is_done()`, `is_complete(piece)`, `complete_count` and `is_d
 - **`Options`**, the last argument of `new` and `resume`, sets `queue_size` (16 requests for each peer), `endgame_blocks` (duplicates begin when 32 blocks are missing) and `endgame_copies` (2 peers for a block). `set_queue_size(peer, size)` sets one peer's queue, to 1 or more.
 - **Memory** is 8 bytes for each piece, a few bits more for each piece and peer, and 16 bytes for each block of a started piece. Until a failed piece passes, it also keeps two digests for each block and each peer that sent it. If the sizes come from a stranger, look at `layout.piece_count()` and `layout.piece_size` before you start.
 
-A 64 GiB file with 200 peers takes about 40 MB, and usually a microsecond or two of deciding for each 16 KiB block (test/large.stet). The worst that we've measured is 14 microseconds and 85 MB, after a peer had left every piece partial. Each pause, refusal, timeout or departure has every idle peer looked at again, which at that size can take half a millisecond, so disconnect a peer that floods you with them.
+A 64 GiB file with 200 peers takes about 40 MB, and usually a microsecond or two of deciding for each 16 KiB block (test/large.stet). After a peer had left every piece partial, we measured 14 microseconds and 85 MB. The worst was 30 microseconds and 360 MB, while liars had half the pieces failed and held. Each pause, refusal, timeout, departure or call of `gave_up` has every idle peer looked at again, which at that size can take half a millisecond, so disconnect a peer that floods you with them.
 
 ## What's proved
 - **Complete pieces.** A new download has none. A piece becomes complete exactly when `checked` accepts your report that it passed, and it stays complete. `checked` accepts a report exactly when the piece has all its blocks and the bytes are of its size.
@@ -80,6 +80,7 @@ A 64 GiB file with 200 peers takes about 40 MB, and usually a microsecond or two
 - **Requests.** A peer is only asked for a piece that you've reported it offering since it last left. It's only asked for a block that's missing, and never once it's distrusted.
 - **Storing blocks.** `received` returns true exactly when that peer has an open request for that block. The block was then missing, is now under that peer's name, and no other has changed. It's never in a piece that's being checked or has passed. Only `checked` discards stored blocks, and a piece that fails has none left. You're only told to check a piece that has all its blocks, and it keeps them until its own check.
 - **Blame.** A peer becomes distrusted exactly when it supplied every block of a piece that fails, or a piece passes and a block from that peer, in a failed check of it since the last restart, had another SHA-256 than the verified block. That goes by the bytes that you checked, and the peer that each block was received from. `:distrust` names no other peer.
+- **Holds.** No other peer is asked for a piece while it's held, and `:hold` only names a piece's present holder. A hold begins exactly when a piece fails for the second time or later since the last restart, unless the peer that was last asked for it is distrusted, or when a peer is asked for such a piece that nobody holds. It ends exactly when its piece is checked, its holder is distrusted or you give up on that peer for that piece, so no setback ends one. Giving up blames nobody, and changes no stored block or open request. Remembering which peer was last asked is only tested.
 - **Resuming.** A download's own record is accepted, and gives back exactly its complete pieces and stored blocks (proved.stet).
 
 The proofs never see your file. They rely on you storing a block only when you're told to, and reporting each check truly. They're about calls that return, and it isn't proved that the package never panics.
@@ -90,7 +91,8 @@ The proofs never see your file. They rely on you storing a block only when you'r
 A plain model judges every action of 3,700 random downloads, with liars, departures, holds, stale reports and restarts (tests/referee.tests). That and the example tests cover:
 - partial pieces first, rarest first, whose turn it is, full queues, and the limits on duplicates
 - which requests are open, cancellations, and that a peer isn't asked while it's paused or refusing
-- that you're told of each piece to check and each distrusted peer
+- that you're told of each piece to check, each distrusted peer and each new hold
+- that a holder is asked again once it's willing, even after a timeout
 - that no honest peer is blamed in a whole download
 - that a check discards no other piece's blocks but a liar's
 - refusing a record that's damaged or for another file

@@ -4,12 +4,15 @@ part of swarm
 
 fn Download.accept(edit self, piece: Size, bytes: [u8]) {
   proved require @has_every_block(piece) and not @to_check.has(piece)
+  proved require @holder_of(piece) is none
   claim @keeps_other_full_pieces(old self, piece)
   claim @has_no_new_offers(old self) and @has_no_new_suppliers(old self)
   claim every other: Int {
     @is_complete(other) == ((old self).is_complete(other) or other == piece)
   }
 
+  claim @holder_of(piece) is none
+  claim @keeps_other_holds(old self, piece) and @keeps_other_failures(old self, piece)
   claim @has_fair_evidence(old self, piece, bytes, passed: true)
   claim every peer: Peer {
     @is_distrusted(peer)
@@ -23,7 +26,8 @@ fn Download.accept(edit self, piece: Size, bytes: [u8]) {
   liars = evidence.contradicted(@layout, bytes)
   for at, peer in liars {
     invariant @has_no_new_offers(old self) and @has_no_new_suppliers(old self)
-    invariant @keeps_other_full_pieces(old self, piece)
+    invariant @keeps_other_full_pieces(old self, piece) and @holder_of(piece) is none
+    invariant @keeps_other_holds(old self, piece) and @keeps_other_failures(old self, piece)
     invariant every other: Peer {
       @distrusted.has(other) == ((old @distrusted).has(other) or liars[..at].has(other))
     }
@@ -43,6 +47,9 @@ fn Download.mark_complete(edit self, piece: Size) {
 
 fn Download.reject(edit self, piece: Size, bytes: [u8]) {
   proved require @has_every_block(piece) and not @to_check.has(piece)
+  proved require @holder_of(piece) is none
+  claim @has_hold_after_failure(old self, piece)
+  claim @keeps_other_holds(old self, piece) and @keeps_other_failures(old self, piece)
   claim @keeps_other_full_pieces(old self, piece)
   claim @has_no_new_offers(old self) and @has_no_new_suppliers(old self)
   claim @has_fair_evidence(old self, piece, bytes, passed: false)
@@ -68,6 +75,9 @@ fn Download.fetch_again(edit self, piece: Size) {
   claim @keeps_other_full_pieces(old self, piece)
   claim @has_no_new_suppliers(old self)
   claim every index: Size { not @has_block(piece, index) }
+  claim @failures_of(piece) == (old self).failures_of(piece) + 1
+  claim @last_asked_for(piece) == (old self).last_asked_for(piece)
+  claim @keeps_other_failures(old self, piece)
 
   @started[piece].retry()
   @missing_blocks += @layout.blocks_in(piece)
@@ -76,8 +86,11 @@ fn Download.fetch_again(edit self, piece: Size) {
 }
 
 fn Download.distrust(edit self, peer: Peer) {
-  claim @keeps_full_pieces(old self)
+  claim @keeps_full_pieces(old self) and @has_same_history(old self)
   claim @has_no_new_offers(old self) and @has_no_new_suppliers(old self)
+  claim every piece: Int {
+    @holder_of(piece) == @if_trusted((old self).holder_of(piece))
+  }
 
   claim every other: Peer {
     @distrusted.has(other) == ((old @distrusted).has(other) or other == peer)
@@ -99,10 +112,14 @@ fn Download.distrust(edit self, peer: Peer) {
 // A liar's other blocks would probably spoil their pieces too. A full piece is left alone, since
 // the caller may be checking it.
 fn Download.discard_blocks_from(edit self, peer: Peer) {
-  claim @has_no_new_suppliers(old self) and @keeps_full_pieces(old self)
+  claim @has_no_new_suppliers(old self)
+    and @keeps_full_pieces(old self)
+    and @has_same_history(old self)
 
   for piece in @started.keys() {
-    invariant @has_no_new_suppliers(old self) and @keeps_full_pieces(old self)
+    invariant @has_no_new_suppliers(old self)
+      and @keeps_full_pieces(old self)
+      and @has_same_history(old self)
 
     if not @started[piece].is_full() { @discard_in_piece(peer, piece) }
   }
@@ -112,7 +129,9 @@ fn Download.discard_blocks_from(edit self, peer: Peer) {
 
 fn Download.discard_in_piece(edit self, peer: Peer, piece: Size) {
   proved require not @has_every_block(piece)
-  claim @has_no_new_suppliers(old self) and @keeps_full_pieces(old self)
+  claim @has_no_new_suppliers(old self)
+    and @keeps_full_pieces(old self)
+    and @has_same_history(old self)
 
   discarded = @started[piece].discard_from(peer)
   if discarded == 0 { return }

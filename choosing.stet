@@ -9,7 +9,14 @@ fn Download.next_request(edit self) -> (Peer, Block)? {
     (old self).is_willing(peer, block.piece) and @is_missing(block)
   }
 
+  claim if result is some((peer, block)) {
+    (old self).is_free_for(peer, block.piece) and @has_holds_after(old self, peer, block.piece)
+  } else {
+    identical(@holds, old @holds)
+  }
+
   claim @has_no_new_offers(old self) and @has_same_blocks(old self) and @keeps_full_pieces(old self)
+  claim @has_same_failures(old self)
 
   // Each pass either returns, or puts one peer to sleep.
   for _ in 0..@awake.size {
@@ -22,7 +29,7 @@ fn Download.next_request(edit self) -> (Peer, Block)? {
 
 // Returns a piece, and the index of one of its blocks.
 fn Download.choose(edit self, peer: Peer) -> (Size, Size)? {
-  claim if result is some((piece, _)) { @is_willing(peer, piece) }
+  claim if result is some((piece, _)) { @is_willing(peer, piece) and @is_free_for(peer, piece) }
   claim if result is some((piece, index)) { @is_wanted(piece, index) }
 
   if not @sources[peer].has_room() { return none }
@@ -37,7 +44,7 @@ fn Download.choose(edit self, peer: Peer) -> (Size, Size)? {
 
 // Returns the most urgent of the started pieces that a peer can help with.
 fn Download.best_partial(self, peer: Peer) -> Size? {
-  claim if result is some(piece) { @is_willing(peer, piece) }
+  claim if result is some(piece) { @is_willing(peer, piece) and @is_free_for(peer, piece) }
 
   source = @sources[peer]
   @unfilled.most_urgent(
@@ -50,6 +57,7 @@ fn Download.best_partial(self, peer: Peer) -> Size? {
 // left out, since duplicates would mix its suppliers.
 fn Download.best_duplicate(self, peer: Peer) -> (Size, Size)? {
   claim if result is some((piece, index)) { @is_willing(peer, piece) and @is_wanted(piece, index) }
+  claim if result is some((piece, _)) { @is_free_for(peer, piece) }
 
   source = @sources[peer]
   var best: (Size, Size)? = none, fewest: Int = @options.endgame_copies
@@ -69,7 +77,7 @@ fn Download.best_duplicate(self, peer: Peer) -> (Size, Size)? {
 
 // Says whether a peer can serve a started piece, and needn't leave it to another.
 fn Download.may_help_with(self, peer: Peer, piece: Size) -> Bool {
-  claim if result { @is_willing(peer, piece) }
+  claim if result { @is_willing(peer, piece) and @is_free_for(peer, piece) }
 
   @open_to(peer, @sources[peer], row_of(piece), bit_of(piece)) != 0
     and (@reserved_for(piece) else peer) == peer
@@ -112,7 +120,8 @@ fn Download.open_to(self, peer: Peer, source: Source, row: Size, pieces: Bits) -
 }
 
 fn Download.assign(edit self, peer: Peer, piece: Size, index: Size) -> Block {
-  proved require @is_wanted(piece, index)
+  proved require @is_wanted(piece, index) and @is_free_for(peer, piece) and @sources.has(peer)
+  claim @has_holds_after(old self, peer, piece) and @has_same_failures(old self)
   claim result.piece == piece and @is_missing(result)
   claim @has_no_new_offers(old self) and @has_same_blocks(old self) and @keeps_full_pieces(old self)
 
@@ -129,7 +138,7 @@ fn Download.assign(edit self, peer: Peer, piece: Size, index: Size) -> Block {
 fn Download.start(edit self, piece: Size) {
   proved require @rarity.is_unstarted(piece)
   claim @started.get(piece) is some(attempt) and attempt.is_missing(0)
-  claim @has_same_blocks(old self) and @keeps_full_pieces(old self)
+  claim @has_same_blocks(old self) and @keeps_full_pieces(old self) and @has_same_failures(old self)
 
   @rarity.mark_started(piece)
   @started[piece] = Attempt.new(@layout.blocks_in(piece))

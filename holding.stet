@@ -8,6 +8,12 @@ part of swarm
 
 // A failure or a request calls this, so that a piece is held for the peer that was last asked.
 fn Download.hold_if_due(edit self, piece: Size) {
+  claim every other: Int {
+    before = (old self).holder_of(other)
+    is_due = other == piece and before is none and @failures_of(piece) >= 2
+    @holder_of(other) == if is_due { @if_trusted(@last_asked_for(piece)) } else { before }
+  }
+
   attempt = @started[piece]
   if not attempt.needs_holder() or @holds.holders.has(piece) { return }
 
@@ -24,7 +30,18 @@ fn Download.end_hold(edit self, piece: Size) {
 }
 
 fn Download.end_holds_of(edit self, peer: Peer) {
-  for piece, holder in copy @holds.holders {
+  claim every piece: Int {
+    before = (old self).holder_of(piece)
+    @holder_of(piece) == if before == peer { none } else { before }
+  }
+
+  holders = @holds.holders
+  for piece, holder in holders {
+    invariant every other: Size {
+      before = (old self).holder_of(other)
+      @holder_of(other) == if before == peer and not _rest.has(other) { none } else { before }
+    }
+
     if holder == peer { @end_hold(piece) }
   }
 }

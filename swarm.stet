@@ -115,6 +115,16 @@ pub type Download {
   claim every peer in @to_distrust { @distrusted.has(peer) }
   claim every peer in @distrusted { not @sources.has(peer) }
 
+  // Only a piece that has failed twice is held, and never by a distrusted peer.
+  claim every piece, holder in @holds.holders {
+    @failures_of(piece) >= 2 and not @distrusted.has(holder)
+  }
+  claim every piece in @to_announce { @holds.holders.has(piece) }
+
+  // No setback ends a hold, or changes how often a piece has failed.
+  claim every pub method except [checked, gave_up, next_action] { identical(@holds, old @holds) }
+  claim every pub method except [checked] { @has_same_failures(old self) }
+
   claim every pub method { @layout == old @layout }
 
   // Only a check changes which pieces are complete.
@@ -197,6 +207,14 @@ pub fn Download.next_action(edit self) -> Action? {
   claim if result is some(:request(_, block)) { @is_missing(block) }
   claim if result is some(:check(piece)) { @layout.has_piece(piece) and @has_every_block(piece) }
   claim if result is some(:distrust(peer)) { @is_distrusted(peer) }
+  claim if result is some(:hold(peer, piece)) { @holder_of(piece) == peer }
+
+  // No other peer is asked for a piece while it's held, and only a request begins a hold.
+  claim if result is some(:request(peer, block)) {
+    (old self).is_free_for(peer, block.piece) and @has_holds_after(old self, peer, block.piece)
+  } else {
+    identical(@holds, old @holds)
+  }
 
   // Cancellations come first, since the same block may be requested from the same peer again.
   if pop(edit @to_cancel) is some((peer, block)) { return :cancel(peer, block) }
@@ -375,6 +393,15 @@ pub fn Download.left(edit self, peer: Peer) {
 // Reports that you've waited long enough for a piece's holder. The next peer to be asked for the
 // piece then holds it. This is ignored unless that peer holds that piece now.
 pub fn Download.gave_up(edit self, peer: Peer, piece: Int) {
+  claim if (old self).holder_of(piece) != peer { identical(self, old self) }
+  claim every other: Int {
+    before = (old self).holder_of(other)
+    @holder_of(other) == if other == piece and before == peer { none } else { before }
+  }
+
+  // It isn't a setback, and ends no request.
+  claim identical(@sources, old @sources)
+
   if not @layout.has_piece(piece) or @holds.holders.get(piece) != peer { return }
 
   @end_hold(piece)
@@ -415,6 +442,13 @@ pub fn Download.checked(edit self, piece: Int, bytes: [u8], passed: Bool) fails 
   claim if succeeds and not passed {
     every index: Size { not @has_block(piece, index) }
   }
+
+  // A check ends its piece's hold, and a second or later failure begins a new one.
+  claim if succeeds {
+    if passed { @holder_of(piece) is none } else { @has_hold_after_failure(old self, piece) }
+  }
+
+  claim @keeps_other_holds(old self, piece) and @keeps_other_failures(old self, piece)
 
   if not @layout.has_piece(piece) { fail :no_such_piece(piece) }
   if @started.get(piece)?.is_full() != true { fail :not_ready_to_check(piece) }
@@ -486,7 +520,7 @@ fn Download.cancel_duplicates(edit self, block: Block) {
 
 fn Download.remove_source(edit self, peer: Peer) {
   claim not @sources.has(peer) and @keeps_full_pieces(old self)
-  claim @has_no_new_offers(old self) and @has_same_blocks(old self)
+  claim @has_no_new_offers(old self) and @has_same_blocks(old self) and @has_same_history(old self)
 
   if not @sources.has(peer) { return }
 
@@ -502,11 +536,13 @@ fn Download.remove_source(edit self, peer: Peer) {
 
 fn Download.end_requests(edit self, peer: Peer) {
   claim @has_no_new_offers(old self) and @has_same_blocks(old self) and @keeps_full_pieces(old self)
+  claim @has_same_history(old self)
 
   for block in @sources[peer].requests.keys() {
     invariant @has_no_new_offers(old self)
       and @has_same_blocks(old self)
       and @keeps_full_pieces(old self)
+      and @has_same_history(old self)
 
     @end_request(peer, block)
     @unstart_if_untouched(block.piece)
@@ -518,6 +554,7 @@ fn Download.end_requests(edit self, peer: Peer) {
 // Ends a request that won't be answered. Returns false if there's no such request.
 fn Download.end_request(edit self, peer: Peer, block: Block) -> ignorable Bool {
   claim @has_no_new_offers(old self) and @has_same_blocks(old self) and @keeps_full_pieces(old self)
+  claim @has_same_history(old self)
 
   edit source = @sources.get(peer) else return false
   if not source.requests.swap_remove(block) { return false }
@@ -537,7 +574,7 @@ fn Download.end_request(edit self, peer: Peer, block: Block) -> ignorable Bool {
 // A piece with nothing to show isn't partial, and shouldn't come before rarer ones. But one that
 // has failed keeps its place, since a liar goes unnoticed until it passes.
 fn Download.unstart_if_untouched(edit self, piece: Size) {
-  claim @has_same_blocks(old self) and @keeps_full_pieces(old self)
+  claim @has_same_blocks(old self) and @keeps_full_pieces(old self) and @has_same_history(old self)
 
   if @started[piece].has_failed() or not @started[piece].is_untouched() { return }
 

@@ -169,7 +169,80 @@ pub spec fn Download.knows_no_peers(self) -> Bool {
     and @distrusted.is_empty()
     and @to_distrust.is_empty()
     and @evidence.is_empty()
+    and @holds.holders.is_empty()
     and every _, attempt in @started {
-      every slot in attempt.slots { slot is not :supplied(_) }
+      attempt.failure_count == 0 and every slot in attempt.slots { slot is not :supplied(_) }
     }
+}
+
+pub spec fn Download.holder_of(self, piece: Int) -> Peer? { @holds.holders.get(try Size.of(piece)) }
+
+// How many checks an unfinished piece has failed since the last restart.
+pub spec fn Download.failures_of(self, piece: Int) -> Int {
+  if Size.of(piece) is some(at) and @started.get(at) is some(attempt) {
+    attempt.failure_count
+  } else {
+    0
+  }
+}
+
+pub spec fn Download.last_asked_for(self, piece: Int) -> Peer? {
+  attempt = try @started.get(try Size.of(piece))
+  (try attempt.last_asked).0
+}
+
+pub spec fn Download.has_same_failures(self, before: Download) -> Bool {
+  every piece: Int { @failures_of(piece) == before.failures_of(piece) }
+}
+
+pub spec fn Download.keeps_other_failures(self, before: Download, checked: Int) -> Bool {
+  every piece: Int {
+    piece == checked or @failures_of(piece) == before.failures_of(piece)
+  }
+}
+
+// Whether each piece has failed as often as before, and a failed one was last asked of the same
+// peer.
+pub spec fn Download.has_same_history(self, before: Download) -> Bool {
+  @has_same_failures(before) and every piece: Int {
+    if @failures_of(piece) > 0 { @last_asked_for(piece) == before.last_asked_for(piece) }
+  }
+}
+
+// Whether a piece whose check failed is held, from its second failure on, for the peer that was
+// last asked for it.
+pub spec fn Download.has_hold_after_failure(self, before: Download, piece: Int) -> Bool {
+  @failures_of(piece) == before.failures_of(piece) + 1
+    and @holder_of(piece)
+      == if @failures_of(piece) >= 2 { @if_trusted(before.last_asked_for(piece)) } else { none }
+}
+
+// Returns the peer, unless it's distrusted.
+pub spec fn Download.if_trusted(self, peer: Peer?) -> Peer? {
+  if peer is some(one) and @is_distrusted(one) { none } else { peer }
+}
+
+// Whether a peer that's asked for a piece has come to hold it, if it has failed twice, and no other
+// hold has changed.
+pub spec fn Download.has_holds_after(self, before: Download, peer: Peer, asked_for: Int) -> Bool {
+  every piece: Int {
+    @holder_of(piece)
+      == if piece == asked_for and @failures_of(piece) >= 2 {
+        peer
+      } else {
+        before.holder_of(piece)
+      }
+  }
+}
+
+// Whether nobody but this peer holds a piece.
+pub spec fn Download.is_free_for(self, peer: Peer, piece: Int) -> Bool {
+  (@holder_of(piece) else peer) == peer
+}
+
+// Whether every hold but that on one piece is as it was, unless its holder has been distrusted.
+pub spec fn Download.keeps_other_holds(self, before: Download, checked: Int) -> Bool {
+  every piece: Int {
+    piece == checked or @holder_of(piece) == @if_trusted(before.holder_of(piece))
+  }
 }
