@@ -1,7 +1,7 @@
 # Notes
 
 ## Open questions
-- **After I give up on a holder that has had no setback, may another peer be asked at once?** The next holder is chosen "by the usual rules", and giving up isn't a setback, so a failed piece could be taken to stay with the peer that was last asked for it. But giving up on a slow or busy holder would then free nothing, and leave no timer running. So that rule is only for a piece's first failure, and the piece goes to whoever has waited longest. That may be the same peer.
+None.
 
 ## Rules that must always hold
 1. A piece counts as complete only after it has passed my check, and then it stays complete.
@@ -12,9 +12,11 @@
 6. I'm never told to overwrite a block that's being checked or has passed.
 7. Resuming gives me back exactly what I had. A damaged record, or another file's, is refused.
 8. No other peer is asked for a piece while it's held.
+9. With the clock on, no request or hold outlives its timeout, and the clock never ends one early.
+10. With only the clock for timers, my download finishes while an honest peer gets its turn and keeps delivering within the timeouts.
 
 ## Other rules that a user would notice
-- A peer joins, unpaused, when it's first named in an offer, a pause or `set_queue_size`. Leaving forgets its pause, queue size and timeouts.
+- A peer joins, unpaused, when it's first named in an offer, a pause or `set_queue_size`. Leaving forgets its pause, queue size, timeouts, speed and top speed.
 - A report about a request that has already ended, or was never made, is ignored. So a block that comes after its cancellation isn't stored, unless that peer has been asked for it again.
 - `paused` and `left` end a peer's requests with no cancellations. Distrust cancels them.
 - Cancellations are returned first, then peers to distrust, then checks, then new holds, and then requests. A hold that has already ended isn't announced. A request goes to the peer that has waited longest since it joined or was last asked.
@@ -24,10 +26,18 @@
 - A setback is a pause, a refusal, a timeout or a departure. Until it delivers a block, a peer that has timed out is kept out of a started piece while an unpaused peer offers it that has been connected for longer without a setback. That doesn't apply to a piece that it holds.
 - A refusal lasts until I say that the peer is willing again.
 - Duplicates go by the blocks that the whole file is missing, including those that nobody offers. Only a peer with nothing else to fetch is given one.
-- A piece that has failed is fetched again in full, and is never duplicated. After its first failure it goes to the peer that was last asked for it. That peer loses it by any setback, even over another piece or if it's willing again at once, and the next peer to be asked takes over.
+- A piece that has failed is fetched again in full, and is never duplicated. After its first failure it goes to one peer. That peer loses it by any later setback, even over another piece or if it's willing again at once. Then, or if there's no such peer, the next peer to be asked takes over.
+  - With the clock off, it's the peer that was last asked for it.
+  - With the clock on, it's the peer with the highest top speed, after any blame, and on a tie the one that has waited longest. Only peers that offer it count, unless they're paused, are refusing it, or have timed out and not delivered since.
 - At its second failure, and each later one, a piece is held for the peer that was last asked for it, even if that peer has paused or left. If that peer is distrusted, the next peer to be asked holds it.
-- A hold ends only when its piece is checked, its holder is distrusted or I give up. After the last two, the next peer to be asked holds the piece.
+- A hold ends only when its piece is checked, its holder is distrusted, or I or the clock give up. After the last two, the next peer to be asked holds the piece. That's whoever has waited longest, even if the old holder has had no setback, and it may be the same peer.
 - Giving up blames nobody, isn't a setback, and leaves stored blocks and open requests alone. It's ignored unless it names a piece and its present holder.
+- The time starts at 0 when a download is made or resumed, and an earlier time than the last is ignored. Everything else happens at the latest time reported.
+- A request times out once the request timeout has passed since it was returned, as if I had reported that. Those that are due together time out in the order they were made.
+- A hold is given up once the hold timeout has passed since it began or a block of its piece was last stored, whoever sent that. Its timer runs on while the piece waits for its check.
+- A deadline that's too large to express never comes.
+- A peer's speed counts the blocks that I was told to store from it less than 2,000 milliseconds ago, even if they've been discarded since. Its top speed is the highest that this has been.
+- With the clock on, a peer's queue is its speed plus one, up to the limit. A size that I set for it wins, even above the limit, and a peer that has timed out still gets one request at a time. A queue that shrinks cancels nothing.
 - Distrust lasts as long as the Download, and covers peers that have left. A distrusted peer's offers are ignored, and its blocks in unfinished pieces are fetched again.
-- Blame, holds and counts of failures don't outlast a restart, and nobody is blamed for a block that was stored before one. A piece that was waiting for its check is checked again.
+- Blame, holds, times, speeds and counts of failures don't outlast a restart, and nobody is blamed for a block that was stored before one. A piece that was waiting for its check is checked again.
 - A resume record is refused if the file's id or any of its three sizes differs. Its checksum catches damage, and not forgery.
