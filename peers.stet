@@ -2,6 +2,7 @@
 
 import bitset { BitSet }
 import ./layout { Block }
+import ./speed { Meter }
 import ./unfilled { Bits }
 
 // The caller's own number for a peer.
@@ -12,21 +13,32 @@ pub type Count = Int where it >= 1
 // Says which of two events came first. A download never gives out the same one twice.
 pub type Stamp = Size
 
+// How many requests a peer has at once. One that goes by its speed has a limit.
+pub type Queue = fixed(Count) | by_speed(Count)
+
 // A peer that's connected.
 pub data Source {
-  queue_size: Count,
+  queue: Queue,
   waiting_since: Stamp,  // This is when it joined, or was last asked for a block.
   steady_since: Stamp,   // This is when it joined, or last paused, refused or timed out.
   offers: BitSet = BitSet.new(),
   refused: BitSet = BitSet.new(),  // These were offered, and have been taken out of `offers`.
   requests: Set<Block> = Set(),
+  meter: Meter = Meter.new(),
   is_paused: Bool = false,
   is_overdue: Bool = false,  // It has timed out since the last block that it delivered.
 }
 
 // A peer that may be dead gets one request at a time, so that it can't hold up much.
 pub fn Source.has_room(self) -> Bool {
-  not @is_paused and @requests.size < if @is_overdue { 1 } else { @queue_size }
+  not @is_paused and @requests.size < if @is_overdue { 1 } else { @queue_size() }
+}
+
+fn Source.queue_size(self) -> Count {
+  match @queue {
+    :fixed(size) => size
+    :by_speed(limit) => min(@meter.speed + 1, limit)
+  }
 }
 
 // Returns the pieces of one row that it can serve now. A set has no numbers past its last word.

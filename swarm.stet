@@ -1,11 +1,11 @@
 // Downloads one file from many peers. It decides which blocks to request from whom, and leaves the
-// network, the disk and the clock to its caller.
+// network and the disk to its caller, who also tells it the time.
 //
 // Report what happens with a Download's methods, and then call `next_action` until it returns none.
 
 pub module
 
-part checking, choosing, holding, resuming, terms
+part checking, choosing, holding, resuming, terms, timing
 
 import bitset { BitSet }
 import sorted { SortedMap }
@@ -13,9 +13,10 @@ import ./attempts { Attempt, Slot }
 import ./blame { Digest, Evidence }
 import ./holds { Holds }
 import ./layout as layouts
-import ./peers { Source, Stamp }
+import ./peers { Queue, Source, Stamp }
 import ./rarity { Rarity }
 import ./record { Progress }
+import ./speed { Time }
 import ./unfilled { Bits, Unfilled, bit_of, row_of }
 
 pub type Block = layouts.Block
@@ -26,7 +27,7 @@ pub type Peer = peers.Peer
 pub type Count = peers.Count
 
 pub data Options {
-  // How many requests a peer has at once.
+  // How many requests a peer has at once, while the clock is off.
   queue_size: Count = 16,
 
   // Once no more than this many blocks are missing, a peer with nothing else to fetch duplicates
@@ -35,6 +36,12 @@ pub data Options {
 
   // How many peers may then be asked for one block.
   endgame_copies: Count = 2,
+
+  // Turns the clock on, so that `set_time` isn't ignored. The options below only count if it's on.
+  has_clock: Bool = false,
+
+  // A peer has one more request than its speed, up to this many.
+  queue_limit: Count = 250,
 }
 
 // What the caller should do.
@@ -84,6 +91,12 @@ pub type Download {
   // have nothing that's needed, and aren't looked at until that could have changed.
   awake: SortedMap<Stamp, Peer> = SortedMap.new(),
   last_stamp: Stamp = 0,
+
+  // The latest time that was reported.
+  now: Time = 0,
+
+  // The peers whose blocks were stored recently, and when, from the oldest on. Some may have left.
+  to_age: Deque<(Time, Peer)> = Deque(),
 
   // What the caller is still to be told.
   to_cancel: Set<(Peer, Block)> = Set(),
@@ -196,6 +209,10 @@ pub fn Download.is_done(self) -> Bool {
 
 pub fn Download.is_distrusted(self, peer: Peer) -> Bool { @distrusted.has(peer) }
 
+// Returns how many blocks you were told to store from a peer in the last 2,000 milliseconds. It's 0
+// if the peer isn't connected, or the clock is off.
+pub fn Download.speed_of(self, peer: Peer) -> Size { @sources.get(peer)?.meter.speed else 0 }
+
 // Returns the next thing to do, or none if there's nothing until the next report. A request counts
 // as sent once it's returned.
 pub fn Download.next_action(edit self) -> Action? {
@@ -223,6 +240,15 @@ pub fn Download.next_action(edit self) -> Action? {
   if pop(edit @to_announce) is some(piece) { return :hold(@holds.holders[piece], piece) }
   (peer, block) = try @next_request()
   :request(peer, block)
+}
+
+// Reports the time, in milliseconds since this download was made or resumed. Everything else
+// happens at the latest time reported. This is ignored if it's earlier, or the clock is off.
+pub fn Download.set_time(edit self, now: Int) {
+  if not @options.has_clock or now <= @now { return }
+
+  @now = now
+  @age_speeds()
 }
 
 // Reports that a peer has these pieces, as well as any that it offered before.
@@ -270,10 +296,11 @@ pub fn Download.offered_all(edit self, peer: Peer) {
   @wake(peer)
 }
 
-// Sets how many requests one peer has at once. A fast or distant peer needs more to keep it busy.
+// Sets how many requests one peer has at once, whatever its speed. With the clock off, a fast or
+// distant peer needs more to keep it busy.
 pub fn Download.set_queue_size(edit self, peer: Peer, size: Count) {
   edit source = @join(peer) else return
-  source.queue_size = size
+  source.queue = :fixed(size)
   @wake(peer)
 }
 
@@ -318,6 +345,7 @@ pub fn Download.received(edit self, peer: Peer, block: Block) -> Bool {
   edit source = @sources.get(peer) else return false
   if not source.requests.swap_remove(block) { return false }
   source.is_overdue = false
+  if @options.has_clock and source.meter.add(@now) { @to_age.push_back((@now, peer)) }
   line_up(edit @awake, peer, source)
 
   index = block.offset / @layout.block_size
@@ -463,11 +491,12 @@ pub fn Download.checked(edit self, piece: Int, bytes: [u8], passed: Bool) fails 
 fn Download.join(edit self, peer: Peer) -> edit Source? {
   if @distrusted.has(peer) { return none }
   now = next_stamp(edit @last_stamp)
-  @sources.get_or_insert(peer, Source {
-    queue_size: @options.queue_size,
-    waiting_since: now,
-    steady_since: now,
-  })
+  queue = @options.first_queue()
+  @sources.get_or_insert(peer, Source { queue, waiting_since: now, steady_since: now })
+}
+
+fn Options.first_queue(self) -> Queue {
+  if @has_clock { :by_speed(@queue_limit) } else { :fixed(@queue_size) }
 }
 
 fn Download.add_offer(edit self, peer: Peer, piece: Size) {

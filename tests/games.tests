@@ -39,6 +39,13 @@ fn Game.new(seed: Int, spacing: Int = 1) -> Game {
   Game { download, referee: Referee { blocks, options }, pieces, rng }
 }
 
+// This is only for a game that hasn't begun.
+fn Game.draw_clock(edit self, has_clock: Bool) {
+  @referee.options = Options { ..@referee.options, has_clock, queue_limit: @rng.between(1, 5) }
+
+  @download = Download.new(@download.layout, @rng.below(1000), @referee.options)
+}
+
 fn Game.act(edit self) -> Bool {
   action = @download.next_action()
   @referee.judge(action)
@@ -152,9 +159,22 @@ fn Game.stir_up_holds(edit self) {
   }
 }
 
-fn Game.play(edit self, reports: Int, stir_chance: F64 = 0.0) {
+// Times are round numbers or just short of them, so that they often fall on an edge.
+fn Game.report_time(edit self) {
+  now = @referee.now.round_up(500) + 500 * @rng.between(-1, 3) - @rng.below(2)
+  @download.set_time(now)
+  @referee.set_time(now)
+}
+
+fn Game.play(edit self, reports: Int, stir_chance: F64 = 0.0, time_chance: F64 = 0.0) {
   for _ in 0..reports {
-    if @rng.chance(stir_chance) { @stir_up_holds() } else { @report_something() }
+    if time_chance > 0.0 and @rng.chance(time_chance) {
+      @report_time()
+    } else if @rng.chance(stir_chance) {
+      @stir_up_holds()
+    } else {
+      @report_something()
+    }
 
     // A caller may make several reports before it has taken every action.
     if @rng.chance(0.6) { @act_on_all() } else if @rng.chance(0.5) { _ = @act() }
@@ -167,6 +187,7 @@ fn Game.play(edit self, reports: Int, stir_chance: F64 = 0.0) {
     for number in 0..peer_count {
       peer = Peer(number)
       expect @download.is_distrusted(peer) == @referee.distrusted.has(peer)
+      expect @download.speed_of(peer) == @referee.speed_of(peer)
       expect not (is_honest(peer) and @download.is_distrusted(peer))
     }
   }
@@ -190,6 +211,18 @@ test "every action is right when pieces keep failing" {
 test "every action is right when pieces in different words of a bit set keep failing" {
   var game = Game.new(each(0..100), spacing: 21)
   game.play(300, stir_chance: 0.6)
+}
+
+test "every action and reading is right with the clock on" {
+  var game = Game.new(each(0..500))
+  game.draw_clock(has_clock: true)
+  game.play(300, stir_chance: each(0.0, 0.6), time_chance: 0.2)
+}
+
+test "the time and the clock's options change nothing with the clock off" {
+  var game = Game.new(each(0..100))
+  game.draw_clock(has_clock: false)
+  game.play(300, stir_chance: 0.6, time_chance: 0.2)
 }
 
 test "whatever has happened, one honest peer can finish the file" {

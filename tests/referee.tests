@@ -7,16 +7,18 @@ pub data Request { peer: Peer, block: Block }
 pub data Delivery { peer: Peer?, block: Block, bytes: List<u8> }
 
 pub data Member {
-  queue_size: Int,
+  queue_size: Int? = none,
   offers: Set<Int> = Set(),
   refused: Set<Int> = Set(),
   is_paused: Bool = false,
   is_overdue: Bool = false,
+  stored_times: List<Int> = [],
 }
 
 pub data Referee {
   blocks: List<Block>,
   options: Options,
+  now: Int = 0,
   members: Map<Peer, Member> = Map(),
   line: List<Peer> = [],       // A peer goes to the back when it joins, and whenever it's asked.
   steadiest: List<Peer> = [],  // A peer goes to the back when it joins, and at each setback.
@@ -63,7 +65,7 @@ pub fn Referee.judge(edit self, action: Action?) {
 // Returns the blocks that it would be right to ask a peer for now.
 fn Referee.best_blocks(self, peer: Peer) -> List<Block> {
   member = @members.get(peer) else return []
-  limit = if member.is_overdue { 1 } else { member.queue_size }
+  limit = if member.is_overdue { 1 } else { member.queue_size else @usual_queue_size(peer) }
   if @requests.count(request => request.peer == peer) >= limit { return [] }
 
   missing = @blocks.filter(block => not @stored.any(delivery => delivery.block == block))
@@ -86,6 +88,16 @@ fn Referee.best_blocks(self, peer: Peer) -> List<Block> {
   )
 
   lowest(spare, block => @copies(block))
+}
+
+fn Referee.usual_queue_size(self, peer: Peer) -> Int {
+  if not @options.has_clock { return @options.queue_size }
+  min(@speed_of(peer) + 1, @options.queue_limit)
+}
+
+pub fn Referee.speed_of(self, peer: Peer) -> Int {
+  member = @members.get(peer) else return 0
+  if @options.has_clock { member.stored_times.count(time => time > @now - 2000) } else { 0 }
 }
 
 fn lowest(blocks: [Block], rank: fn(Block) -> Int) -> List<Block> {
@@ -129,7 +141,7 @@ pub fn Referee.is_full(self, piece: Int) -> Bool {
 fn Referee.admit(edit self, peer: Peer) -> Bool {
   if @distrusted.has(peer) { return false }
   if not @members.has(peer) {
-    @members[peer] = Member { queue_size: @options.queue_size }
+    @members[peer] = Member {}
     move_to_back(edit @line, peer)
     @set_back(peer)
   }
@@ -147,6 +159,12 @@ fn move_to_back(edit peers: List<Peer>, peer: Peer) {
   peers.push(peer)
 }
 
+pub fn Referee.set_time(edit self, now: Int) {
+  if not @options.has_clock or now < @now { return }
+
+  @now = now
+}
+
 pub fn Referee.offered(edit self, peer: Peer, pieces: [Int]) {
   if @admit(peer) { @members[peer].offers.extend(pieces) }
 }
@@ -160,6 +178,7 @@ pub fn Referee.received(edit self, peer: Peer, block: Block, bytes: [u8]) -> Boo
   if not @end(peer, block) { return false }
 
   @members[peer].is_overdue = false
+  @members[peer].stored_times.push(@now)
   @stored.push(Delivery { peer, block, bytes })
   for request in @requests {
     if request.block == block { @owed.push(:cancel(request.peer, block)) }
