@@ -150,6 +150,7 @@ fn Download.add_request(edit self, peer: Peer, block: Block, now: Stamp) {
 
   edit source = @sources[peer]
   source.requests.add(block)
+  if @options.has_clock { @request_timers.start((peer, block), @now) }
   source.waiting_since = now
   line_up(edit @awake, peer, source)
 }

@@ -17,6 +17,7 @@ import ./peers { Queue, Source, Stamp }
 import ./rarity { Rarity }
 import ./record { Progress }
 import ./speed { Time }
+import ./timers { Timers }
 import ./unfilled { Bits, Unfilled, bit_of, row_of }
 
 pub type Block = layouts.Block
@@ -42,6 +43,9 @@ pub data Options {
 
   // A peer has one more request than its speed, up to this many.
   queue_limit: Count = 250,
+
+  // How many milliseconds a request has, from when it's returned.
+  request_timeout: Count = 30_000,
 }
 
 // What the caller should do.
@@ -94,6 +98,9 @@ pub type Download {
 
   // The latest time that was reported.
   now: Time = 0,
+
+  // While the clock is on, each open request has a timer.
+  request_timers: Timers<(Peer, Block)>,
 
   // The peers whose blocks were stored recently, and when, from the oldest on. Some may have left.
   to_age: Deque<(Time, Peer)> = Deque(),
@@ -166,8 +173,13 @@ pub fn Download.new(layout: Layout, seed: Int, options: Options = Options {}) ->
   claim result.complete_count == 0 and every piece: Int { not result.is_complete(piece) }
   claim result.knows_no_peers() and result.layout == layout
 
-  rarity = Rarity.new(layout.piece_count(), seed)
-  Download { layout, options, rarity, missing_blocks: layout.block_count() }
+  Download {
+    layout,
+    options,
+    rarity: Rarity.new(layout.piece_count(), seed),
+    missing_blocks: layout.block_count(),
+    request_timers: Timers.new(options.request_timeout),
+  }
 }
 
 // Carries on from what `resume_record` returned. Peers have to make their offers again.
@@ -213,6 +225,10 @@ pub fn Download.is_distrusted(self, peer: Peer) -> Bool { @distrusted.has(peer) 
 // if the peer isn't connected, or the clock is off.
 pub fn Download.speed_of(self, peer: Peer) -> Size { @sources.get(peer)?.meter.speed else 0 }
 
+// Returns the earliest time at which a request will run out, so report the time by then. It's none
+// if none ever will.
+pub fn Download.deadline(self) -> Int? { @request_timers.deadline() }
+
 // Returns the next thing to do, or none if there's nothing until the next report. A request counts
 // as sent once it's returned.
 pub fn Download.next_action(edit self) -> Action? {
@@ -247,6 +263,7 @@ pub fn Download.next_action(edit self) -> Action? {
 pub fn Download.set_time(edit self, now: Int) {
   if not @options.has_clock or now <= @now { return }
 
+  @time_out_requests(now)
   @now = now
   @age_speeds()
 }
@@ -344,6 +361,7 @@ pub fn Download.received(edit self, peer: Peer, block: Block) -> Bool {
 
   edit source = @sources.get(peer) else return false
   if not source.requests.swap_remove(block) { return false }
+  @request_timers.stop((peer, block))
   source.is_overdue = false
   if @options.has_clock and source.meter.add(@now) { @to_age.push_back((@now, peer)) }
   line_up(edit @awake, peer, source)
@@ -378,14 +396,7 @@ pub fn Download.refused(edit self, peer: Peer, block: Block) {
 // gets one request at a time, and leaves started pieces to peers that have been steady for longer,
 // apart from those that it holds.
 pub fn Download.timed_out(edit self, peer: Peer, block: Block) {
-  if not @end_request(peer, block) { return }
-
-  // The piece stays started even if it's untouched, so that a better peer takes it over.
-  @to_cancel.add((peer, block))
-  edit source = @sources[peer]
-  source.is_overdue = true
-  source.steady_since = next_stamp(edit @last_stamp)
-  @wake_all()
+  if @time_out(peer, block) { @wake_all() }
 }
 
 // Reports that a peer refuses everything for now, as when BitTorrent chokes. Its requests end, with
@@ -541,6 +552,7 @@ fn Download.cancel_duplicates(edit self, block: Block) {
 
   for peer, edit source in @sources {
     if source.requests.swap_remove(block) {
+      @request_timers.stop((peer, block))
       @to_cancel.add((peer, block))
       line_up(edit @awake, peer, source)
     }
@@ -580,6 +592,18 @@ fn Download.end_requests(edit self, peer: Peer) {
   @wake_all()
 }
 
+// Returns false if there's no such request. Otherwise peers are still to be woken.
+fn Download.time_out(edit self, peer: Peer, block: Block) -> Bool {
+  if not @end_request(peer, block) { return false }
+
+  // The piece stays started even if it's untouched, so that a better peer takes it over.
+  @to_cancel.add((peer, block))
+  edit source = @sources[peer]
+  source.is_overdue = true
+  source.steady_since = next_stamp(edit @last_stamp)
+  true
+}
+
 // Ends a request that won't be answered. Returns false if there's no such request.
 fn Download.end_request(edit self, peer: Peer, block: Block) -> ignorable Bool {
   claim @has_no_new_offers(old self) and @has_same_blocks(old self) and @keeps_full_pieces(old self)
@@ -587,6 +611,8 @@ fn Download.end_request(edit self, peer: Peer, block: Block) -> ignorable Bool {
 
   edit source = @sources.get(peer) else return false
   if not source.requests.swap_remove(block) { return false }
+
+  @request_timers.stop((peer, block))
 
   // No other block's slot changes.
   prove every other: Block {

@@ -2,6 +2,17 @@
 
 part of swarm
 
+// Peers are only woken once, since every queue may run out at the same time.
+fn Download.time_out_requests(edit self, now: Time) {
+  if @request_timers.first_due(now) is none { return }
+
+  while @request_timers.first_due(now) is some((peer, block)) {
+    if not @time_out(peer, block) { panic("only an open request has a timer") }
+  }
+
+  @wake_all()
+}
+
 // Only the peers that have a block to stop counting are looked at. Nobody needs waking, since this
 // only shrinks queues.
 fn Download.age_speeds(edit self) {

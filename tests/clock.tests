@@ -1,5 +1,5 @@
 import swarm { Action, Download, Layout, Options, Peer }
-import ./helpers { actions, ann, block, deliver, memory_of }
+import ./helpers { actions, ann, block, bob, deliver, memory_of }
 
 const clocked = Options { has_clock: true, endgame_blocks: 0 }
 
@@ -93,9 +93,76 @@ test "speeds don't fill the memory, even if the time stands still" {
   expect memory_of(download) <= early
 }
 
+test "a request times out when its timeout has passed, and no sooner" {
+  var download = one_piece(2)
+  expect download.deadline() is none
+  expect offer(edit download, ann) == requests(ann, [0]) and download.deadline() == 30_000
+  download.set_time(10_000)
+  expect offer(edit download, bob) == requests(bob, [1])
+  expect supply(edit download, bob, [1]) == []
+
+  expect actions_at(edit download, 29_999) == []
+  expect actions_at(edit download, 30_000)
+    == [:cancel(ann, block(0, 0)), :request(bob, block(0, 0))]
+  expect download.deadline() == 60_000
+  expect supply(edit download, bob, [0]) == [:check(0)] and download.deadline() is none
+}
+
+test "an earlier time is ignored, and requests time out in the order they were made" {
+  var download = one_piece(2)
+  download.set_time(5000)
+  expect offer(edit download, bob) == requests(bob, [0])
+  for time in [1000, -1, Int.min_value()] { download.set_time(time) }
+  expect offer(edit download, ann) == requests(ann, [1])
+
+  expect actions_at(edit download, 34_999) == []
+  expect actions_at(edit download, 1_000_000)
+    == [:cancel(bob, block(0, 0)), :cancel(ann, block(0, 1)), :request(bob, block(0, 0))]
+  expect download.deadline() == 1_030_000
+}
+
+test "a request's timer begins when it's returned, and afresh if it's made again" {
+  var download = one_piece(1)
+  download.offered(ann, [0])
+  expect download.deadline() is none
+  expect actions_at(edit download, 40_000) == requests(ann, [0]) and download.deadline() == 70_000
+
+  download.set_time(50_000)
+  download.timed_out(ann, block(0, 0))
+  expect download.deadline() is none
+  expect actions(edit download) == [:cancel(ann, block(0, 0)), :request(ann, block(0, 0))]
+  expect actions_at(edit download, 79_999) == [] and download.deadline() == 80_000
+}
+
+test "a deadline that's too large to express never comes" {
+  last = Int.max_value()
+  var download = one_piece(2, Options { ..clocked, request_timeout: last })
+  _ = offer(edit download, ann)
+  download.set_time(1)
+  _ = offer(edit download, bob)
+  expect download.deadline() == last
+
+  expect actions_at(edit download, last) == [:cancel(ann, block(0, 0))]
+  expect download.deadline() is none
+  expect supply(edit download, bob, [1]) == requests(bob, [0]) and download.speed_of(bob) == 1
+}
+
+test "a record keeps no times or speeds" {
+  var timed = one_piece(3), untimed = one_piece(3, Options {})
+  timed.set_time(50_000)
+  _ = offer(edit timed, ann) + supply(edit timed, ann, [0])
+  _ = offer(edit untimed, ann) + supply(edit untimed, ann, [0])
+  saved = timed.resume_record("id")
+  expect saved == untimed.resume_record("id")
+
+  var download = Download.resume(timed.layout, "id", saved, 0, clocked)
+  expect download.deadline() is none
+  expect offer(edit download, ann) == requests(ann, [1]) and download.deadline() == 30_000
+}
+
 test "with the clock off, the time is ignored" {
   var download = one_piece(100, Options { endgame_blocks: 0 })
   expect offer(edit download, ann) == requests(ann, List.filled_by(16, index => index))
   expect supply(edit download, ann, [0]) == requests(ann, [16]) and download.speed_of(ann) == 0
-  expect actions_at(edit download, 1_000_000) == []
+  expect actions_at(edit download, 1_000_000) == [] and download.deadline() is none
 }

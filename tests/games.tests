@@ -41,10 +41,15 @@ fn Game.new(seed: Int, spacing: Int = 1) -> Game {
 
 // This is only for a game that hasn't begun.
 fn Game.draw_clock(edit self, has_clock: Bool) {
-  @referee.options = Options { ..@referee.options, has_clock, queue_limit: @rng.between(1, 5) }
+  edit options = @referee.options
+  options.has_clock = has_clock
+  options.queue_limit = @rng.between(1, 5)
+  options.request_timeout = some_timeout(edit @rng)
 
-  @download = Download.new(@download.layout, @rng.below(1000), @referee.options)
+  @download = Download.new(@download.layout, @rng.below(1000), options)
 }
+
+fn some_timeout(edit rng: random.Rng) -> Int { max(1, 500 * rng.between(0, 16)) }
 
 fn Game.act(edit self) -> Bool {
   action = @download.next_action()
@@ -179,6 +184,7 @@ fn Game.play(edit self, reports: Int, stir_chance: F64 = 0.0, time_chance: F64 =
     // A caller may make several reports before it has taken every action.
     if @rng.chance(0.6) { @act_on_all() } else if @rng.chance(0.5) { _ = @act() }
 
+    expect @download.deadline() == @referee.deadline()
     expect @download.complete_count == @referee.complete.size
     for piece in @pieces {
       expect @download.is_complete(piece) == @referee.complete.has(piece)

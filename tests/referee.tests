@@ -23,6 +23,7 @@ pub data Referee {
   line: List<Peer> = [],       // A peer goes to the back when it joins, and whenever it's asked.
   steadiest: List<Peer> = [],  // A peer goes to the back when it joins, and at each setback.
   requests: List<Request> = [],
+  last_made_at: Map<Request, Int> = Map(),
   stored: List<Delivery> = [],
   rejected: List<Delivery> = [],
   complete: Set<Int> = Set(),
@@ -47,6 +48,7 @@ pub fn Referee.judge(edit self, action: Action?) {
       expect @line.first_where(other => @best_blocks(other) != []) == peer
       move_to_back(edit @line, peer)
       @requests.push(Request { peer, block })
+      @last_made_at[Request { peer, block }] = @now
       @started.add(block.piece)
       @last_asked[block.piece] = peer
       @keepers[block.piece] = peer
@@ -163,6 +165,18 @@ pub fn Referee.set_time(edit self, now: Int) {
   if not @options.has_clock or now < @now { return }
 
   @now = now
+  for request in copy @requests {
+    if @end_of_request(request) <= now { @timed_out(request.peer, request.block) }
+  }
+}
+
+pub fn Referee.deadline(self) -> Int? {
+  if not @options.has_clock { return none }
+  @requests.map(request => @end_of_request(request)).min()
+}
+
+fn Referee.end_of_request(self, request: Request) -> Int {
+  @last_made_at[request] + @options.request_timeout
 }
 
 pub fn Referee.offered(edit self, peer: Peer, pieces: [Int]) {
