@@ -67,7 +67,16 @@ fn Download.reject(edit self, piece: Size, bytes: [u8]) {
   }
 
   @fetch_again(piece)
+  @hand_over_if_due(piece)
   @hold_if_due(piece)
+}
+
+// One slow peer could take minutes over a whole piece, so if speeds are known, the fastest gets it.
+fn Download.hand_over_if_due(edit self, piece: Size) {
+  if not @options.has_clock or @started[piece].needs_holder() { return }
+
+  fastest = @fastest_for(piece)
+  @started[piece].hand_to(fastest, next_stamp(edit @last_stamp))
 }
 
 fn Download.fetch_again(edit self, piece: Size) {

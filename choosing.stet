@@ -91,9 +91,21 @@ fn Download.reserved_for(self, piece: Size) -> Peer? {
   if not attempt.has_failed() { return none }
   if attempt.needs_holder() { return @holds.holders.get(piece) }
 
-  (peer, asked_at) = try attempt.last_asked
+  (peer, kept_since) = try attempt.keeper
   source = try @sources.get(peer)
-  if source.steady_since < asked_at and not source.is_overdue { peer } else { none }
+  if source.steady_since < kept_since and not source.is_overdue { peer } else { none }
+}
+
+// Of the peers that can serve a piece and aren't overdue, returns the one with the highest top
+// speed, and on a tie the one that has waited longest. Their present speeds would mislead, since a
+// fast peer sits idle while it waits for a slow one's last block.
+fn Download.fastest_for(self, piece: Size) -> Peer? {
+  able = @sources.keys().filter(peer => {
+    source = @sources[peer]
+    source.offers.has(piece) and not source.is_paused and not source.is_overdue
+  })
+
+  able.min_by(peer => (-@sources[peer].meter.top_speed, @sources[peer].waiting_since))
 }
 
 // Of some started pieces in one row, returns those that a peer can serve and needn't give way on.

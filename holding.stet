@@ -17,7 +17,7 @@ fn Download.hold_if_due(edit self, piece: Size) {
   attempt = @started[piece]
   if not attempt.needs_holder() or @holds.holders.has(piece) { return }
 
-  (peer, _) = attempt.last_asked else panic("a piece is requested between its failures")
+  peer = attempt.last_asked else panic("a piece is requested between its failures")
   if @distrusted.has(peer) { return }
 
   @holds.add(piece, peer)

@@ -187,8 +187,7 @@ pub spec fn Download.failures_of(self, piece: Int) -> Int {
 }
 
 pub spec fn Download.last_asked_for(self, piece: Int) -> Peer? {
-  attempt = try @started.get(try Size.of(piece))
-  (try attempt.last_asked).0
+  (try @started.get(try Size.of(piece))).last_asked
 }
 
 pub spec fn Download.has_same_failures(self, before: Download) -> Bool {

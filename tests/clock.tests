@@ -1,5 +1,5 @@
 import swarm { Action, Download, Layout, Options, Peer }
-import ./helpers { actions, ann, block, bob, deliver, memory_of }
+import ./helpers { actions, ann, block, bob, cy, deliver, memory_of }
 
 const clocked = Options { has_clock: true, endgame_blocks: 0 }
 
@@ -158,6 +158,78 @@ test "a record keeps no times or speeds" {
   var download = Download.resume(timed.layout, "id", saved, 0, clocked)
   expect download.deadline() is none
   expect offer(edit download, ann) == requests(ann, [1]) and download.deadline() == 30_000
+}
+
+// Ann's top speed is 3 and her speed is 0. Bob's are both 1, and he was last asked.
+fn shared_by_fast_ann_and_slow_bob() -> Download {
+  var download = one_piece(4)
+  expect offer(edit download, ann) == requests(ann, [0])
+  download.set_time(100)
+  expect supply(edit download, ann, [0]) == requests(ann, [1, 2])
+  expect offer(edit download, bob) == requests(bob, [3])
+  download.set_time(200)
+  expect supply(edit download, ann, [1, 2]) == []
+  download.set_time(10_000)
+  expect supply(edit download, bob, [3]) == [:check(0)]
+  expect download.speed_of(ann) == 0 and download.speed_of(bob) == 1
+  download
+}
+
+fn fail_check(edit download: Download) -> List<Action> {
+  download.checked(0, List.filled(download.layout.file_size, u8(9)), passed: false)
+  actions(edit download)
+}
+
+test "at its first failure, a piece goes to the peer with the highest top speed" {
+  var download = shared_by_fast_ann_and_slow_bob()
+  expect fail_check(edit download) == requests(ann, [0])
+}
+
+test "a failed piece doesn't go to a peer that's paused, or for a speed from before it left" {
+  var download = shared_by_fast_ann_and_slow_bob()
+  if each(true, false) {
+    download.paused(ann)
+  } else {
+    download.left(ann)
+    download.offered(ann, [0])
+  }
+
+  expect fail_check(edit download) == requests(bob, [0, 1])
+}
+
+test "the fastest peer loses a failed piece by a later setback, but not an earlier one" {
+  var download = shared_by_fast_ann_and_slow_bob()
+  download.paused(ann)
+  download.unpaused(ann)
+  expect fail_check(edit download) == requests(ann, [0])
+
+  download.paused(ann)
+  download.unpaused(ann)
+  expect actions(edit download) == requests(bob, [0, 1])
+}
+
+test "if no peer counts for a failed piece, the next to be asked takes it" {
+  var download = shared_by_fast_ann_and_slow_bob()
+  for peer in [ann, bob] { download.paused(peer) }
+  expect fail_check(edit download) == []
+  expect offer(edit download, cy) == requests(cy, [0])
+
+  for peer in [ann, bob] { download.unpaused(peer) }
+  expect actions(edit download) == []
+}
+
+test "the fastest peer is chosen after any blame" {
+  var download = Download.new(Layout.new(2, 1, 1), 0, clocked)
+  expect offer(edit download, ann) == requests(ann, [0])
+  expect supply(edit download, ann, [0]) == [:check(0)]
+
+  // Cy has waited longer than Bob, but has never delivered.
+  download.offered(cy, [0])
+  download.offered_all(bob)
+  expect actions(edit download) == [:request(bob, block(1, 0))]
+  deliver(edit download, bob, [block(1, 0)])
+  download.checked(0, "X", passed: false)
+  expect actions(edit download) == [:distrust(ann), :check(1), :request(bob, block(0, 0))]
 }
 
 test "with the clock off, the time is ignored" {

@@ -13,6 +13,7 @@ pub data Member {
   is_paused: Bool = false,
   is_overdue: Bool = false,
   stored_times: List<Int> = [],
+  top_speed: Int = 0,
 }
 
 pub data Referee {
@@ -29,7 +30,7 @@ pub data Referee {
   complete: Set<Int> = Set(),
   started: Set<Int> = Set(),
   last_asked: Map<Int, Peer> = Map(),
-  keepers: Map<Int, Peer> = Map(),  // These were last asked, and have had no setback since.
+  keepers: Map<Int, Peer> = Map(),  // These were last asked or chosen, with no setback since.
   failures: List<Int> = [],         // This has a piece once for each of its failed checks.
   holders: Map<Int, Peer> = Map(),
   distrusted: Set<Peer> = Set(),
@@ -193,6 +194,7 @@ pub fn Referee.received(edit self, peer: Peer, block: Block, bytes: [u8]) -> Boo
 
   @members[peer].is_overdue = false
   @members[peer].stored_times.push(@now)
+  @members[peer].top_speed = max(@members[peer].top_speed, @speed_of(peer))
   @stored.push(Delivery { peer, block, bytes })
   for request in @requests {
     if request.block == block { @owed.push(:cancel(request.peer, block)) }
@@ -259,9 +261,22 @@ pub fn Referee.checked(edit self, piece: Int, passed: Bool) {
     if deliveries[0].peer is some(peer) and deliveries.all(one => one.peer == peer) { @blame(peer) }
 
     @failures.push(piece)
+    if @failure_count(piece) == 1 and @options.has_clock { @choose_keeper(piece) }
     if @failure_count(piece) >= 2 and not @distrusted.has(@last_asked[piece]) {
       @hold(copy @last_asked[piece], piece)
     }
+  }
+}
+
+fn Referee.choose_keeper(edit self, piece: Int) {
+  able = @members.filter(
+    (_, member) => member.offers.has(piece) and not member.is_paused and not member.is_overdue
+  )
+
+  highest = able.values().map(member => member.top_speed).max()
+  @keepers.swap_remove(piece)
+  if @line.first_where(peer => able.has(peer) and able[peer].top_speed == highest) is some(peer) {
+    @keepers[piece] = peer
   }
 }
 
