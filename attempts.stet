@@ -69,7 +69,7 @@ pub fn Attempt.is_full(self) -> Bool { @missing_count == 0 }
 
 pub fn Attempt.has_failed(self) -> Bool { @failure_count > 0 }
 
-// One failure isn't enough, so that an ordinary bad piece never waits for the caller's timer.
+// One failure isn't enough, so that an ordinary bad piece never waits for a hold's timer.
 pub fn Attempt.needs_holder(self) -> Bool { @failure_count >= 2 }
 
 // Returns true if no block has arrived or is on its way.

@@ -2,7 +2,7 @@
 //
 // A piece that fails with several suppliers exposes nobody, and peers that keep having setbacks can
 // share it forever. So from its second failure it's held for one peer, whatever setbacks that has.
-// With no clock, only the caller can tell that a holder isn't coming back.
+// Only a timer, the clock's or the caller's, can tell that a holder isn't coming back.
 
 part of swarm
 
@@ -22,10 +22,12 @@ fn Download.hold_if_due(edit self, piece: Size) {
 
   @holds.add(piece, peer)
   @to_announce.add(piece)
+  if @options.has_clock { @hold_timers.start(piece, @now) }
 }
 
 fn Download.end_hold(edit self, piece: Size) {
   @holds.remove(piece)
+  @hold_timers.stop(piece)
   @to_announce.swap_remove(piece)
 }
 

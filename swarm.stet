@@ -46,6 +46,9 @@ pub data Options {
 
   // How many milliseconds a request has, from when it's returned.
   request_timeout: Count = 30_000,
+
+  // How many milliseconds a hold has, from when it began or a block of its piece was last stored.
+  hold_timeout: Count = 120_000,
 }
 
 // What the caller should do.
@@ -54,7 +57,7 @@ pub type Action =
   | cancel(Peer, Block)
   | check(Int)       // This piece has all its blocks. Check it, and call `checked`.
   | distrust(Peer)   // This peer supplied corrupt data, and won't be asked for anything again.
-  | hold(Peer, Int)  // Only this peer will be asked for this piece. Start a timer, for `gave_up`.
+  | hold(Peer, Int)  // Only this peer will be asked for this piece. With no clock, start a timer.
 
 // A report that's rejected changes nothing.
 pub type ReportError = no_such_piece(Int) | not_ready_to_check(Int) | wrong_size(Int)
@@ -99,8 +102,9 @@ pub type Download {
   // The latest time that was reported.
   now: Time = 0,
 
-  // While the clock is on, each open request has a timer.
+  // While the clock is on, each open request and each hold has a timer.
   request_timers: Timers<(Peer, Block)>,
+  hold_timers: Timers<Size>,
 
   // The peers whose blocks were stored recently, and when, from the oldest on. Some may have left.
   to_age: Deque<(Time, Peer)> = Deque(),
@@ -179,6 +183,7 @@ pub fn Download.new(layout: Layout, seed: Int, options: Options = Options {}) ->
     rarity: Rarity.new(layout.piece_count(), seed),
     missing_blocks: layout.block_count(),
     request_timers: Timers.new(options.request_timeout),
+    hold_timers: Timers.new(options.hold_timeout),
   }
 }
 
@@ -225,9 +230,13 @@ pub fn Download.is_distrusted(self, peer: Peer) -> Bool { @distrusted.has(peer) 
 // if the peer isn't connected, or the clock is off.
 pub fn Download.speed_of(self, peer: Peer) -> Size { @sources.get(peer)?.meter.speed else 0 }
 
-// Returns the earliest time at which a request will run out, so report the time by then. It's none
-// if none ever will.
-pub fn Download.deadline(self) -> Int? { @request_timers.deadline() }
+// Returns the earliest time at which a request or a hold will run out, so report the time then.
+// It's none if none ever will.
+pub fn Download.deadline(self) -> Int? {
+  hold = @hold_timers.deadline()
+  request = @request_timers.deadline() else return hold
+  min(request, hold else request)
+}
 
 // Returns the next thing to do, or none if there's nothing until the next report. A request counts
 // as sent once it's returned.
@@ -264,6 +273,7 @@ pub fn Download.set_time(edit self, now: Int) {
   if not @options.has_clock or now <= @now { return }
 
   @time_out_requests(now)
+  @give_up_on_holders(now)
   @now = now
   @age_speeds()
 }
@@ -369,6 +379,7 @@ pub fn Download.received(edit self, peer: Peer, block: Block) -> Bool {
   index = block.offset / @layout.block_size
   if @started[block.piece].asked_count(index) > 1 { @cancel_duplicates(block) }
   @store(peer, block)
+  if @hold_timers.is_running(block.piece) { @hold_timers.start(block.piece, @now) }
 
   @missing_blocks -= 1
   if @missing_blocks == @options.endgame_blocks { @wake_all() }

@@ -17,6 +17,8 @@ pub type Timers<K: Key + Copy + Owned> {
 
 pub fn Timers.new(timeout: Count) -> Timers<K> { Timers { timeout } }
 
+pub fn Timers.is_running(self, key: K) -> Bool { @starts.has(key) }
+
 // Starts a key's timer afresh.
 pub fn Timers.start(edit self, key: K, now: Time) {
   @start_count += 1

@@ -13,6 +13,13 @@ fn Download.time_out_requests(edit self, now: Time) {
   @wake_all()
 }
 
+fn Download.give_up_on_holders(edit self, now: Time) {
+  if @hold_timers.first_due(now) is none { return }
+
+  while @hold_timers.first_due(now) is some(piece) { @end_hold(piece) }
+  @wake_all()
+}
+
 // Only the peers that have a block to stop counting are looked at. Nobody needs waking, since this
 // only shrinks queues.
 fn Download.age_speeds(edit self) {

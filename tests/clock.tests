@@ -232,6 +232,63 @@ test "the fastest peer is chosen after any blame" {
   expect actions(edit download) == [:distrust(ann), :check(1), :request(bob, block(0, 0))]
 }
 
+// Their top speeds tie at the first failure. The time is still 0.
+fn held_by_bob(options: Options = clocked) -> Download {
+  var download = one_piece(2, options)
+  for peer in [ann, bob] { download.set_queue_size(peer, 1) }
+  expect offer(edit download, ann) == requests(ann, [0])
+  expect offer(edit download, bob) == requests(bob, [1])
+  expect supply(edit download, ann, [0]) + supply(edit download, bob, [1]) == [:check(0)]
+  expect fail_check(edit download) == requests(ann, [0])
+
+  deliver(edit download, ann, [block(0, 0)])
+  download.paused(ann)
+  download.unpaused(ann)
+  expect actions(edit download) == requests(bob, [1])
+  expect supply(edit download, bob, [1]) == [:check(0)]
+  expect fail_check(edit download) == [:hold(bob, 0), :request(bob, block(0, 0))]
+  download
+}
+
+test "a hold is given up when its timeout has passed since its last block, and no sooner" {
+  var download = held_by_bob()
+  download.set_time(1000)
+  deliver(edit download, bob, [block(0, 0)])
+  download.paused(bob)
+  expect actions(edit download) == [] and download.deadline() == 121_000
+
+  expect actions_at(edit download, 120_999) == []
+  expect actions_at(edit download, 121_000) == [:request(ann, block(0, 1)), :hold(ann, 0)]
+  expect download.deadline() == 151_000
+}
+
+test "a hold that runs out leaves its request open, and that block restarts the next hold's timer" {
+  var download = held_by_bob(Options { ..clocked, hold_timeout: 1000 })
+  expect download.deadline() == 1000
+  expect actions_at(edit download, 1000) == [:request(ann, block(0, 1)), :hold(ann, 0)]
+  expect download.deadline() == 2000
+
+  download.set_time(1500)
+  expect supply(edit download, bob, [0]) == [] and download.deadline() == 2500
+}
+
+test "giving up sooner stops a hold's timer" {
+  var download = held_by_bob()
+  for peer in [ann, bob] { download.paused(peer) }
+  expect download.deadline() == 120_000
+  download.gave_up(bob, 0)
+  expect download.deadline() is none
+}
+
+test "a hold whose deadline is too large to express never runs out" {
+  var download = held_by_bob(Options { ..clocked, hold_timeout: Int.max_value() })
+  download.set_time(1)
+  deliver(edit download, bob, [block(0, 0)])
+  expect actions(edit download) == requests(bob, [1]) and download.deadline() == 30_001
+  download.paused(bob)
+  expect download.deadline() is none and actions_at(edit download, Int.max_value()) == []
+}
+
 test "with the clock off, the time is ignored" {
   var download = one_piece(100, Options { endgame_blocks: 0 })
   expect offer(edit download, ann) == requests(ann, List.filled_by(16, index => index))

@@ -45,6 +45,7 @@ fn Game.draw_clock(edit self, has_clock: Bool) {
   options.has_clock = has_clock
   options.queue_limit = @rng.between(1, 5)
   options.request_timeout = some_timeout(edit @rng)
+  options.hold_timeout = some_timeout(edit @rng)
 
   @download = Download.new(@download.layout, @rng.below(1000), options)
 }

@@ -33,6 +33,7 @@ pub data Referee {
   keepers: Map<Int, Peer> = Map(),  // These were last asked or chosen, with no setback since.
   failures: List<Int> = [],         // This has a piece once for each of its failed checks.
   holders: Map<Int, Peer> = Map(),
+  last_held_or_stored_at: Map<Int, Int> = Map(),
   distrusted: Set<Peer> = Set(),
   owed: List<Action> = [],  // These are the actions that are due, other than requests.
 }
@@ -169,11 +170,20 @@ pub fn Referee.set_time(edit self, now: Int) {
   for request in copy @requests {
     if @end_of_request(request) <= now { @timed_out(request.peer, request.block) }
   }
+
+  for piece, holder in copy @holders {
+    if @end_of_hold(piece) <= now { @gave_up(holder, piece) }
+  }
 }
 
 pub fn Referee.deadline(self) -> Int? {
   if not @options.has_clock { return none }
-  @requests.map(request => @end_of_request(request)).min()
+  ends = @requests.map(request => @end_of_request(request))
+  (ends + @holders.keys().map(piece => @end_of_hold(piece))).min()
+}
+
+fn Referee.end_of_hold(self, piece: Int) -> Int {
+  @last_held_or_stored_at[piece] + @options.hold_timeout
 }
 
 fn Referee.end_of_request(self, request: Request) -> Int {
@@ -196,6 +206,7 @@ pub fn Referee.received(edit self, peer: Peer, block: Block, bytes: [u8]) -> Boo
   @members[peer].stored_times.push(@now)
   @members[peer].top_speed = max(@members[peer].top_speed, @speed_of(peer))
   @stored.push(Delivery { peer, block, bytes })
+  @last_held_or_stored_at[block.piece] = @now
   for request in @requests {
     if request.block == block { @owed.push(:cancel(request.peer, block)) }
   }
@@ -282,6 +293,7 @@ fn Referee.choose_keeper(edit self, piece: Int) {
 
 fn Referee.hold(edit self, peer: Peer, piece: Int) {
   @holders[piece] = peer
+  @last_held_or_stored_at[piece] = @now
   @owed.push(:hold(peer, piece))
 }
 
