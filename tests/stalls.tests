@@ -31,14 +31,19 @@ const honest = Peer(0)
 // How many rounds a holder has to supply its next block. The honest peer may need ten.
 const patience = 12
 
+// How many milliseconds a round takes, for a download that has a clock.
+const round_length = 1000
+
 // The real file is all zeros. The honest peer has its first pieces, and the others offer them all.
 type Siege {
   download: Download,
+  has_clock: Bool,  // If so, the download is told the time, and never of a timeout or giving up.
   honest_pieces: List<Int>,
   troublemakers: List<Troublemaker> = [],
   last_peer: Int = 0,
   requests: Set<(Peer, Block)> = Set(),
   timers: Map<Int, (Peer, Int)> = Map(),  // Each held piece's holder, and the round it has until.
+  to_reconnect: Set<Peer> = Set(),  // These will reconnect when a request of theirs is canceled.
   file: List<u8>,
   round: Int = 0,
   absence: Int = 0,  // How many rounds the honest peer is unwilling for, after a setback.
@@ -48,6 +53,7 @@ type Siege {
 fn Siege.new(layout: Layout, honest_count: Int, seed: Int, options: Options) -> Siege {
   Siege {
     download: Download.new(layout, seed, options),
+    has_clock: options.has_clock,
     honest_pieces: List.filled_by(honest_count, piece => piece),
     file: List.filled(layout.file_size, 9),
   }
@@ -96,8 +102,11 @@ fn Siege.act(edit self) {
         expect @requests.add((peer, block))
         if @timers.get(block.piece) is some((holder, _)) { expect peer == holder }
       }
-      :hold(peer, piece) => @timers[piece] = (peer, @round + patience)
-      :cancel(peer, block) => @requests.swap_remove((peer, block))
+      :hold(peer, piece) => if not @has_clock { @timers[piece] = (peer, @round + patience) }
+      :cancel(peer, block) => {
+        @requests.swap_remove((peer, block))
+        if @to_reconnect.swap_remove(peer) { @reconnect(peer) }
+      }
       :check(piece) => {
         @timers.swap_remove(piece)
         bytes = copy @bytes_of(piece)
@@ -140,6 +149,15 @@ fn Siege.leave(edit self, peer: Peer) {
   @requests.retain(((other, _)) => other != peer)
 }
 
+fn Siege.reconnect(edit self, peer: Peer) {
+  @leave(peer)
+  @download.offered_all(peer)
+}
+
+fn Siege.never_answer(edit self, peer: Peer, block: Block) {
+  if not @has_clock { @download.timed_out(peer, block) }
+}
+
 fn Siege.play_trick(edit self, at: Size, block: Block) {
   Troublemaker { peer, tricks, played, .. } = copy @troublemakers[at]
   @troublemakers[at].played += 1
@@ -168,19 +186,15 @@ fn Siege.play_trick(edit self, at: Size, block: Block) {
       @pause(peer)
       @download.unpaused(peer)
     }
-    :leave_and_return => {
-      @leave(peer)
-      @download.offered_all(peer)
-    }
+    :leave_and_return => @reconnect(peer)
     :leave_and_send_a_friend => {
       @leave(peer)
       @troublemakers[at].peer = @new_peer()
     }
-    :stay_silent => @download.timed_out(peer, block)
+    :stay_silent => @never_answer(peer, block)
     :stay_silent_and_reconnect => {
-      @download.timed_out(peer, block)
-      @leave(peer)
-      @download.offered_all(peer)
+      @never_answer(peer, block)
+      if @has_clock { @to_reconnect.add(peer) } else { @reconnect(peer) }
     }
   }
 }
@@ -189,7 +203,7 @@ fn Siege.answer_honestly(edit self, block: Block, manner: Manner) {
   match manner {
     :delivers => @send(honest, block, 0)
     :dawdles => @requests.add((honest, block))
-    :times_out => @download.timed_out(honest, block)
+    :times_out => @never_answer(honest, block)
     :pauses => @pause(honest)
     :refuses => @download.refused(honest, block)
     :leaves => @leave(honest)
@@ -198,7 +212,7 @@ fn Siege.answer_honestly(edit self, block: Block, manner: Manner) {
   if manner is :pauses | :refuses | :leaves { @honest_returns_at = @round + @absence }
 }
 
-// Takes every action, and then reports on the requests in one batch.
+// Takes every action, and then reports on the requests and the time in one batch.
 fn Siege.play_round(edit self, manner: Manner) {
   @round += 1
   @act()
@@ -220,6 +234,8 @@ fn Siege.play_round(edit self, manner: Manner) {
     @download.unpaused(honest)
     @download.offered(honest, @honest_pieces)
   }
+
+  @download.set_time(@round * round_length)
 }
 
 // The honest peer lets its requests time out for the first few rounds, and then delivers in one
@@ -305,11 +321,54 @@ test "an honest peer finishes its pieces, however many setbacks it has" {
   siege.expect_to_finish_despite(manners + [Manner.delivers])
 }
 
+// The honest peer may need three rounds for a block, and may let three in a row time out.
+fn some_clock(edit rng: random.Rng) -> Options {
+  request_timeout = rng.between(3, 5) * round_length
+  Options {
+    has_clock: true,
+    queue_limit: rng.between(1, 4),
+    endgame_blocks: rng.between(0, 4),
+    request_timeout,
+    hold_timeout: 4 * request_timeout,
+  }
+}
+
+test "with only the clock for timers, no mix of tricks keeps a slow honest peer from finishing" {
+  seed = each(0..1000)
+  var rng = random.new(seed)
+  layout = Layout.new(rng.between(1, 10), rng.between(1, 4), 1)
+  var siege = Siege.new(layout, rng.between(1, layout.piece_count()), seed, some_clock(edit rng))
+  siege.gather(edit rng)
+  siege.expect_to_finish(late_rounds: rng.between(0, 8), pace: rng.between(1, 3))
+}
+
+test "with only the clock for timers, an honest peer finishes however many setbacks it has" {
+  seed = each(0..2000)
+  var rng = random.new(seed)
+  layout = Layout.new(rng.between(2, 16), rng.between(2, 8), 1)
+  var siege = Siege.new(layout, rng.between(1, layout.piece_count()), seed, some_clock(edit rng))
+  siege.absence = rng.between(0, 2)
+  siege.gather(edit rng)
+  manners = List.filled_by(rng.between(1, 3), _ => some_manner(edit rng))
+  siege.expect_to_finish_despite(manners + [Manner.delivers])
+}
+
 test "memory goes by the number of peers and blocks, however long the trouble lasts" {
   seed = each(0..200)
   var rng = random.new(seed)
   layout = Layout.new(rng.between(2, 6), rng.between(2, 4), 1)
   var siege = Siege.new(layout, 0, seed, Options { queue_size: rng.between(1, 2) })
+  for _ in 0..rng.between(2, 4) { siege.add_troublemaker(some_tricks(edit rng)) }
+  for _ in 0..1000 { siege.play_round(:delivers) }
+
+  expect memory_of(siege.download) <= 4096 + 512 * siege.last_peer * layout.block_count()
+}
+
+test "the clock's timers don't fill the memory, however long the trouble lasts" {
+  seed = each(0..100)
+  var rng = random.new(seed)
+  layout = Layout.new(rng.between(2, 6), rng.between(2, 4), 1)
+  var siege = Siege.new(layout, 0, seed, some_clock(edit rng))
   for _ in 0..rng.between(2, 4) { siege.add_troublemaker(some_tricks(edit rng)) }
   for _ in 0..1000 { siege.play_round(:delivers) }
 
