@@ -1,0 +1,50 @@
+// Downloads over a simulated network, from one fast peer and many slow ones.
+
+import swarm { Block, Download, Layout, Options, Peer }
+
+// Times here are in nanoseconds, since a fast peer's block doesn't take a whole number of
+// milliseconds.
+const millisecond = 1_000_000
+
+// A peer sends blocks one after another, in the order asked. `coming` has when each will arrive.
+data Link { bytes_per_second: Int, round_trip: Int, coming: List<(Int, Block)> = [] }
+
+fn Link.time_for(self, block: Block) -> Int { block.size * 1000 * millisecond / @bytes_per_second }
+
+fn Link.ask(edit self, block: Block, now: Int) {
+  start = max(now + @round_trip, @coming.last()?.0 else 0)
+  @coming.push((start + @time_for(block), block))
+}
+
+// Returns how many milliseconds 128 MiB take. A peer's number is its place among the links. No peer
+// heeds a cancellation, and nothing is reported but offers, the time, blocks and checks.
+fn time_to_download(take links: List<Link>, options: Options, seed: Int) -> Int {
+  var download = Download.new(Layout.new(128 << 20, 1 << 20, 16 << 10), seed, options), now = 0
+  bytes = List.filled(1 << 20, u8(0))
+  for number in 0..links.size { download.offered_all(Peer(number)) }
+
+  loop {
+    while download.next_action() is some(action) {
+      match action {
+        :request(peer, block) => links[Int(peer)].ask(block, now)
+        :check(piece) => download.checked(piece, bytes, passed: true)
+        :cancel(_, _) | :distrust(_) | :hold(_, _) => {}
+      }
+    }
+
+    if download.is_done() { return now / millisecond }
+
+    number = links.find_min_by(link => link.coming.first()?.0 else Int.max_value()) else 0
+    (arrival, block) = links[number].coming.remove(0)
+    now = arrival
+    download.set_time(now / millisecond)
+    _ = download.received(Peer(number), block)
+  }
+}
+
+test "thirty slow peers hardly hold up a fast one" {
+  fast = Link { bytes_per_second: 10 << 20, round_trip: 20 * millisecond }
+  var links = List.filled(30, Link { bytes_per_second: 4 << 10, round_trip: 200 * millisecond })
+  links.insert(each(0, 15, 30), fast)
+  expect time_to_download(links, Options { has_clock: true }, seed: each(0..2)) <= 20_000
+}
