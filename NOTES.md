@@ -1,7 +1,7 @@
 # Notes
 
 ## Open questions
-None.
+- **May a holder be asked for its held piece ahead of rarer ones?** The clock ends a hold even if its holder is only busy with another piece. So liars could spoil two pieces by turns forever, each while a slow honest peer with no setbacks worked on the other (tests/busy_holder.tests). That breaks rules 4 and 10. I kept the timer as you gave it, and changed the order of pieces, only with the clock on and from a piece's third failure. See "focus" below. With the clock off nothing has changed, so there you shouldn't give up on a holder that's delivering other pieces.
 
 ## Rules that must always hold
 1. A piece counts as complete only after it has passed my check, and then it stays complete.
@@ -22,6 +22,7 @@ None.
 - Cancellations are returned first, then peers to distrust, then checks, then new holds, and then requests. A hold that has already ended isn't announced. A request goes to the peer that has waited longest since it joined or was last asked.
 - A piece's rarity counts the connected peers that offer it, including paused ones, but not those that refused it. The seed breaks ties.
 - Among partial pieces the rarest comes first, and then the one with the fewest missing blocks.
+- With the clock on, a hold that begins on a piece that has failed three times or more becomes its holder's focus, unless it already has one. Until that hold ends, the holder is asked for that piece before any other.
 - A piece with no blocks stops being partial when its last request is refused, or its peer pauses, leaves or is distrusted. After a timeout or a failed check it stays partial.
 - A setback is a pause, a refusal, a timeout or a departure. Until it delivers a block, a peer that has timed out is kept out of a started piece while an unpaused peer offers it that has been connected for longer without a setback. That doesn't apply to a piece that it holds.
 - A refusal lasts until I say that the peer is willing again.

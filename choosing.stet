@@ -46,6 +46,12 @@ fn Download.choose(edit self, peer: Peer) -> (Size, Size)? {
 fn Download.best_partial(self, peer: Peer) -> Size? {
   claim if result is some(piece) { @is_willing(peer, piece) and @is_free_for(peer, piece) }
 
+  if @holds.focuses.get(peer) is some(focus)
+      and @started[focus].first_unasked is not none
+      and @may_help_with(peer, focus) {
+    return focus
+  }
+
   source = @sources[peer]
   @unfilled.most_urgent(
     (row, pieces) => @open_to(peer, source, row, pieces),

@@ -3,6 +3,11 @@
 // A piece that fails with several suppliers exposes nobody, and peers that keep having setbacks can
 // share it forever. So from its second failure it's held for one peer, whatever setbacks that has.
 // Only a timer, the clock's or the caller's, can tell that a holder isn't coming back.
+//
+// The clock also ends the hold of a peer that's only busy with another piece. Liars could then keep
+// spoiling two pieces by turns, each while an honest peer works on the other. So a holder can have
+// a focus, which is one held piece that it's asked for before any other. If that piece fails, the
+// same peer holds it again, has the same focus, and this time supplies all of it.
 
 part of swarm
 
@@ -22,7 +27,10 @@ fn Download.hold_if_due(edit self, piece: Size) {
 
   @holds.add(piece, peer)
   @to_announce.add(piece)
-  if @options.has_clock { @hold_timers.start(piece, @now) }
+  if not @options.has_clock { return }
+
+  @hold_timers.start(piece, @now)
+  if attempt.needs_focus() { @holds.focus_on(piece) }
 }
 
 fn Download.end_hold(edit self, piece: Size) {

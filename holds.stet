@@ -12,6 +12,9 @@ pub type Holds {
   pub readonly holders: Map<Size, Peer> = Map(),
   held: BitSet = BitSet.new(),
   by_holder_and_row: Map<(Peer, Size), Bits> = Map(),
+
+  // The one of its pieces that a holder is asked for first, if there is one.
+  pub readonly focuses: Map<Peer, Size> = Map(),
 }
 
 pub fn Holds.new() -> Holds { Holds {} }
@@ -23,9 +26,13 @@ pub fn Holds.add(edit self, piece: Size, holder: Peer) {
   @by_holder_and_row.get_or_insert((holder, row_of(piece)), 0) |= bit_of(piece)
 }
 
+// A holder keeps its focus until that hold ends, so this does nothing if it already has one.
+pub fn Holds.focus_on(edit self, piece: Size) { _ = @focuses.get_or_insert(@holders[piece], piece) }
+
 pub fn Holds.remove(edit self, piece: Size) {
   holder = @holders.swap_remove(piece) else return
   @held.remove(piece)
+  if @focuses.get(holder) == piece { @focuses.swap_remove(holder) }
 
   key = (holder, row_of(piece))
   @by_holder_and_row[key] &= ~bit_of(piece)

@@ -33,6 +33,7 @@ pub data Referee {
   keepers: Map<Int, Peer> = Map(),  // These were last asked or chosen, with no setback since.
   failures: List<Int> = [],         // This has a piece once for each of its failed checks.
   holders: Map<Int, Peer> = Map(),
+  focuses: Set<Int> = Set(),  // These held pieces come first for their holders.
   last_held_or_stored_at: Map<Int, Int> = Map(),
   distrusted: Set<Peer> = Set(),
   owed: List<Action> = [],  // These are the actions that are due, other than requests.
@@ -75,6 +76,9 @@ fn Referee.best_blocks(self, peer: Peer) -> List<Block> {
   missing = @blocks.filter(block => not @stored.any(delivery => delivery.block == block))
   allowed = missing.filter(block => @may_ask(peer, block.piece))
   fresh = allowed.filter(block => @copies(block) == 0)
+  focused = fresh.filter(block => @focuses.has(block.piece))
+  if not focused.is_empty() { return focused }
+
   partial = fresh.filter(block => @started.has(block.piece))
   if not partial.is_empty() {
     left = missing.map(block => block.piece)
@@ -292,6 +296,8 @@ fn Referee.choose_keeper(edit self, piece: Int) {
 }
 
 fn Referee.hold(edit self, peer: Peer, piece: Int) {
+  has_focus = @focuses.any(other => @holders[other] == peer)
+  if @options.has_clock and @failure_count(piece) >= 3 and not has_focus { @focuses.add(piece) }
   @holders[piece] = peer
   @last_held_or_stored_at[piece] = @now
   @owed.push(:hold(peer, piece))
@@ -299,6 +305,7 @@ fn Referee.hold(edit self, peer: Peer, piece: Int) {
 
 fn Referee.release(edit self, piece: Int) {
   holder = @holders.swap_remove(piece) else return
+  @focuses.swap_remove(piece)
   @owed.retain(due => due != :hold(holder, piece))
 }
 
