@@ -1,8 +1,8 @@
 // Downloads 64 GiB, as 262,144 pieces and 4 million blocks, from swarms of several awkward shapes.
-// It prints how long the decisions took.
+// It prints how long the decisions took, with the clock off and on.
 
 import random
-import swarm { Block, Download, Layout, Peer }
+import swarm { Block, Download, Layout, Options, Peer }
 
 const piece_size = 256 << 10
 const piece_count = 1 << 18
@@ -33,9 +33,10 @@ fn offers_of(shape: Shape, edit rng: random.Rng) -> List<Int> {
   pieces
 }
 
-fn run(shape: Shape) {
+fn run(shape: Shape, has_clock: Bool) {
   var rng = random.new(1)
-  var download = Download.new(Layout.new(piece_count * piece_size, piece_size), 1)
+  layout = Layout.new(piece_count * piece_size, piece_size)
+  var download = Download.new(layout, 1, Options { has_clock })
   download.offered_all(Peer(0))
   for number in 1..=if shape is :crowd { 2000 } else { 200 } {
     download.offered(Peer(number), offers_of(shape, edit rng))
@@ -55,6 +56,12 @@ fn run(shape: Shape) {
     }
 
     (peer, block) = in_flight.pop_front() else break
+
+    // At 50 blocks a millisecond, 200 peers are fast enough to have full queues.
+    now = stored / 50
+    download.set_time(now)
+    if download.deadline() is some(deadline) and deadline <= now { panic("a timer is overdue") }
+
     if shape is :churn and peer != 0 and rng.below(200) == 0 {
       upset(edit download, peer, block, rng.below(3))
     } else if download.received(peer, block) {
@@ -67,7 +74,8 @@ fn run(shape: Shape) {
   if not download.is_done() or stored != piece_count * 16 { panic("the download went wrong") }
   if shape is not :churn and wasted > 32 { panic("more than the final few blocks came twice") }
   took = Clock.monotonic() - start
-  Console.print("{shape.name}: {took.ms()} ms, or {took.micros() * 1000 / stored} ns a block")
+  name = if has_clock { "{shape.name} with a clock" } else { "{shape.name}" }
+  Console.print("{name}: {took.ms()} ms, or {took.micros() * 1000 / stored} ns a block")
 }
 
 fn upset(edit download: Download, peer: Peer, block: Block, how: Int) {
@@ -82,5 +90,7 @@ fn upset(edit download: Download, peer: Peer, block: Block, how: Int) {
 }
 
 fn main() {
-  for shape in Shape.all { run(shape) }
+  for shape in Shape.all {
+    for has_clock in [false, true] { run(shape, has_clock) }
+  }
 }

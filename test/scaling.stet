@@ -2,7 +2,7 @@
 // slower than a calm download's.
 
 import random
-import swarm { Block, Download, Layout, Peer }
+import swarm { Block, Download, Layout, Options, Peer }
 import tasks
 
 const piece_count = 8192
@@ -145,6 +145,25 @@ fn outlast_holds() {
   finish_from_seed(edit download)
 }
 
+// 200 peers have 250 requests each. The time is reported at every millisecond, until all of them
+// run out at once.
+fn outlast_full_queues() {
+  var download = Download.new(new_download().layout, 1, Options { has_clock: true })
+  for number in 100..300 {
+    download.set_queue_size(Peer(number), 250)
+    download.offered_all(Peer(number))
+  }
+
+  while download.next_action() is not none {}
+  for now in 0..30_000 {
+    download.set_time(now)
+    if download.deadline() != 30_000 { panic("the deadline is wrong") }
+  }
+
+  download.set_time(30_000)
+  if download.deadline() is not none { panic("a request has outlived its timeout") }
+}
+
 fn finish_from_seed(edit download: Download) {
   download.offered_all(Peer(9))
   serve(edit download)
@@ -178,6 +197,8 @@ fn main() {
 
   // The held half of the file is fetched three times.
   expect_quick("many held pieces", downloads: 2, () => outlast_holds())
+
+  expect_quick("full queues that time out", downloads: 1, () => outlast_full_queues())
 
   // A file that has only one hash is one long piece.
   size = 32 * piece_count * blocks_each
