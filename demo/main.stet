@@ -1,5 +1,6 @@
 // Downloads a file from four pretend peers, and restarts partway. To make it real, send requests
-// and cancellations in `act`, report what your network hears in `tick`, and make `stored` a file.
+// and cancellations in `act`, report what your network hears in `wait`, read `now` from
+// Clock.monotonic(), and make `stored` a file.
 
 import sha256 { sha256 }
 import swarm { Block, Download, Layout, Options, Peer }
@@ -7,21 +8,21 @@ import swarm { Block, Download, Layout, Options, Peer }
 const original = "Distributing a large file goes faster when everyone who has a part can share it."
 const file_id = "quote.txt"
 
-// A peer's number is its row, and its delay is how many ticks it takes to answer.
+// A peer's number is its row, and its delay is how many milliseconds it takes to answer.
 table Character | delay: Int | offers: [Int] {
-  steady        | 3          | [0, 1, 2, 3, 4, 5, 6]
-  quitter       | 1          | [0, 1, 2, 3]
-  liar          | 2          | [2, 3, 4, 5]
-  sleeper       | 99         | [0, 6]
+  steady        | 300        | [0, 1, 2, 3, 4, 5, 6]
+  quitter       | 100        | [0, 1, 2, 3]
+  liar          | 200        | [2, 3, 4, 5]
+  sleeper       | 9900       | [0, 6]
 }
 
-const timeout = 5
-
-// How long a holder has for each block. It's longer than an ordinary pause or timeout.
-const patience = 3 * timeout
-
-// A hold's timer runs from when it began, or when a block of its piece was last stored.
-data Hold { peer: Peer, since: Int }
+// These timeouts suit the pretend peers. Real ones need something more like the defaults.
+const options = Options {
+  has_clock: true,
+  request_timeout: 500,
+  hold_timeout: 1500,
+  endgame_blocks: 2,
+}
 
 fn peer_of(character: Character) -> Peer { Peer(Int(character)) }
 
@@ -31,12 +32,12 @@ type Client {
   download: Download,
   digests: List<[u8; 32]>,  // A real client gets these from someone that it trusts.
   stored: List<u8>,
-  sent_at: Map<(Peer, Block), Int> = Map(),
-  held: Map<Int, Hold> = Map(),
+  arrivals: Map<(Peer, Block), Int> = Map(),  // When the pretend network will bring each block.
   now: Int = 0,
+  began: Int = 0,  // When the download was made or resumed, which its own time counts from.
 }
 
-fn Client.new(layout: Layout, options: Options) -> Client {
+fn Client.new(layout: Layout) -> Client {
   Client {
     download: Download.new(layout, seed: Random.below(1 << 62), options),
     digests: List.filled_by(
@@ -47,29 +48,25 @@ fn Client.new(layout: Layout, options: Options) -> Client {
   }
 }
 
-fn Client.say(self, news: Str) { Console.print("{@now.zero_pad(2)} {news}") }
+fn Client.say(self, news: Str) { Console.print("{@now.zero_pad(4)} {news}") }
 
 // Does all that the download asks for. Call this after any report.
 fn Client.act(edit self) {
   while @download.next_action() is some(action) {
     match action {
-      :request(peer, block) => @sent_at[(peer, block)] = @now
-      :cancel(peer, block) => @sent_at.swap_remove((peer, block))
+      :request(peer, block) => @arrivals[(peer, block)] = @now + character_of(peer).delay
+      :cancel(peer, block) => {
+        @arrivals.swap_remove((peer, block))
+        @say("a request to the {character_of(peer).name} is canceled")
+      }
       :check(piece) => @check(piece)
-      :distrust(peer) => {
-        @held.retain((_, hold) => hold.peer != peer)
-        @say("the {character_of(peer).name} is distrusted")
-      }
-      :hold(peer, piece) => {
-        @held[piece] = Hold { peer, since: @now }
-        @say("the {character_of(peer).name} holds piece {piece}")
-      }
+      :distrust(peer) => @say("the {character_of(peer).name} is distrusted")
+      :hold(peer, piece) => @say("the {character_of(peer).name} holds piece {piece}")
     }
   }
 }
 
 fn Client.check(edit self, piece: Int) {
-  @held.swap_remove(piece)
   bytes = piece_of(@stored, @download.layout, piece)
   passed = sha256(bytes) == @digests[piece]
   @download.checked(piece, bytes, passed)
@@ -80,30 +77,21 @@ fn Client.receive(edit self, peer: Peer, block: Block, bytes: [u8]) {
   if @download.received(peer, Block { ..block, size: bytes.size }) {
     start = @download.layout.start_of(block.piece) + block.offset
     @stored[start..start + bytes.size].copy_from(bytes)
-    if edit @held.get(block.piece) is some(hold) { hold.since = @now }
   }
 }
 
-// Reports the requests that have been answered, and the requests and holds that have taken too
-// long.
-fn Client.tick(edit self) {
-  @now += 1
-  for (peer, block), sent in copy @sent_at {
-    character = character_of(peer)
-    if @now - sent >= character.delay {
-      @sent_at.swap_remove((peer, block))
-      @receive(peer, block, answer(character, @download.layout, block))
-    } else if @now - sent >= timeout {
-      @download.timed_out(peer, block)
-      @say("the {character.name} timed out")
-    }
-  }
+// Waits for a block or the download's deadline, whichever is first. Then it reports the time, and
+// after that the blocks that came.
+fn Client.wait(edit self) {
+  var wake_times = @arrivals.values()
+  if @download.deadline() is some(deadline) { wake_times.push(@began + deadline) }
+  @now = wake_times.min() else panic("a pretend peer always has what's needed")
 
-  for piece, hold in copy @held {
-    if @now - hold.since >= patience {
-      @held.swap_remove(piece)
-      @download.gave_up(hold.peer, piece)
-      @say("gave up on the {character_of(hold.peer).name} for piece {piece}")
+  @download.set_time(@now - @began)
+  for (peer, block), arrival in copy @arrivals {
+    if arrival <= @now {
+      @arrivals.swap_remove((peer, block))
+      @receive(peer, block, answer(character_of(peer), @download.layout, block))
     }
   }
 
@@ -116,7 +104,7 @@ fn Client.connect(edit self, characters: [Character]) {
 }
 
 fn Client.disconnect(edit self, character: Character) {
-  @sent_at.retain(((peer, _), _) => peer != peer_of(character))
+  @arrivals.retain(((peer, _), _) => peer != peer_of(character))
   @download.left(peer_of(character))
   @say("the {character.name} left")
   @act()
@@ -134,13 +122,12 @@ fn answer(character: Character, layout: Layout, block: Block) -> List<u8> {
 
 fn main() {
   layout = Layout.new(original.size, piece_size: 12, block_size: 4)
-  options = Options { queue_size: 1, endgame_blocks: 2 }
-  var client = Client.new(layout, options)
+  var client = Client.new(layout)
 
   client.connect(Character.all)
-  for _ in 0..3 { client.tick() }
+  while client.now < 300 { client.wait() }
   client.disconnect(:quitter)
-  while client.download.complete_count < 5 { client.tick() }
+  while client.download.complete_count < 5 { client.wait() }
 
   // A real client syncs its file, and then saves this record and the peers that it distrusts.
   saved = client.download.resume_record(file_id)
@@ -148,11 +135,11 @@ fn main() {
     one => not client.download.is_distrusted(peer_of(one))
   )
   client.say("restarting from a record of {saved.size} bytes")
-  client.sent_at.clear()
-  client.held.clear()
+  client.arrivals.clear()
+  client.began = client.now
   client.download = Download.resume(layout, file_id, saved, seed: Random.below(1 << 62), options)
 
   client.connect(trusted)
-  while not client.download.is_done() { client.tick() }
+  while not client.download.is_done() { client.wait() }
   client.say(client.stored.utf8_lossy())
 }

@@ -11,27 +11,26 @@ test "the demo ends with the right file, and only ever distrusts the liar" (_run
 
 test "the demo gives up on a holder once its last block is too long ago"
     with Console = FakeStdout.new() {
-  layout = Layout.new(original.size, piece_size: 12, block_size: 4)
-  var client = Client.new(layout, Options { queue_size: 1, endgame_blocks: 0 })
-  for character in [Character.steady, :liar] { client.download.offered(peer_of(character), [2]) }
-  client.act()
-
-  // The piece fails, and the liar spoils it again before it leaves.
-  for _ in 0..6 { client.tick() }
-  client.disconnect(:liar)
-  for _ in 0..6 { client.tick() }
-  expect client.held.get(2)?.peer == peer_of(:steady)
-
-  // The holder supplies one block, and leaves for good.
-  for _ in 0..Character.steady.delay { client.tick() }
-  client.disconnect(:steady)
-  client.download.offered(peer_of(:quitter), [2])
-  for _ in 0..patience {
-    expect client.sent_at.is_empty()
-    client.tick()
+  var client = Client.new(Layout.new(original.size, piece_size: 12, block_size: 4))
+  for character in [Character.steady, :liar] {
+    client.download.set_queue_size(peer_of(character), 1)
+    client.download.offered(peer_of(character), [2])
   }
 
-  expect client.held.get(2)?.peer == peer_of(:quitter)
-  for _ in 0..2 { client.tick() }
-  expect client.download.is_complete(2) and client.held.is_empty()
+  // The two spoil the piece together, and then the liar does by itself.
+  client.act()
+  while client.now < 1000 { client.wait() }
+  expect Console.out.ends_with("1000 the steady holds piece 2\n")
+
+  // The holder supplies one block, and leaves for good.
+  client.wait()
+  client.disconnect(:steady)
+  client.download.offered(peer_of(:quitter), [2])
+  client.act()
+  expect client.now == 1300 and client.arrivals.is_empty()
+
+  client.wait()
+  expect Console.out.ends_with("2800 the quitter holds piece 2\n")
+  for _ in 0..2 { client.wait() }
+  expect client.download.is_complete(2) and client.download.deadline() is none
 }
