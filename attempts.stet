@@ -40,7 +40,7 @@ pub fn Attempt.new(block_count: Size) -> Attempt {
 
 pub fn Attempt.resume(block_count: Size, stored: BitSet) -> Attempt {
   claim result.slots.size == block_count
-  claim every slot in result.slots { slot is not :supplied(_) }
+  claim result.failure_count == 0 and every slot in result.slots { slot is not :supplied(_) }
   claim every index, slot in result.slots { (slot is not :missing(_)) == stored.has(index) }
 
   var attempt = Attempt.new(block_count)

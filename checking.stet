@@ -13,6 +13,7 @@ fn Download.accept(edit self, piece: Size, bytes: [u8]) {
 
   claim @holder_of(piece) is none
   claim @keeps_other_holds(old self, piece) and @keeps_other_failures(old self, piece)
+  claim @has_no_new_request_timers(old self) and @has_no_new_hold_timers(old self)
   claim @has_fair_evidence(old self, piece, bytes, passed: true)
   claim every peer: Peer {
     @is_distrusted(peer)
@@ -28,6 +29,7 @@ fn Download.accept(edit self, piece: Size, bytes: [u8]) {
     invariant @has_no_new_offers(old self) and @has_no_new_suppliers(old self)
     invariant @keeps_other_full_pieces(old self, piece) and @holder_of(piece) is none
     invariant @keeps_other_holds(old self, piece) and @keeps_other_failures(old self, piece)
+    invariant @has_no_new_request_timers(old self) and @has_no_new_hold_timers(old self)
     invariant every other: Peer {
       @distrusted.has(other) == ((old @distrusted).has(other) or liars[..at].has(other))
     }
@@ -52,6 +54,7 @@ fn Download.reject(edit self, piece: Size, bytes: [u8]) {
   claim @keeps_other_holds(old self, piece) and @keeps_other_failures(old self, piece)
   claim @keeps_other_full_pieces(old self, piece)
   claim @has_no_new_offers(old self) and @has_no_new_suppliers(old self)
+  claim @has_no_new_request_timers(old self) and @has_timed_hold(old self, piece)
   claim @has_fair_evidence(old self, piece, bytes, passed: false)
   claim every index: Size { not @has_block(piece, index) }
   claim every peer: Peer {
@@ -73,6 +76,8 @@ fn Download.reject(edit self, piece: Size, bytes: [u8]) {
 
 // One slow peer could take minutes over a whole piece, so if speeds are known, the fastest gets it.
 fn Download.hand_over_if_due(edit self, piece: Size) {
+  claim @has_same_blocks(old self) and @keeps_full_pieces(old self) and @has_same_history(old self)
+
   if not @options.has_clock or @started[piece].needs_holder() { return }
 
   fastest = @fastest_for(piece)
@@ -97,6 +102,7 @@ fn Download.fetch_again(edit self, piece: Size) {
 fn Download.distrust(edit self, peer: Peer) {
   claim @keeps_full_pieces(old self) and @has_same_history(old self)
   claim @has_no_new_offers(old self) and @has_no_new_suppliers(old self)
+  claim @has_no_new_request_timers(old self) and @has_no_new_hold_timers(old self)
   claim every piece: Int {
     @holder_of(piece) == @if_trusted((old self).holder_of(piece))
   }

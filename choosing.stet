@@ -16,7 +16,12 @@ fn Download.next_request(edit self) -> (Peer, Block)? {
   }
 
   claim @has_no_new_offers(old self) and @has_same_blocks(old self) and @keeps_full_pieces(old self)
-  claim @has_same_failures(old self)
+  claim @has_same_failures(old self) and @has_timed_new_holds(old self)
+  claim if result is some((peer, block)) {
+    @has_timed_request(old self, peer, block)
+  } else {
+    identical(@request_timers, old @request_timers)
+  }
 
   // Each pass either returns, or puts one peer to sleep.
   for _ in 0..@awake.size {
@@ -85,6 +90,7 @@ fn Download.best_duplicate(self, peer: Peer) -> (Size, Size)? {
 fn Download.may_help_with(self, peer: Peer, piece: Size) -> Bool {
   claim if result { @is_willing(peer, piece) and @is_free_for(peer, piece) }
 
+  prove if @holder_of(piece) is not none { @failures_of(piece) >= 2 }
   @open_to(peer, @sources[peer], row_of(piece), bit_of(piece)) != 0
     and (@reserved_for(piece) else peer) == peer
 }
@@ -140,6 +146,7 @@ fn Download.open_to(self, peer: Peer, source: Source, row: Size, pieces: Bits) -
 fn Download.assign(edit self, peer: Peer, piece: Size, index: Size) -> Block {
   proved require @is_wanted(piece, index) and @is_free_for(peer, piece) and @sources.has(peer)
   claim @has_holds_after(old self, peer, piece) and @has_same_failures(old self)
+  claim @has_timed_request(old self, peer, result) and @has_timed_new_holds(old self)
   claim result.piece == piece and @is_missing(result)
   claim @has_no_new_offers(old self) and @has_same_blocks(old self) and @keeps_full_pieces(old self)
 
@@ -164,7 +171,7 @@ fn Download.start(edit self, piece: Size) {
 
 fn Download.add_request(edit self, peer: Peer, block: Block, now: Stamp) {
   proved require @asker_count(block) < @copies_of(block)
-  claim @has_no_new_offers(old self)
+  claim @has_no_new_offers(old self) and @has_timed_request(old self, peer, block)
 
   edit source = @sources[peer]
   source.requests.add(block)

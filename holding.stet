@@ -13,6 +13,7 @@ part of swarm
 
 // A failure or a request calls this, so that a piece is held for the peer that was last asked.
 fn Download.hold_if_due(edit self, piece: Size) {
+  claim @has_timed_new_holds(old self)
   claim every other: Int {
     before = (old self).holder_of(other)
     is_due = other == piece and before is none and @failures_of(piece) >= 2
@@ -40,6 +41,7 @@ fn Download.end_hold(edit self, piece: Size) {
 }
 
 fn Download.end_holds_of(edit self, peer: Peer) {
+  claim @has_no_new_hold_timers(old self)
   claim every piece: Int {
     before = (old self).holder_of(piece)
     @holder_of(piece) == if before == peer { none } else { before }
@@ -47,6 +49,7 @@ fn Download.end_holds_of(edit self, peer: Peer) {
 
   holders = @holds.holders
   for piece, holder in holders {
+    invariant @has_no_new_hold_timers(old self)
     invariant every other: Size {
       before = (old self).holder_of(other)
       @holder_of(other) == if before == peer and not _rest.has(other) { none } else { before }

@@ -145,11 +145,35 @@ pub type Download {
   }
   claim every piece in @to_announce { @holds.holders.has(piece) }
 
+  // With the clock on, every open request and every hold has a timer, and nothing else does.
+  claim every peer: Peer {
+    every block: Block {
+      @request_timers.is_running((peer, block)) == (@options.has_clock and @is_asked(peer, block))
+    }
+  }
+  claim every piece: Size {
+    @hold_timers.is_running(piece) == (@options.has_clock and @holds.holders.has(piece))
+  }
+
+  // None of them has outlived its timeout.
+  claim @request_timers.timeout == @options.request_timeout
+  claim @hold_timers.timeout == @options.hold_timeout
+  claim not @request_timers.has_any_due(@now) and not @hold_timers.has_any_due(@now)
+
+  // Only a request starts a request's timer. A hold's is also started by a check or a stored block.
+  claim every pub method except [next_action] { @has_no_new_request_timers(old self) }
+  claim every pub method except [next_action, checked, received] {
+    @has_no_new_hold_timers(old self)
+  }
+  claim every pub method except [set_time] { @now == old @now }
+
   // No setback ends a hold, or changes how often a piece has failed.
-  claim every pub method except [checked, gave_up, next_action] { identical(@holds, old @holds) }
+  claim every pub method except [checked, gave_up, set_time, next_action] {
+    identical(@holds, old @holds)
+  }
   claim every pub method except [checked] { @has_same_failures(old self) }
 
-  claim every pub method { @layout == old @layout }
+  claim every pub method { @layout == old @layout and @options == old @options }
 
   // Only a check changes which pieces are complete.
   claim every pub method except [checked] {
@@ -176,6 +200,7 @@ pub type Download {
 pub fn Download.new(layout: Layout, seed: Int, options: Options = Options {}) -> Download {
   claim result.complete_count == 0 and every piece: Int { not result.is_complete(piece) }
   claim result.knows_no_peers() and result.layout == layout
+  claim result.options == options and result.now == 0
 
   Download {
     layout,
@@ -196,6 +221,7 @@ pub fn Download.resume(
   options: Options = Options {},
 ) -> Download fails ResumeError {
   claim if succeeds { result.knows_no_peers() and result.layout == layout }
+  claim if succeeds { result.options == options and result.now == 0 }
   claim every kept: Progress {
     if record.is_record_of(saved, kept, layout, file_id) { succeeds and result.has_progress(kept) }
   }
@@ -233,6 +259,10 @@ pub fn Download.speed_of(self, peer: Peer) -> Size { @sources.get(peer)?.meter.s
 // Returns the earliest time at which a request or a hold will run out, so report the time then.
 // It's none if none ever will.
 pub fn Download.deadline(self) -> Int? {
+  claim every time: Time {
+    (result is some(first) and first <= time) == @has_any_due(time)
+  }
+
   hold = @hold_timers.deadline()
   request = @request_timers.deadline() else return hold
   min(request, hold else request)
@@ -258,6 +288,15 @@ pub fn Download.next_action(edit self) -> Action? {
     identical(@holds, old @holds)
   }
 
+  // The timers of a request, and of a hold that it begins, start when it's returned.
+  claim if result is some(:request(peer, block)) {
+    @has_timed_request(old self, peer, block)
+  } else {
+    identical(@request_timers, old @request_timers)
+  }
+
+  claim @has_timed_new_holds(old self)
+
   // Cancellations come first, since the same block may be requested from the same peer again.
   if pop(edit @to_cancel) is some((peer, block)) { return :cancel(peer, block) }
   if pop(edit @to_distrust) is some(peer) { return :distrust(peer) }
@@ -270,6 +309,22 @@ pub fn Download.next_action(edit self) -> Action? {
 // Reports the time, in milliseconds since this download was made or resumed. Everything else
 // happens at the latest time reported. This is ignored if it's earlier, or the clock is off.
 pub fn Download.set_time(edit self, now: Int) {
+  claim @now == if @options.has_clock { max(now, old @now) } else { old @now }
+  claim if @now == old @now { identical(self, old self) }
+
+  // It ends just the requests and holds whose timeouts have passed.
+  claim every peer: Peer {
+    every block: Block {
+      @is_asked(peer, block)
+        == ((old self).is_asked(peer, block) and not (old self).is_request_due(peer, block, @now))
+    }
+  }
+
+  claim every piece: Size {
+    @holder_of(piece)
+      == if (old self).is_hold_due(piece, @now) { none } else { (old self).holder_of(piece) }
+  }
+
   if not @options.has_clock or now <= @now { return }
 
   @time_out_requests(now)
@@ -336,6 +391,7 @@ pub fn Download.set_queue_size(edit self, peer: Peer, size: Count) {
 pub fn Download.received(edit self, peer: Peer, block: Block) -> Bool {
   claim result == ((old @sources).get(peer) is some(source) and source.requests.has(block))
   claim result or identical(self, old self)
+  claim if result { @has_timed_hold(old self, block.piece) }
 
   // It never says to write into a piece that's being checked, or has passed.
   claim if result {
@@ -499,6 +555,7 @@ pub fn Download.checked(edit self, piece: Int, bytes: [u8], passed: Bool) fails 
   }
 
   claim @keeps_other_holds(old self, piece) and @keeps_other_failures(old self, piece)
+  claim if succeeds { @has_timed_hold(old self, piece) }
 
   if not @layout.has_piece(piece) { fail :no_such_piece(piece) }
   if @started.get(piece)?.is_full() != true { fail :not_ready_to_check(piece) }
@@ -560,6 +617,7 @@ fn Download.store(edit self, peer: Peer, block: Block) {
 fn Download.cancel_duplicates(edit self, block: Block) {
   claim @has_no_new_offers(old self)
   claim @asker_count(block) == 0
+  claim @has_no_new_request_timers(old self)
 
   for peer, edit source in @sources {
     if source.requests.swap_remove(block) {
@@ -573,6 +631,7 @@ fn Download.cancel_duplicates(edit self, block: Block) {
 fn Download.remove_source(edit self, peer: Peer) {
   claim not @sources.has(peer) and @keeps_full_pieces(old self)
   claim @has_no_new_offers(old self) and @has_same_blocks(old self) and @has_same_history(old self)
+  claim @has_no_new_request_timers(old self)
 
   if not @sources.has(peer) { return }
 
@@ -588,9 +647,16 @@ fn Download.remove_source(edit self, peer: Peer) {
 
 fn Download.end_requests(edit self, peer: Peer) {
   claim @has_no_new_offers(old self) and @has_same_blocks(old self) and @keeps_full_pieces(old self)
-  claim @has_same_history(old self)
+  claim @has_same_history(old self) and @has_no_new_request_timers(old self)
+  claim every block: Block { not @is_asked(peer, block) }
 
-  for block in @sources[peer].requests.keys() {
+  blocks = @sources[peer].requests.keys()
+  for at, block in blocks {
+    invariant @has_no_new_request_timers(old self)
+    invariant every other: Block {
+      if @is_asked(peer, other) { blocks[at..].has(other) }
+    }
+
     invariant @has_no_new_offers(old self)
       and @has_same_blocks(old self)
       and @keeps_full_pieces(old self)
@@ -605,6 +671,9 @@ fn Download.end_requests(edit self, peer: Peer) {
 
 // Returns false if there's no such request. Otherwise peers are still to be woken.
 fn Download.time_out(edit self, peer: Peer, block: Block) -> Bool {
+  claim @has_no_new_offers(old self) and @has_same_blocks(old self) and @keeps_full_pieces(old self)
+  claim @has_same_history(old self) and @has_stopped_request(old self, peer, block)
+
   if not @end_request(peer, block) { return false }
 
   // The piece stays started even if it's untouched, so that a better peer takes it over.
@@ -618,7 +687,8 @@ fn Download.time_out(edit self, peer: Peer, block: Block) -> Bool {
 // Ends a request that won't be answered. Returns false if there's no such request.
 fn Download.end_request(edit self, peer: Peer, block: Block) -> ignorable Bool {
   claim @has_no_new_offers(old self) and @has_same_blocks(old self) and @keeps_full_pieces(old self)
-  claim @has_same_history(old self)
+  claim @has_same_history(old self) and @has_stopped_request(old self, peer, block)
+  claim not @is_asked(peer, block)
 
   edit source = @sources.get(peer) else return false
   if not source.requests.swap_remove(block) { return false }

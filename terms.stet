@@ -245,3 +245,71 @@ pub spec fn Download.keeps_other_holds(self, before: Download, checked: Int) -> 
     piece == checked or @holder_of(piece) == @if_trusted(before.holder_of(piece))
   }
 }
+
+// Whether a peer has an open request for a block.
+pub spec fn Download.is_asked(self, peer: Peer, block: Block) -> Bool {
+  @sources.get(peer) is some(source) and source.requests.has(block)
+}
+
+// Whether a request is open, and its timeout will have passed by some time.
+pub spec fn Download.is_request_due(self, peer: Peer, block: Block, time: Int) -> Bool {
+  @request_timers.started_at((peer, block)) is some(start)
+    and start + @options.request_timeout <= time
+}
+
+// Whether a piece is held, and that hold's timeout will have passed by some time.
+pub spec fn Download.is_hold_due(self, piece: Size, time: Int) -> Bool {
+  @hold_timers.started_at(piece) is some(start) and start + @options.hold_timeout <= time
+}
+
+pub spec fn Download.has_any_due(self, time: Int) -> Bool {
+  (any peer: Peer {
+    any block: Block { @is_request_due(peer, block, time) }
+  }) or any piece: Size { @is_hold_due(piece, time) }
+}
+
+// Whether one request's timer has just been started, and no other has changed.
+pub spec fn Download.has_timed_request(self, before: Download, peer: Peer, block: Block) -> Bool {
+  every request: (Peer, Block) {
+    @request_timers.started_at(request)
+      == if request == (peer, block) and @options.has_clock {
+        @now
+      } else {
+        before.request_timers.started_at(request)
+      }
+  }
+}
+
+// Whether one request has no timer, and no other's has changed.
+spec fn Download.has_stopped_request(self, before: Download, peer: Peer, block: Block) -> Bool {
+  every request: (Peer, Block) {
+    @request_timers.started_at(request)
+      == if request == (peer, block) { none } else { before.request_timers.started_at(request) }
+  }
+}
+
+// Whether one piece's hold timer, if it has one, has just been started, and no other has been.
+pub spec fn Download.has_timed_hold(self, before: Download, timed: Int) -> Bool {
+  every piece: Size {
+    start = @hold_timers.started_at(piece)
+    start is none
+      or start == if piece == timed { @now } else { before.hold_timers.started_at(piece) }
+  }
+}
+
+// Whether the holds that are new have just had their timers started, and no other timer has
+// changed.
+pub spec fn Download.has_timed_new_holds(self, before: Download) -> Bool {
+  every piece: Size {
+    start = @hold_timers.started_at(piece)
+    start is none or start == (before.hold_timers.started_at(piece) else @now)
+  }
+}
+
+pub spec fn Download.has_no_new_request_timers(self, before: Download) -> Bool {
+  @request_timers.has_none_new(before.request_timers)
+}
+
+pub spec fn Download.has_no_new_hold_timers(self, before: Download) -> Bool {
+  @hold_timers.has_none_new(before.hold_timers)
+}
