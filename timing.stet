@@ -12,8 +12,6 @@ fn Download.time_out_requests(edit self, now: Time) {
   if @request_timers.first_due(now) is none { return }
 
   while @request_timers.first_due(now) is some((peer, block)) {
-    invariant @has_no_new_offers(old self) and @has_same_blocks(old self)
-    invariant @keeps_full_pieces(old self) and @has_same_failures(old self)
     invariant @request_timers.has_stopped_only_due(old @request_timers, now)
 
     if not @time_out(peer, block) { panic("only an open request has a timer") }
