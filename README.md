@@ -1,5 +1,7 @@
 # swarm
-Downloads one file from many peers, as BitTorrent does. You report what happens, and it tells you which blocks to request from whom, what to cancel, when to check a piece and whom to distrust. It does no I/O and has no clock, so it fits any protocol and any check.
+Downloads one file from many peers, as BitTorrent does. You report what happens, and it tells you which blocks to request from whom, what to cancel, when to check a piece and whom to distrust. It does no I/O, so it fits any protocol and any check.
+
+Turn its clock on and report the time, and it runs every timer for you, and sizes each peer's queue by its speed. In a simulation, a fast peer takes 13 seconds alone. With thirty slow ones helping, it takes 16 with the clock, and 72 without (tests/network.tests).
 
 It finishes partial pieces first, then starts the rarest, and duplicates only the final few requests. When a piece fails, it works out who spoiled it.
 
@@ -7,13 +9,15 @@ It finishes partial pieces first, then starts the rarest, and duplicates only th
 Add it with `stet add PATH/TO/swarm p2p/swarm`. This whole program downloads ten bytes from two pretend peers, which answer at once:
 
 ```stet
-import p2p/swarm { Download, Layout, Peer }
+import p2p/swarm { Download, Layout, Options, Peer }
 
 const original = "0123456789"
 
 fn main() {
   layout = Layout.new(original.size, piece_size: 4, block_size: 2)
-  var download = Download.new(layout, seed: Random.below(1 << 62))
+  options = Options { has_clock: true }
+  var download = Download.new(layout, seed: Random.below(1 << 62), options)
+  began = Clock.monotonic()
   var file = List.filled(layout.file_size, u8(0))
 
   download.offered(Peer(1), [0, 2])
@@ -23,13 +27,15 @@ fn main() {
   while download.next_action() is some(action) {
     match action {
       :request(peer, block) => {
-        // Send the request, and start a timer. When the block comes, store it only if told to.
+        // Send the request. Wait for the network, but no later than `download.deadline()`, and
+        // report the time first whenever you wake. Store a block only if you're told to.
+        download.set_time((Clock.monotonic() - began).ms())
         if download.received(peer, block) {
           at = layout.start_of(block.piece) + block.offset
           file[at..][..block.size].copy_from(original.bytes[at..][..block.size])
         }
       }
-      :cancel(_peer, _block) => {}  // Tell the peer, and stop that timer.
+      :cancel(_peer, _block) => {}  // Tell the peer.
       :check(piece) => {
         at = layout.start_of(piece)
         bytes = file[at..][..layout.size_of(piece)]
@@ -37,42 +43,56 @@ fn main() {
         download.checked(piece, bytes, passed)
       }
       :distrust(_peer) => {}  // Disconnect it.
-      :hold(_peer, _piece) => {}  // Start a timer, and call `gave_up` if it runs out. See below.
+      :hold(_peer, _piece) => {}  // There's nothing to do, since the clock times it.
     }
   }
 
-  resumed = Download.resume(layout, "digits", download.resume_record("digits"), seed: 0)
+  resumed = Download.resume(layout, "digits", download.resume_record("digits"), 0, options)
   Console.print("{file.utf8_lossy()} is done: {resumed.is_done()}")
 }
 ```
 
-[demo/main.stet](demo/main.stet) is a fuller client to start from, with timers for requests and holds, a restart, and peers that leave, lie and sleep. To watch it, run `stet build demo/main.stet -o tmp/demo && tmp/demo`.
+[demo/main.stet](demo/main.stet) is a fuller client to start from, which waits for the deadline. It has a restart, and peers that leave, lie and sleep. To watch it, run `stet build demo/main.stet -o tmp/demo && tmp/demo`.
 
 | Report | When | What follows |
 |-|-|-|
+| `set_time(now)` | Before other reports, and at the deadline | Requests and holds that have run out are ended |
 | `offered(peer, pieces)`, `offered_all(peer)` | A peer has these pieces too | It may be asked for them |
 | `received(peer, block)` | A block came. Give the size that really came | Store it only if this returns true |
 | `refused(peer, block)` | A peer turned a request down | It isn't asked for that piece until it offers it again, or you call `unpaused` |
-| `timed_out(peer, block)` | A request took too long | It's canceled, and the peer gets one request at a time until it delivers |
+| `timed_out(peer, block)` | A request took too long. The clock does this for you | It's canceled, and the peer gets one request at a time until it delivers |
 | `paused(peer)`, `unpaused(peer)` | A peer chokes or unchokes you | A pause ends its requests |
 | `left(peer)` | A peer disconnected | Its requests end, and its offers are forgotten |
 | `checked(piece, bytes, passed)` | You checked a piece | It's complete, or it's fetched again. Peers may be distrusted |
-| `gave_up(peer, piece)` | A hold's timer ran out | The hold ends, and the next peer to be asked holds the piece. Nobody is blamed |
+| `gave_up(peer, piece)` | A hold took too long. The clock does this for you | The hold ends, and the next peer to be asked holds the piece. Nobody is blamed |
 
 Read progress with `is_done()`, `is_complete(piece)`, `complete_count` and `is_distrusted(peer)`.
 
+### The clock
+- **The time** is in milliseconds since the download was made or resumed, so count from 0 again after a restart. An earlier time than the last is ignored, and everything else happens at the latest one. So report it before you take actions, or a new request's timer starts in the past.
+- **`deadline()`** is the earliest time at which a request or a hold will run out, or none. Read it after you've taken the actions. It and `set_time` are cheap enough to call at every block.
+- **A request** times out after `request_timeout` (30,000). **A peer that can't send a block within the request timeout may never deliver one,** so raise it if your peers are that slow or your blocks are large.
+- **A hold** is given up `hold_timeout` (120,000) after it began, or a block of its piece was last stored. Keep that above twice the request timeout, since a holder's other requests may be ahead in its queue. You can still call `timed_out` or `gave_up` sooner.
+- **`speed_of(peer)`** is how many of its blocks you were told to store in the last 2,000 milliseconds. Its queue is one more than that, up to `queue_limit` (250).
+- **A piece that fails** for the first time goes to the willing peer with the highest top speed.
+
+The clock is off unless you set `has_clock`. While it's off, `set_time` is ignored, speeds read 0, there's no deadline, each peer gets `queue_size` requests (16), and the timers are yours:
+- Start one at each `:request`, and call `timed_out` if it runs out.
+- Start a piece's timer afresh at each `:hold`, and restart it at each stored block of that piece. Allow longer than an ordinary pause or timeout. If it runs out, call `gave_up(peer, piece)`, unless the holder is busy delivering other pieces. If you never give up, you can wait forever.
+- Stop that timer when you check the piece, or the holder is distrusted. `gave_up` is ignored unless that peer still holds that piece.
+
+### What else to know
 - **Peers** are numbers that you choose. Give a peer that comes back the same one, so that blame follows it.
 - **Finish storing a piece's blocks before you check it,** and pass `checked` the bytes that you checked. Blame rests on them.
-- **Run a timer for each `:hold(peer, piece)`.** From its second failure, a piece is held for one peer, so that it either passes or exposes that peer. Nobody else is asked for it, even while the holder pauses, refuses, times out or is gone.
-  - Start the piece's timer afresh at each `:hold`, and restart it at each stored block of that piece. Allow longer than an ordinary pause or timeout. If it runs out, call `gave_up(peer, piece)`.
-  - Stop it when you check the piece, or the holder is distrusted. `gave_up` is ignored unless that peer still holds that piece.
-  - If you never give up, you can wait forever. And a peer that's unwilling whenever the piece changes hands gets no turn. Nor may one that keeps reconnecting while it waits, since that sends it to the back of the line.
-- **`resume_record(file_id)`** takes about a bit for each piece. Sync your file before you save it. It keeps no holds and names no peers, so save those that you distrust yourself.
+- **Holds.** From its second failure, a piece is held for one peer, so that it either passes or exposes that peer. Nobody else is asked for it, even while the holder pauses, refuses, times out or is gone.
+  - The clock goes by that piece alone. A holder whose setbacks keep it from the piece for the whole hold timeout loses it, even if it delivers others. One that sends a block just in time keeps it, however slow that is.
+  - A peer that's unwilling whenever the piece changes hands gets no turn. Nor may one that keeps reconnecting while it waits, since that sends it to the back of the line.
+- **`resume_record(file_id)`** takes about a bit for each piece. Sync your file before you save it. It keeps no holds, times or speeds, and names no peers, so save those that you distrust yourself.
 - **`layout.start_of` and `size_of` panic** if there's no such piece, so only use a peer's numbers once `received` has returned true.
-- **`Options`**, the last argument of `new` and `resume`, sets `queue_size` (16 requests for each peer), `endgame_blocks` (duplicates begin when 32 blocks are missing) and `endgame_copies` (2 peers for a block). `set_queue_size(peer, size)` sets one peer's queue, to 1 or more.
-- **Memory** is 8 bytes for each piece, a few bits more for each piece and peer, and 16 bytes for each block of a started piece. Until a failed piece passes, it also keeps two digests for each block and each peer that sent it. If the sizes come from a stranger, look at `layout.piece_count()` and `layout.piece_size` before you start.
+- **`Options`**, the last argument of `new` and `resume`, also sets `endgame_blocks` (duplicates begin when 32 blocks are missing) and `endgame_copies` (2 peers for a block). `set_queue_size(peer, size)` sets one peer's queue, to 1 or more, whatever its speed or the limit.
+- **Memory** is 8 bytes for each piece, a few bits more for each piece and peer, and 16 bytes for each block of a started piece. The clock adds a timer for each request and hold, and a count for each peer and each recent millisecond in which it delivered. Until a failed piece passes, it also keeps two digests for each block and each peer that sent it. If the sizes come from a stranger, look at `layout.piece_count()` and `layout.piece_size` before you start.
 
-A 64 GiB file with 200 peers takes about 40 MB, and usually a microsecond or two of deciding for each 16 KiB block (test/large.stet). After a peer had left every piece partial, we measured 14 microseconds and 85 MB. The worst was 30 microseconds and 360 MB, while liars had half the pieces failed and held. Each pause, refusal, timeout, departure or call of `gave_up` has every idle peer looked at again, which at that size can take half a millisecond, so disconnect a peer that floods you with them.
+A 64 GiB file with 200 peers takes about 40 MB, and usually a microsecond or two of deciding for each 16 KiB block (test/large.stet). The clock adds about half a microsecond at most, with full queues and the time reported at every block. After a peer had left every piece partial, we measured 14 microseconds and 85 MB. The worst was 30 microseconds and 360 MB, while liars had half the pieces failed and held. Each pause, refusal, timeout, departure or give-up has every idle peer looked at again, which at that size can take half a millisecond, so disconnect a peer that floods you with them. Timeouts that come from one report of the time share that cost.
 
 ## What's proved
 - **Complete pieces.** A new download has none. A piece becomes complete exactly when `checked` accepts your report that it passed, and it stays complete. `checked` accepts a report exactly when the piece has all its blocks and the bytes are of its size.
@@ -80,16 +100,18 @@ A 64 GiB file with 200 peers takes about 40 MB, and usually a microsecond or two
 - **Requests.** A peer is only asked for a piece that you've reported it offering since it last left. It's only asked for a block that's missing, and never once it's distrusted.
 - **Storing blocks.** `received` returns true exactly when that peer has an open request for that block. The block was then missing, is now under that peer's name, and no other has changed. It's never in a piece that's being checked or has passed. Only `checked` discards stored blocks, and a piece that fails has none left. You're only told to check a piece that has all its blocks, and it keeps them until its own check.
 - **Blame.** A peer becomes distrusted exactly when it supplied every block of a piece that fails, or a piece passes and a block from that peer, in a failed check of it since the last restart, had another SHA-256 than the verified block. That goes by the bytes that you checked, and the peer that each block was received from. `:distrust` names no other peer.
-- **Holds.** No other peer is asked for a piece while it's held, and `:hold` only names a piece's present holder. A hold begins exactly when a piece fails for the second time or later since the last restart, unless the peer that was last asked for it is distrusted, or when a peer is asked for such a piece that nobody holds. It ends exactly when its piece is checked, its holder is distrusted or you give up on that peer for that piece, so no setback ends one. Giving up blames nobody, and changes no stored block or open request. Remembering which peer was last asked is only tested.
+- **Holds.** No other peer is asked for a piece while it's held, and `:hold` only names a piece's present holder. A hold begins exactly when a piece fails for the second time or later since the last restart, unless the peer that was last asked for it is distrusted, or when a peer is asked for such a piece that nobody holds. It ends exactly when its piece is checked, its holder is distrusted, the clock ends it or you give up on that peer for that piece, so no setback ends one. Giving up blames nobody, and changes no stored block or open request. Remembering which peer was last asked is only tested.
+- **Timers.** With the clock on, no request or hold outlives its timeout, and a report of the time ends just those whose timeouts have passed. A request's counts from when it was returned, and a hold's from when it began or a block of its piece was last stored. The deadline is exactly the earliest time at which one will have run out. A report of the time changes nothing if it's earlier than the last. With the clock off it never does, and there's no deadline. That the clock's timeouts have the same other effects as yours, and their order, is only tested.
 - **Resuming.** A download's own record is accepted, and gives back exactly its complete pieces and stored blocks (proved.stet).
 
 The proofs never see your file. They rely on you storing a block only when you're told to, and reporting each check truly. They're about calls that return, and it isn't proved that the package never panics.
 
 ## What's only tested
-**That a download finishes** while an honest peer keeps delivering, however many setbacks it has, so long as it gets its turn and you run the hold timer. In tests/stalls.tests, one honest peer has to finish its pieces in about 9,000 small downloads, even if it's slow, or keeps pausing, refusing, timing out and leaving. Up to four other peers keep lying, refusing, pausing, going silent, reconnecting or being replaced by new ones, and the reports come in batches. Those tests know nothing of how peers are chosen.
+**That a download finishes** while an honest peer keeps delivering, however many setbacks it has, so long as it gets its turn, and it delivers within the clock's timeouts or you run the timers. In tests/stalls.tests, one honest peer has to finish its pieces in about 12,000 small downloads, 3,000 of them with only the clock for timers, even if it's slow, or keeps pausing, refusing, timing out and leaving. Up to four other peers keep lying, refusing, pausing, going silent, reconnecting or being replaced by new ones, and the reports come in batches. In tests/busy_holder.tests, it takes longer over a piece than the hold timeout, while liars keep dropping in. Those tests know nothing of how peers are chosen.
 
-A plain model judges every action of 3,700 random downloads, with liars, departures, holds, stale reports and restarts (tests/referee.tests). That and the example tests cover:
+A plain model judges every action of 4,800 random downloads, with liars, departures, holds, timers, stale reports and restarts (tests/referee.tests). That and the example tests cover:
 - partial pieces first, rarest first, whose turn it is, full queues, and the limits on duplicates
+- speeds, the queues that follow from them, and who gets a piece at its first failure
 - which requests are open, cancellations, and that a peer isn't asked while it's paused or refusing
 - that you're told of each piece to check, each distrusted peer and each new hold
 - that a holder is asked again once it's willing, even after a timeout
@@ -97,4 +119,4 @@ A plain model judges every action of 3,700 random downloads, with liars, departu
 - that a check discards no other piece's blocks but a liar's
 - refusing a record that's damaged or for another file
 
-Memory doesn't grow with how long the trouble lasts (tests/stalls.tests), and neither many partial or held pieces nor long ones make a download much slower (test/scaling.stet).
+Memory doesn't grow with how long the trouble lasts (tests/stalls.tests), and neither many partial or held pieces nor long ones, nor 50,000 timers, make a download much slower (test/scaling.stet).
