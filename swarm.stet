@@ -571,7 +571,7 @@ fn Download.join(edit self, peer: Peer) -> edit Source? {
   if @distrusted.has(peer) { return none }
   now = next_stamp(edit @last_stamp)
   queue = @options.first_queue()
-  @sources.get_or_insert(peer, Source { queue, waiting_since: now, steady_since: now })
+  @sources.get_or_insert_by(peer, () => Source { queue, waiting_since: now, steady_since: now })
 }
 
 fn Options.first_queue(self) -> Queue {
