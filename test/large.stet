@@ -1,5 +1,5 @@
 // Downloads 64 GiB, as 262,144 pieces and 4 million blocks, from swarms of several awkward shapes.
-// It prints how long the decisions took, with the clock off and on.
+// It prints how long the decisions took. slow/large_with_clock.stet runs every shape with a clock.
 
 import random
 import swarm { Block, Download, Layout, Options, Peer }
@@ -7,7 +7,7 @@ import swarm { Block, Download, Layout, Options, Peer }
 const piece_size = 256 << 10
 const piece_count = 1 << 18
 
-type Shape =
+pub type Shape =
   | seeds     // 200 peers have everything.
   | halves    // 200 peers have a random half each.
   | slivers   // 200 peers have a random fiftieth each.
@@ -33,7 +33,7 @@ fn offers_of(shape: Shape, edit rng: random.Rng) -> List<Int> {
   pieces
 }
 
-fn run(shape: Shape, has_clock: Bool) {
+pub fn run(shape: Shape, has_clock: Bool) {
   var rng = random.new(1)
   layout = Layout.new(piece_count * piece_size, piece_size)
   var download = Download.new(layout, 1, Options { has_clock })
@@ -90,7 +90,6 @@ fn upset(edit download: Download, peer: Peer, block: Block, how: Int) {
 }
 
 fn main() {
-  for shape in Shape.all {
-    for has_clock in [false, true] { run(shape, has_clock) }
-  }
+  for shape in Shape.all { run(shape, has_clock: false) }
+  run(:seeds, has_clock: true)
 }
