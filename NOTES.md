@@ -1,7 +1,7 @@
 # Notes
 
 ## Open questions
-- **May a holder be asked for its held piece ahead of rarer ones?** The clock ends a hold even if its holder is only busy with another piece. So liars could spoil two pieces by turns forever, each while a slow honest peer with no setbacks worked on the other (tests/busy_holder.tests). That breaks rules 4 and 10. I kept the timer as you gave it, and changed the order of pieces, only with the clock on and from a piece's third failure. See "focus" below. With the clock off nothing has changed, so there you shouldn't give up on a holder that's delivering other pieces.
+There are none.
 
 ## Rules that must always hold
 1. A piece counts as complete only after it has passed my check, and then it stays complete.
@@ -14,15 +14,20 @@
 8. No other peer is asked for a piece while it's held.
 9. With the clock on, no request or hold outlives its timeout, and the clock never ends one early.
 10. With only the clock for timers, my download finishes while an honest peer gets its turn and keeps delivering within the timeouts.
+11. I'm only told to store a block that was missing.
+12. Once I'm told to store a block, no request for it stays open.
 
 ## Other rules that a user would notice
 - A peer joins, unpaused, when it's first named in an offer, a pause or `set_queue_size`. Leaving forgets its pause, queue size, timeouts, speed and top speed.
-- A report about a request that has already ended, or was never made, is ignored. So a block that comes after its cancellation isn't stored, unless that peer has been asked for it again.
+- A refusal or a timeout of a request that has already ended, or was never made, is ignored.
+- A block is late if its sender has no open request for it, whether or not it ever had one. A late block is stored if it's exactly a missing block of a partial piece, and its sender is connected and has offered that piece since it last left, even if it has paused, refused or timed out since. Any other changes nothing. The clock makes no difference.
+- A late block that's stored counts like any other. It cancels other peers' requests for it, adds to its sender's speed, and is a delivery after a timeout. It doesn't undo a pause or a refusal, or count as being asked.
+- A piece can fail twice with nobody asked for it since a restart. Then the next peer to be asked holds it.
 - `paused` and `left` end a peer's requests with no cancellations. Distrust cancels them.
 - Cancellations are returned first, then peers to distrust, then checks, then new holds, and then requests. A hold that has already ended isn't announced. A request goes to the peer that has waited longest since it joined or was last asked.
 - A piece's rarity counts the connected peers that offer it, including paused ones, but not those that refused it. The seed breaks ties.
 - Among partial pieces the rarest comes first, and then the one with the fewest missing blocks.
-- With the clock on, a hold that begins on a piece that has failed three times or more becomes its holder's focus, unless it already has one. Until that hold ends, the holder is asked for that piece before any other.
+- With the clock on, a hold that begins on a piece that has failed three times or more becomes its holder's focus, unless it already has one. Until that hold ends, the holder is asked for that piece before any other. Otherwise liars could spoil two pieces by turns forever, each while a slow honest peer worked on the other.
 - A piece with no blocks stops being partial when its last request is refused, or its peer pauses, leaves or is distrusted. After a timeout or a failed check it stays partial.
 - A setback is a pause, a refusal, a timeout or a departure. Until it delivers a block, a peer that has timed out is kept out of a started piece while an unpaused peer offers it that has been connected for longer without a setback. That doesn't apply to a piece that it holds.
 - A refusal lasts until I say that the peer is willing again.
