@@ -23,7 +23,7 @@ fn Download.hold_if_due(edit self, piece: Size) {
   attempt = @started[piece]
   if not attempt.needs_holder() or @holds.holders.has(piece) { return }
 
-  peer = attempt.last_asked else panic("a piece is requested between its failures")
+  peer = attempt.last_asked else return  // Late blocks alone can fill a piece that was resumed.
   if @distrusted.has(peer) { return }
 
   @holds.add(piece, peer)

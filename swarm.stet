@@ -5,7 +5,7 @@
 
 pub module
 
-part checking, choosing, holding, resuming, terms, timing
+part checking, choosing, holding, receiving, resuming, terms, timing
 
 import bitset { BitSet }
 import sorted { SortedMap }
@@ -387,9 +387,10 @@ pub fn Download.set_queue_size(edit self, peer: Peer, size: Count) {
 }
 
 // Reports a block that a peer sent, and returns whether to store it. Only store it if this returns
-// true, since anything else could overwrite good data, and get the wrong peer blamed.
+// true, since anything else could overwrite good data, and get the wrong peer blamed. A block that
+// a partial piece is missing may be stored even if the peer has no open request for it.
 pub fn Download.received(edit self, peer: Peer, block: Block) -> Bool {
-  claim result == ((old @sources).get(peer) is some(source) and source.requests.has(block))
+  claim result == ((old self).is_asked(peer, block) or (old self).is_welcome(peer, block))
   claim result or identical(self, old self)
   claim if result { @has_timed_hold(old self, block.piece) }
 
@@ -425,15 +426,18 @@ pub fn Download.received(edit self, peer: Peer, block: Block) -> Bool {
     }
   }
 
-  edit source = @sources.get(peer) else return false
-  if not source.requests.swap_remove(block) { return false }
+  was_asked = @sources.get(peer)?.requests.has(block) == true
+  if not was_asked and not @takes_late(peer, block) { return false }
+
+  edit source = @sources[peer]
+  source.requests.swap_remove(block)
   @request_timers.stop((peer, block))
   source.is_overdue = false
   if @options.has_clock and source.meter.add(@now) { @to_age.push_back((@now, peer)) }
   line_up(edit @awake, peer, source)
 
   index = block.offset / @layout.block_size
-  if @started[block.piece].asked_count(index) > 1 { @cancel_duplicates(block) }
+  if @started[block.piece].asked_count(index) > Int(was_asked) { @cancel_duplicates(block) }
   @store(peer, block)
   if @hold_timers.is_running(block.piece) { @hold_timers.start(block.piece, @now) }
 

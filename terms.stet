@@ -47,6 +47,11 @@ pub spec fn Download.is_missing(self, block: Block) -> Bool {
     and attempt.is_missing(@layout.index_of(block))
 }
 
+// Whether a block is to be stored even if its sender has no open request for it.
+pub spec fn Download.is_welcome(self, peer: Peer, block: Block) -> Bool {
+  @has_offered(peer, block.piece) and @is_missing(block)
+}
+
 // Whether a block may be requested, which for an unstarted piece is its first.
 spec fn Download.is_wanted(self, piece: Size, index: Size) -> Bool {
   if @started.get(piece) is some(attempt) {

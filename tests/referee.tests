@@ -204,7 +204,7 @@ pub fn Referee.set_queue_size(edit self, peer: Peer, size: Int) {
 
 // Returns whether the block should be stored.
 pub fn Referee.received(edit self, peer: Peer, block: Block, bytes: [u8]) -> Bool {
-  if not @end(peer, block) { return false }
+  if not @end(peer, block) and not @takes_late(peer, block) { return false }
 
   @members[peer].is_overdue = false
   @members[peer].stored_times.push(@now)
@@ -218,6 +218,14 @@ pub fn Referee.received(edit self, peer: Peer, block: Block, bytes: [u8]) -> Boo
   @requests.retain(request => request.block != block)
   if @is_full(block.piece) { @owed.push(:check(block.piece)) }
   true
+}
+
+fn Referee.takes_late(self, peer: Peer, block: Block) -> Bool {
+  member = @members.get(peer) else return false
+  (member.offers.has(block.piece) or member.refused.has(block.piece))
+    and @started.has(block.piece)
+    and @blocks.has(block)
+    and not @stored.any(delivery => delivery.block == block)
 }
 
 pub fn Referee.refused(edit self, peer: Peer, block: Block) {
@@ -277,8 +285,8 @@ pub fn Referee.checked(edit self, piece: Int, passed: Bool) {
 
     @failures.push(piece)
     if @failure_count(piece) == 1 and @options.has_clock { @choose_keeper(piece) }
-    if @failure_count(piece) >= 2 and not @distrusted.has(@last_asked[piece]) {
-      @hold(copy @last_asked[piece], piece)
+    if @failure_count(piece) >= 2 and @last_asked.get(piece) is some(last) {
+      if not @distrusted.has(last) { @hold(last, piece) }
     }
   }
 }

@@ -79,11 +79,11 @@ test "an offer with a piece that doesn't exist is rejected whole" {
   expect actions(edit download) == []
 }
 
-test "a block is only stored if that peer was asked for it" (other: Block) {
+test "a block is only stored if it's missing, and that peer has offered it" (other: Block) {
   var download = download_of(1, 2, queue_size: 1)
   download.offered_all(ann)
   _ = actions(edit download)
-  expect other == block(0, 0) or not download.received(ann, other)
+  expect other == block(0, 0) or download.received(ann, other) == (other == block(0, 1))
   expect not download.received(bob, block(0, 0))
   expect not download.received(ann, Block { piece: 0, offset: 0, size: 2 })
   expect download.received(ann, block(0, 0))
