@@ -1,4 +1,4 @@
-// Downloads over a simulated network, from one fast peer and many slow ones.
+// Downloads over a simulated network, from peers of very different speeds.
 
 import swarm { Block, Download, Layout, Options, Peer }
 
@@ -47,4 +47,48 @@ test "thirty slow peers hardly hold up a fast one" {
   var links = List.filled(30, Link { bytes_per_second: 4 << 10, round_trip: 200 * millisecond })
   links.insert(each(0, 15, 30), fast)
   expect time_to_download(links, Options { has_clock: true }, seed: each(0..2)) <= 20_000
+}
+
+// A peer that sends blocks one after another, in the order asked, and heeds a cancellation unless
+// it has begun that block. Its times are in milliseconds.
+data Plodder { pace: Int, waiting: List<(Int, Block)> = [], sending: (Int, Block)? = none }
+
+// Returns the block that it finishes at this time, if any, and begins the next that it has heard
+// of.
+fn Plodder.work(edit self, now: Int) -> Block? {
+  finished = if @sending is some((end, _)) and end <= now { @sending.take()?.1 } else { none }
+  if @sending is none and @waiting.first() is some((heard_at, _)) and heard_at <= now {
+    @sending = (now + @pace, @waiting.remove(0).1)
+  }
+
+  finished
+}
+
+test "four peers that are all slower than the request timeout finish within an hour" {
+  layout = Layout.new(1 << 20, 256 << 10, 16 << 10)
+  var download = Download.new(layout, seed: each(0..8), Options { has_clock: true })
+  var plodders = [35, 40, 45, 50].map(seconds => Plodder { pace: seconds * 1000 })
+  bytes = List.filled(layout.piece_size, u8(0))
+  round_trip = 200
+  for number in 0..plodders.size { download.offered_all(Peer(number)) }
+
+  for now in 0..=3_600_000 by round_trip {
+    download.set_time(now)
+    for number, edit plodder in plodders {
+      if plodder.work(now) is some(block) { _ = download.received(Peer(number), block) }
+    }
+
+    while download.next_action() is some(action) {
+      match action {
+        :request(peer, block) => plodders[Int(peer)].waiting.push((now + round_trip, block))
+        :cancel(peer, block) => plodders[Int(peer)].waiting.retain(((_, other)) => other != block)
+        :check(piece) => download.checked(piece, bytes, passed: true)
+        :distrust(_) | :hold(_, _) => panic("every peer is honest")
+      }
+    }
+
+    if download.is_done() { break }
+  }
+
+  expect download.is_done()
 }
