@@ -1,7 +1,9 @@
 # Notes
 
 ## Open questions
-There are none.
+- **May I ignore the late blocks that would let liars stall a download?** As written, the ticket on late blocks breaks rules 4 and 10, so I kept those rules. A late block is also ignored in these cases, none of which arises unless someone has sent bad data:
+  - Another peer holds its piece. Otherwise a liar spoils every try with one block, and is never exposed (tests/late.tests).
+  - Its piece has failed three times, and its sender isn't the peer that was last asked for it. Otherwise liars fill the piece between holds, and nobody else gets a turn (tests/holds.tests).
 
 ## Rules that must always hold
 1. A piece counts as complete only after it has passed my check, and then it stays complete.
@@ -20,7 +22,7 @@ There are none.
 ## Other rules that a user would notice
 - A peer joins, unpaused, when it's first named in an offer, a pause or `set_queue_size`. Leaving forgets its pause, queue size, timeouts, speed and top speed.
 - A refusal or a timeout of a request that has already ended, or was never made, is ignored.
-- A block is late if its sender has no open request for it, whether or not it ever had one. A late block is stored if it's exactly a missing block of a partial piece, and its sender is connected and has offered that piece since it last left, even if it has paused, refused or timed out since. Any other changes nothing. The clock makes no difference.
+- A block is late if its sender has no open request for it, whether or not it ever had one. A late block is stored if it's exactly a missing block of a partial piece, and its sender is connected and has offered that piece since it last left, even if it has paused, refused or timed out since. The open question has the exceptions. One that's ignored changes nothing. The clock makes no difference.
 - A late block that's stored counts like any other. It cancels other peers' requests for it, adds to its sender's speed, and is a delivery after a timeout. It doesn't undo a pause or a refusal, or count as being asked.
 - A piece can fail twice with nobody asked for it since a restart. Then the next peer to be asked holds it.
 - `paused` and `left` end a peer's requests with no cancellations. Distrust cancels them.

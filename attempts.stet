@@ -72,8 +72,8 @@ pub fn Attempt.has_failed(self) -> Bool { @failure_count > 0 }
 // One failure isn't enough, so that an ordinary bad piece never waits for a hold's timer.
 pub fn Attempt.needs_holder(self) -> Bool { @failure_count >= 2 }
 
-// A hold usually settles a piece, so until one hasn't, its holder takes pieces in the usual order.
-pub fn Attempt.needs_focus(self) -> Bool { @failure_count >= 3 }
+// A hold usually settles a piece, so the strictest rules are kept for one that has failed again.
+pub fn Attempt.is_stubborn(self) -> Bool { @failure_count >= 3 }
 
 // Returns true if no block has arrived or is on its way.
 pub fn Attempt.is_untouched(self) -> Bool { @slots.all(slot => slot is :missing(0)) }

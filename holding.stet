@@ -31,7 +31,7 @@ fn Download.hold_if_due(edit self, piece: Size) {
   if not @options.has_clock { return }
 
   @hold_timers.start(piece, @now)
-  if attempt.needs_focus() { @holds.focus_on(piece) }
+  if attempt.is_stubborn() { @holds.focus_on(piece) }
 }
 
 fn Download.end_hold(edit self, piece: Size) {

@@ -49,7 +49,13 @@ pub spec fn Download.is_missing(self, block: Block) -> Bool {
 
 // Whether a block is to be stored even if its sender has no open request for it.
 pub spec fn Download.is_welcome(self, peer: Peer, block: Block) -> Bool {
-  @has_offered(peer, block.piece) and @is_missing(block)
+  @has_offered(peer, block.piece)
+    and @is_missing(block)
+    and if @holder_of(block.piece) is some(holder) {
+      holder == peer
+    } else {
+      @failures_of(block.piece) < 3 or @last_asked_for(block.piece) == peer
+    }
 }
 
 // Whether a block may be requested, which for an unstarted piece is its first.

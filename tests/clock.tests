@@ -246,6 +246,14 @@ test "a hold that runs out leaves its request open, and that block restarts the 
   expect supply(edit download, bob, [0]) == [] and download.deadline() == 2500
 }
 
+test "a holder's late block restarts its hold's timer, and another peer's doesn't" {
+  var download = held_by_bob()
+  download.paused(bob)
+  download.set_time(1000)
+  expect not download.received(ann, block(0, 0)) and download.deadline() == 120_000
+  expect supply(edit download, bob, [0]) == [] and download.deadline() == 121_000
+}
+
 test "giving up sooner stops a hold's timer" {
   var download = held_by_bob()
   for peer in [ann, bob] { download.paused(peer) }

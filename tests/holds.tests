@@ -1,5 +1,5 @@
 import swarm { Block, Download, Layout, Peer }
-import ./helpers { actions, ann, block, bob, deliver, download_of }
+import ./helpers { actions, ann, block, bob, cy, deliver, download_of }
 
 type Setback = pause | timeout | refusal | departure
 
@@ -158,4 +158,36 @@ test "a record keeps no holds, and no count of failures" {
   deliver(edit download, bob, [block(0, 1)])
   download.checked(0, "oX", passed: false)
   expect actions(edit download) == [:request(bob, block(0, 0)), :request(bob, block(0, 1))]
+}
+
+test "a held piece takes a late block from its holder, and from nobody else" {
+  var download = after_ann_pauses_halfway()
+  expect not download.received(bob, block(0, 1))
+  deliver(edit download, ann, [block(0, 1)])
+  download.checked(0, "ok", passed: true)
+  expect actions(edit download) == [:distrust(bob)] and download.is_done()
+}
+
+test "between holds, a piece that has failed twice takes anyone's late block" {
+  var download = after_ann_pauses_halfway()
+  download.gave_up(ann, 0)
+  deliver(edit download, each(ann, bob), [block(0, 1)])
+  expect actions(edit download) == [:check(0)]
+}
+
+// Here Ann lies too. If Bob could finish the piece each time that I give up, it would always be
+// held for her again, and Cy would never be asked.
+test "between holds, a piece that has failed three times only takes the last asked peer's" {
+  var download = after_ann_pauses_halfway()
+  download.paused(bob)
+  download.offered(cy, [0])
+  download.gave_up(ann, 0)
+  deliver(edit download, bob, [block(0, 1)])
+  download.checked(0, "XX", passed: false)
+  expect actions(edit download) == [:hold(ann, 0)]
+
+  download.gave_up(ann, 0)
+  deliver(edit download, ann, [block(0, 0)])
+  expect not download.received(bob, block(0, 1))
+  expect actions(edit download) == [:request(cy, block(0, 1)), :hold(cy, 0)]
 }

@@ -1,6 +1,6 @@
 // Blocks whose senders have no open request for them.
 
-import swarm { Block, Download, Layout, Options }
+import swarm { Block, Download, Layout, Options, Peer }
 import ./helpers { actions, ann, block, bob, cy }
 import ./scenes { actions_at, clocked, offer, one_piece, requests, supply }
 
@@ -132,4 +132,30 @@ test "if a piece fails twice with nobody asked for it, the next peer to be asked
   expect actions(edit download) == []
   expect offer(edit download, ann)
     == [:request(ann, block(0, 0)), :hold(ann, 0), :request(ann, block(0, 1))]
+}
+
+test "a liar can't spoil a piece forever by sending one block of it unasked" {
+  var download = one_piece(4, each(clocked, unclocked))
+  var file = List.filled(4, u8(9)), failures = 0
+  liar = Peer(9)
+  download.paused(liar)
+  for peer in [liar, ann] { download.offered(peer, [0]) }
+
+  for _ in 0..100 {
+    match download.next_action() else break {
+      :request(peer, wanted) => {
+        if download.received(liar, block(0, 3)) { file[3] = 1 }
+        if download.received(peer, wanted) { file[wanted.offset] = 0 }
+      }
+      :check(piece) => {
+        passed = file.all(byte => byte == 0)
+        failures += Int(not passed)
+        download.checked(piece, file, passed)
+      }
+      :cancel(_, _) | :distrust(_) | :hold(_, _) => {}
+    }
+  }
+
+  expect failures == 2 and download.is_done()
+  expect download.is_distrusted(liar) and not download.is_distrusted(ann)
 }

@@ -222,6 +222,9 @@ pub fn Referee.received(edit self, peer: Peer, block: Block, bytes: [u8]) -> Boo
 
 fn Referee.takes_late(self, peer: Peer, block: Block) -> Bool {
   member = @members.get(peer) else return false
+  if (@holders.get(block.piece) else peer) != peer { return false }
+  if @failure_count(block.piece) >= 3 and @last_asked.get(block.piece) != peer { return false }
+
   (member.offers.has(block.piece) or member.refused.has(block.piece))
     and @started.has(block.piece)
     and @blocks.has(block)
