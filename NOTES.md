@@ -4,6 +4,7 @@
 - **May I ignore the late blocks that would let liars stall a download?** As written, the ticket on late blocks breaks rules 4 and 10, so I kept those rules. A late block is also ignored in these cases, none of which arises unless someone has sent bad data:
   - Another peer holds its piece. Otherwise a liar spoils every try with one block, and is never exposed (tests/late.tests).
   - Its piece has failed three times, and its sender isn't the peer that was last asked for it. Otherwise liars fill the piece between holds, and nobody else gets a turn (tests/holds.tests).
+  - Another peer is being asked for it, and two liars' blocks have been discarded from its piece. Otherwise one new liar after another gets in ahead of each honest block, and is then exposed over another piece, so this one never fills (tests/late.tests).
 
 ## Rules that must always hold
 1. A piece counts as complete only after it has passed my check, and then it stays complete.
@@ -47,5 +48,5 @@
 - A peer's speed counts the blocks that I was told to store from it less than 2,000 milliseconds ago, even if they've been discarded since. Its top speed is the highest that this has been.
 - With the clock on, a peer's queue is its speed plus one, up to the limit. A size that I set for it wins, even above the limit, and a peer that has timed out still gets one request at a time. A queue that shrinks cancels nothing.
 - Distrust lasts as long as the Download, and covers peers that have left. A distrusted peer's offers are ignored, and its blocks in unfinished pieces are fetched again.
-- Blame, holds, times, speeds and counts of failures don't outlast a restart, and nobody is blamed for a block that was stored before one. A piece that was waiting for its check is checked again.
+- Blame, holds, times, speeds and counts of failures and discards don't outlast a restart, and nobody is blamed for a block that was stored before one. A piece that was waiting for its check is checked again.
 - A resume record is refused if the file's id or any of its three sizes differs. Its checksum catches damage, and not forgery.

@@ -21,6 +21,7 @@ fn Download.accept(edit self, piece: Size, bytes: [u8]) {
   }
 
   @started.swap_remove(piece)
+  @discards.swap_remove(piece)
   @mark_complete(piece)
 
   evidence = @evidence.swap_remove(piece) else return
@@ -152,6 +153,7 @@ fn Download.discard_in_piece(edit self, peer: Peer, piece: Size) {
   if discarded == 0 { return }
 
   @missing_blocks += discarded
+  @discards.get_or_insert(piece, 0) += 1
   @refile(piece)
   @unstart_if_untouched(piece)
 }

@@ -88,6 +88,10 @@ pub type Download {
   // What peers sent for each piece that has failed, and is still to pass.
   evidence: Map<Size, Evidence> = Map(),
 
+  // How many liars' blocks have been discarded from each piece that's still to pass. A discard can
+  // leave a piece unstarted, so this isn't kept in its Attempt.
+  discards: Map<Size, Size> = Map(),
+
   // The pieces that have failed twice, and that only one peer may be asked for.
   holds: Holds = Holds.new(),
 

@@ -51,6 +51,7 @@ pub spec fn Download.is_missing(self, block: Block) -> Bool {
 pub spec fn Download.is_welcome(self, peer: Peer, block: Block) -> Bool {
   @has_offered(peer, block.piece)
     and @is_missing(block)
+    and (@copies_of(block) == 0 or @discards_of(block.piece) < 2)
     and if @holder_of(block.piece) is some(holder) {
       holder == peer
     } else {
@@ -195,6 +196,11 @@ pub spec fn Download.failures_of(self, piece: Int) -> Int {
   } else {
     0
   }
+}
+
+// How many liars' blocks have been discarded from an unfinished piece since the last restart.
+pub spec fn Download.discards_of(self, piece: Int) -> Int {
+  if Size.of(piece) is some(at) { @discards.get(at) else 0 } else { 0 }
 }
 
 pub spec fn Download.last_asked_for(self, piece: Int) -> Peer? {

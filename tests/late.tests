@@ -1,7 +1,7 @@
 // Blocks whose senders have no open request for them.
 
 import swarm { Block, Download, Layout, Options, Peer }
-import ./helpers { actions, ann, block, bob, cy }
+import ./helpers { actions, ann, asked_of, block, bob, cy, deliver }
 import ./scenes { actions_at, clocked, offer, one_piece, requests, supply }
 
 const unclocked = Options { endgame_blocks: 0 }
@@ -158,4 +158,31 @@ test "a liar can't spoil a piece forever by sending one block of it unasked" {
 
   expect failures == 2 and download.is_done()
   expect download.is_distrusted(liar) and not download.is_distrusted(ann)
+}
+
+// A new liar sends a block of piece 0 unasked, and is then exposed over piece 1, which has one
+// block. Returns whether the first block was stored.
+fn cut_in(edit download: Download, liar: Peer, wanted: Block) -> Bool {
+  download.offered(liar, [1])
+  deliver(edit download, liar, asked_of(liar, actions(edit download)))
+  download.paused(liar)
+  download.offered(liar, [0])
+  was_stored = download.received(liar, wanted)
+  download.checked(1, "X", passed: false)
+  expect actions(edit download).has(:distrust(liar))
+  was_stored
+}
+
+test "one liar after another can't keep getting in ahead of an honest peer" {
+  var download = Download.new(Layout.new(5, 4, 1), 0, each(clocked, unclocked))
+  download.set_queue_size(ann, 1)
+  expect offer(edit download, ann) == requests(ann, [0])
+
+  // Each time, the block is discarded and Ann is asked for it again.
+  for number in 10..12 { expect cut_in(edit download, Peer(number), block(0, 0)) }
+  expect not cut_in(edit download, Peer(12), block(0, 0))
+  expect supply(edit download, ann, [0]) == requests(ann, [1])
+
+  // A block that nobody is being asked for is still stored.
+  expect supply(edit download, ann, [3]) == []
 }

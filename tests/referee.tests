@@ -32,6 +32,7 @@ pub data Referee {
   last_asked: Map<Int, Peer> = Map(),
   keepers: Map<Int, Peer> = Map(),  // These were last asked or chosen, with no setback since.
   failures: List<Int> = [],         // This has a piece once for each of its failed checks.
+  discards: List<Int> = [],         // This has a piece once for each liar whose blocks it has lost.
   holders: Map<Int, Peer> = Map(),
   focuses: Set<Int> = Set(),  // These held pieces come first for their holders.
   last_held_or_stored_at: Map<Int, Int> = Map(),
@@ -224,6 +225,7 @@ fn Referee.takes_late(self, peer: Peer, block: Block) -> Bool {
   member = @members.get(peer) else return false
   if (@holders.get(block.piece) else peer) != peer { return false }
   if @failure_count(block.piece) >= 3 and @last_asked.get(block.piece) != peer { return false }
+  if @discards.count(piece => piece == block.piece) >= 2 and @copies(block) > 0 { return false }
 
   (member.offers.has(block.piece) or member.refused.has(block.piece))
     and @started.has(block.piece)
@@ -346,6 +348,7 @@ fn Referee.blame(edit self, peer: Peer) {
   @members.swap_remove(peer)
   doubtful = @stored.filter(one => one.peer == peer and not @is_full(one.block.piece))
   @stored.retain(one => not doubtful.has(one))
+  @discards.extend(Set.of(doubtful.map(one => one.block.piece)).keys())
   for one in doubtful { @forget_if_empty(one.block.piece) }
 }
 

@@ -20,16 +20,22 @@ type Trick =
   | stay_silent
   | stay_silent_and_reconnect
 
+// Which bad blocks a troublemaker sends in every round, without being asked.
+type Push = nothing | first_of_each_piece | last_of_each_piece | everything | honest_requests
+
 // What the honest peer does with its requests in one round.
 type Manner = delivers | dawdles | times_out | pauses | refuses | leaves
 
 // It plays its tricks in order, over and over. A friend takes its place if it's distrusted.
-data Troublemaker { peer: Peer, tricks: List<Trick>, played: Size = 0, is_resting: Bool = false }
+data Troublemaker {
+  peer: Peer,
+  tricks: List<Trick>,
+  push: Push = :nothing,
+  played: Size = 0,
+  is_resting: Bool = false,
+}
 
 const honest = Peer(0)
-
-// How many rounds a holder has to supply its next block. The honest peer may need ten.
-const patience = 12
 
 // How many milliseconds a round takes, for a download that has a clock.
 const round_length = 1000
@@ -48,6 +54,9 @@ type Siege {
   round: Int = 0,
   absence: Int = 0,  // How many rounds the honest peer is unwilling for, after a setback.
   honest_returns_at: Int? = none,
+
+  // How many rounds a holder has to supply its next block. The honest peer may need ten.
+  patience: Int = 12,
 }
 
 fn Siege.new(layout: Layout, honest_count: Int, seed: Int, options: Options) -> Siege {
@@ -91,6 +100,10 @@ fn Siege.gather(edit self, edit rng: random.Rng) {
   }
 }
 
+fn Siege.draw_pushes(edit self, edit rng: random.Rng) {
+  for edit one in @troublemakers { one.push = Push.all[rng.below(Push.all.size)] }
+}
+
 fn Siege.bytes_of(self, piece: Int) -> [u8] {
   @file[@download.layout.start_of(piece)..][..@download.layout.size_of(piece)]
 }
@@ -102,7 +115,7 @@ fn Siege.act(edit self) {
         expect @requests.add((peer, block))
         if @timers.get(block.piece) is some((holder, _)) { expect peer == holder }
       }
-      :hold(peer, piece) => if not @has_clock { @timers[piece] = (peer, @round + patience) }
+      :hold(peer, piece) => if not @has_clock { @timers[piece] = (peer, @round + @patience) }
       :cancel(peer, block) => {
         @requests.swap_remove((peer, block))
         if @to_reconnect.swap_remove(peer) { @reconnect(peer) }
@@ -126,7 +139,7 @@ fn Siege.act(edit self) {
 fn Siege.send(edit self, peer: Peer, block: Block, byte: u8) {
   if @download.received(peer, block) {
     @file[@download.layout.start_of(block.piece) + block.offset] = byte
-    if edit @timers.get(block.piece) is some(timer) { timer.1 = @round + patience }
+    if edit @timers.get(block.piece) is some(timer) { timer.1 = @round + @patience }
   }
 }
 
@@ -199,6 +212,28 @@ fn Siege.play_trick(edit self, at: Size, block: Block) {
   }
 }
 
+fn Siege.is_pushed(self, block: Block, push: Push) -> Bool {
+  match push {
+    :nothing => false
+    :first_of_each_piece => block.offset == 0
+    :last_of_each_piece => block.offset == @download.layout.size_of(block.piece) - 1
+    :everything => true
+    :honest_requests => @requests.has((honest, block))
+  }
+}
+
+fn Siege.push_blocks(edit self) {
+  layout = @download.layout
+  for one in @troublemakers.filter(one => one.push is not :nothing) {
+    for piece in 0..layout.piece_count() {
+      for index in 0..layout.blocks_in(piece) {
+        block = layout.block(piece, index)
+        if @is_pushed(block, one.push) { @send(one.peer, block, 1) }
+      }
+    }
+  }
+}
+
 fn Siege.answer_honestly(edit self, block: Block, manner: Manner) {
   match manner {
     :delivers => @send(honest, block, 0)
@@ -221,6 +256,7 @@ fn Siege.play_round(edit self, manner: Manner) {
     if replace(edit one.is_resting, false) { @download.unpaused(one.peer) }
   }
 
+  @push_blocks()
   for (peer, block) in @requests.keys() {
     if not @requests.swap_remove((peer, block)) { continue }
     if @troublemakers.find_where(one => one.peer == peer) is some(at) {
@@ -236,6 +272,7 @@ fn Siege.play_round(edit self, manner: Manner) {
   }
 
   @download.set_time(@round * round_length)
+  @push_blocks()
 }
 
 // The honest peer lets its requests time out for the first few rounds, and then delivers in one
@@ -252,9 +289,9 @@ fn Siege.expect_to_finish(edit self, late_rounds: Int, pace: Int) {
 }
 
 // The honest peer takes its manners in order, over and over, in the rounds that it's asked in.
-fn Siege.expect_to_finish_despite(edit self, manners: [Manner]) {
+fn Siege.expect_to_finish_despite(edit self, manners: [Manner], rounds: Int = 1000) {
   var played = 0
-  for _ in 0..1000 {
+  for _ in 0..rounds {
     @act()
     if @is_finished() { break }
     is_asked = @requests.any(((peer, _)) => peer == honest)
@@ -351,6 +388,28 @@ test "with only the clock for timers, an honest peer finishes however many setba
   siege.gather(edit rng)
   manners = List.filled_by(rng.between(1, 3), _ => some_manner(edit rng))
   siege.expect_to_finish_despite(manners + [Manner.delivers])
+}
+
+// Here several pieces are often held for the honest peer at once, and its setbacks can keep it on
+// the others for a long time. So holders get long enough for those to be waited out.
+test "an honest peer finishes its pieces, whatever blocks the others send unasked" {
+  seed = each(0..1000)
+  var rng = random.new(seed)
+  layout = Layout.new(rng.between(2, 16), rng.between(2, 8), 1)
+  patience = 60
+  var siege = Siege.new(layout, rng.between(1, layout.piece_count()), seed, Options {
+    ..some_clock(edit rng),
+    has_clock: each(true, false),
+    queue_size: rng.between(1, 3),
+    hold_timeout: patience * round_length,
+  })
+
+  siege.patience = patience
+  siege.absence = rng.between(0, 2)
+  siege.gather(edit rng)
+  siege.draw_pushes(edit rng)
+  manners = List.filled_by(rng.between(0, 3), _ => some_manner(edit rng))
+  siege.expect_to_finish_despite(manners + [Manner.delivers], rounds: 100 * patience)
 }
 
 test "memory goes by the number of peers and blocks, however long the trouble lasts" {
