@@ -165,6 +165,13 @@ fn Game.stir_up_holds(edit self) {
   }
 }
 
+// Has any peer send a block of a started piece, which is often one that another is being asked for.
+fn Game.send_late(edit self) {
+  blocks = @referee.blocks.filter(block => @referee.started.has(block.piece))
+  block = if @rng.chance(0.5) { @some_request().block } else { @rng.choice(blocks) else return }
+  @deliver(Request { peer: Peer(@rng.below(peer_count)), block }, lie_chance: 1.0)
+}
+
 // Times are round numbers or just short of them, so that they often fall on an edge.
 fn Game.report_time(edit self) {
   now = @referee.now.round_up(500) + 500 * @rng.between(-1, 3) - @rng.below(2)
@@ -230,6 +237,16 @@ test "the time and the clock's options change nothing with the clock off" {
   var game = Game.new(each(0..100))
   game.draw_clock(has_clock: false)
   game.play(300, stir_chance: 0.6, time_chance: 0.2)
+}
+
+test "every action and reading is right when many blocks are late" {
+  var game = Game.new(each(0..300))
+  game.draw_clock(has_clock: each(true, false))
+  stir_chance = each(0.0, 0.6)
+  for _ in 0..300 {
+    game.send_late()
+    game.play(1, stir_chance, time_chance: 0.1)
+  }
 }
 
 test "whatever has happened, one honest peer can finish the file" {
