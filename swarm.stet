@@ -430,11 +430,10 @@ pub fn Download.received(edit self, peer: Peer, block: Block) -> Bool {
     }
   }
 
-  was_asked = @sources.get(peer)?.requests.has(block) == true
+  was_asked = (@sources.get(peer) else return false).requests.swap_remove(block)
   if not was_asked and not @takes_late(peer, block) { return false }
 
   edit source = @sources[peer]
-  source.requests.swap_remove(block)
   @request_timers.stop((peer, block))
   source.is_overdue = false
   if @options.has_clock and source.meter.add(@now) { @to_age.push_back((@now, peer)) }
