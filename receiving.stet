@@ -4,6 +4,8 @@
 part of swarm
 
 fn Download.takes_late(self, peer: Peer, block: Block) -> Bool {
+  claim result == @is_welcome(peer, block)
+
   piece = Size.of(block.piece) else return false
   attempt = @started.get(piece) else return false
   source = @sources.get(peer) else return false

@@ -191,6 +191,7 @@ pub type Download {
   claim every pub method except [checked] {
     identical(@distrusted, old @distrusted) and identical(@evidence, old @evidence)
   }
+  claim every pub method except [checked] { identical(@discards, old @discards) }
 
   // A peer only answers for a block once that was received from it.
   claim every pub method except [received] { @has_no_new_suppliers(old self) }
@@ -398,6 +399,17 @@ pub fn Download.received(edit self, peer: Peer, block: Block) -> Bool {
   claim result or identical(self, old self)
   claim if result { @has_timed_hold(old self, block.piece) }
 
+  // No request for a stored block stays open, and no other request ends.
+  claim if result { @has_ended_requests_for(old self, block) }
+
+  // A block doesn't undo a pause or a refusal, or count as being asked.
+  claim @has_same_willingness(old self) and @has_same_history(old self)
+
+  // Nobody can spoil another peer's held piece without having been asked for that block.
+  claim if result and not (old self).is_free_for(peer, block.piece) {
+    (old self).is_asked(peer, block)
+  }
+
   // It never says to write into a piece that's being checked, or has passed.
   claim if result {
     @layout.has_block(block)
@@ -433,14 +445,10 @@ pub fn Download.received(edit self, peer: Peer, block: Block) -> Bool {
   was_asked = (@sources.get(peer) else return false).requests.swap_remove(block)
   if not was_asked and not @takes_late(peer, block) { return false }
 
-  edit source = @sources[peer]
   @request_timers.stop((peer, block))
-  source.is_overdue = false
-  if @options.has_clock and source.meter.add(@now) { @to_age.push_back((@now, peer)) }
-  line_up(edit @awake, peer, source)
-
   index = block.offset / @layout.block_size
   if @started[block.piece].asked_count(index) > Int(was_asked) { @cancel_duplicates(block) }
+  @count_delivery(peer)
   @store(peer, block)
   if @hold_timers.is_running(block.piece) { @hold_timers.start(block.piece, @now) }
 
@@ -601,9 +609,22 @@ fn Download.add_offer(edit self, peer: Peer, piece: Size) {
   }
 }
 
+fn Download.count_delivery(edit self, peer: Peer) {
+  claim @has_no_new_offers(old self) and @has_same_willingness(old self)
+  claim every block: Block { @asker_count(block) == (old self).asker_count(block) }
+  claim every other: Peer {
+    every block: Block { @is_asked(other, block) == (old self).is_asked(other, block) }
+  }
+
+  edit source = @sources[peer]
+  source.is_overdue = false
+  if @options.has_clock and source.meter.add(@now) { @to_age.push_back((@now, peer)) }
+  line_up(edit @awake, peer, source)
+}
+
 fn Download.store(edit self, peer: Peer, block: Block) {
   proved require @is_missing(block) and @asker_count(block) == 0
-  claim @keeps_full_pieces(old self)
+  claim @keeps_full_pieces(old self) and @has_same_history(old self)
   claim every piece: Size {
     every index: Size {
       @stored_at(piece, index)
@@ -622,8 +643,8 @@ fn Download.store(edit self, peer: Peer, block: Block) {
 }
 
 fn Download.cancel_duplicates(edit self, block: Block) {
-  claim @has_no_new_offers(old self)
-  claim @asker_count(block) == 0
+  claim @has_no_new_offers(old self) and @has_same_willingness(old self)
+  claim @asker_count(block) == 0 and @has_ended_requests_for(old self, block)
   claim @has_no_new_request_timers(old self)
 
   for peer, edit source in @sources {

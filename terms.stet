@@ -28,6 +28,12 @@ pub spec fn Download.is_willing(self, peer: Peer, piece: Int) -> Bool {
   @sources.get(peer) is some(source) and source.offers.has(piece) and not source.is_paused
 }
 
+pub spec fn Download.has_same_willingness(self, before: Download) -> Bool {
+  every peer: Peer {
+    every piece: Int { @is_willing(peer, piece) == before.is_willing(peer, piece) }
+  }
+}
+
 pub spec fn Download.has_no_new_offers(self, before: Download) -> Bool {
   every peer: Peer {
     every piece: Int {
@@ -266,6 +272,15 @@ pub spec fn Download.keeps_other_holds(self, before: Download, checked: Int) -> 
 // Whether a peer has an open request for a block.
 pub spec fn Download.is_asked(self, peer: Peer, block: Block) -> Bool {
   @sources.get(peer) is some(source) and source.requests.has(block)
+}
+
+// Whether every request for one block has ended, and the others are as they were.
+pub spec fn Download.has_ended_requests_for(self, before: Download, ended: Block) -> Bool {
+  every peer: Peer {
+    every block: Block {
+      @is_asked(peer, block) == (block != ended and before.is_asked(peer, block))
+    }
+  }
 }
 
 // Whether a request is open, and its timeout will have passed by some time.
