@@ -5,6 +5,7 @@
   - Another peer holds its piece. Otherwise a liar spoils every try with one block, and is never exposed (tests/late.tests).
   - Its piece has failed three times, and its sender isn't the peer that was last asked for it. Otherwise liars fill the piece between holds, and nobody else gets a turn (tests/holds.tests).
   - Another peer is being asked for it, and two liars' blocks have been discarded from its piece. Otherwise one new liar after another gets in ahead of each honest block, and is then exposed over another piece, so this one never fills (tests/late.tests).
+- **Should such a piece stop being duplicated too?** Among the final few blocks, one new liar after another can do the same by winning each duplicate, which breaks rule 4 for as long as they keep coming. That was so before late blocks, and the ticket doesn't name duplicates, so I left it. Setting `endgame_blocks` to 0 avoids it.
 
 ## Rules that must always hold
 1. A piece counts as complete only after it has passed my check, and then it stays complete.

@@ -58,7 +58,7 @@ fn main() {
 |-|-|-|
 | `set_time(now)` | Before other reports, and at the deadline | Requests and holds that have run out are ended |
 | `offered(peer, pieces)`, `offered_all(peer)` | A peer has these pieces too | It may be asked for them |
-| `received(peer, block)` | A block came. Give the size that really came | Store it only if this returns true |
+| `received(peer, block)` | A block came, even a late one. Give the size that really came | Store it only if this returns true |
 | `refused(peer, block)` | A peer turned a request down | It isn't asked for that piece until it offers it again, or you call `unpaused` |
 | `timed_out(peer, block)` | A request took too long. The clock does this for you | It's canceled, and the peer gets one request at a time until it delivers |
 | `paused(peer)`, `unpaused(peer)` | A peer chokes or unchokes you | A pause ends its requests |
@@ -71,7 +71,7 @@ Read progress with `is_done()`, `is_complete(piece)`, `complete_count` and `is_d
 ### The clock
 - **The time** is in milliseconds since the download was made or resumed, so count from 0 again after a restart. An earlier time than the last is ignored, and everything else happens at the latest one. So report it before you take actions, or a new request's timer starts in the past.
 - **`deadline()`** is the earliest time at which a request or a hold will run out, or none. Read it after you've taken the actions. It and `set_time` are cheap enough to call at every block.
-- **A request** times out after `request_timeout` (30,000). **A peer that can't send a block within the request timeout may never deliver one,** so raise it if your peers are that slow or your blocks are large.
+- **A request** times out after `request_timeout` (30,000). A slower peer still delivers, since its late blocks are kept. Four that take 35 to 50 seconds a block finish 64 blocks in about 20 minutes (tests/network.tests). But each timeout can have another peer send the same block, and a peer that drops a block that it has begun when you cancel may never deliver one. So raise the timeout if your peers are that slow or your blocks are large.
 - **A hold** is given up `hold_timeout` (120,000) after it began, or a block of its piece was last stored. Keep that above twice the request timeout, since a holder's other requests may be ahead in its queue. You can still call `timed_out` or `gave_up` sooner.
 - **`speed_of(peer)`** is how many of its blocks you were told to store in the last 2,000 milliseconds. Its queue is one more than that, up to `queue_limit` (250).
 - **A piece that fails** for the first time goes to the willing peer with the highest top speed.
@@ -80,6 +80,14 @@ The clock is off unless you set `has_clock`. While it's off, `set_time` is ignor
 - Start one at each `:request`, and call `timed_out` if it runs out.
 - Start a piece's timer afresh at each `:hold`, and restart it at each stored block of that piece. Allow longer than an ordinary pause or timeout. If it runs out, call `gave_up(peer, piece)`, unless the holder is busy delivering other pieces. If you never give up, you can wait forever.
 - Stop that timer when you check the piece, or the holder is distrusted. `gave_up` is ignored unless that peer still holds that piece.
+
+### Late blocks
+A block is late if its sender has no open request for it, whether or not it ever had one. With the clock on or off, you're told to store it if it's exactly a missing block of a partial piece, and its sender has offered that piece since it last left. It then counts like any other, and other peers' requests for it are canceled. It doesn't undo a pause or a refusal.
+
+So that liars can't use late blocks to stall a download, one is ignored if:
+- another peer holds its piece
+- its piece has failed three times, and its sender isn't the peer that was last asked for it
+- another peer is being asked for it, and two liars' blocks have been discarded from its piece. Peers that are slower than the request timeout may never finish such a piece.
 
 ### What else to know
 - **Peers** are numbers that you choose. Give a peer that comes back the same one, so that blame follows it.
@@ -92,24 +100,24 @@ The clock is off unless you set `has_clock`. While it's off, `set_time` is ignor
 - **`Options`**, the last argument of `new` and `resume`, also sets `endgame_blocks` (duplicates begin when 32 blocks are missing) and `endgame_copies` (2 peers for a block). `set_queue_size(peer, size)` sets one peer's queue, to 1 or more, whatever its speed or the limit.
 - **Memory** is 8 bytes for each piece, a few bits more for each piece and peer, and 16 bytes for each block of a started piece. The clock adds a timer for each request and hold, and a count for each peer and each recent millisecond in which it delivered. Until a failed piece passes, it also keeps two digests for each block and each peer that sent it. If the sizes come from a stranger, look at `layout.piece_count()` and `layout.piece_size` before you start.
 
-A 64 GiB file with 200 peers takes about 40 MB, and usually a microsecond or two of deciding for each 16 KiB block (test/large.stet). The clock adds about half a microsecond at most, with full queues and the time reported at every block (slow/large_with_clock.stet). After a peer had left every piece partial, we measured 14 microseconds and 85 MB. The worst was 30 microseconds and 360 MB, while liars had half the pieces failed and held. Each pause, refusal, timeout, departure or give-up has every idle peer looked at again, which at that size can take half a millisecond, so disconnect a peer that floods you with them. Timeouts that come from one report of the time share that cost.
+A 64 GiB file with 200 peers takes about 40 MB, and usually a microsecond or two of deciding for each 16 KiB block (test/large.stet). The clock adds about half a microsecond at most, with full queues and the time reported at every block (slow/large_with_clock.stet). If every block is late and cancels a request, it's about 2 microseconds (slow/large_and_late.stet). After a peer had left every piece partial, we measured 14 microseconds and 85 MB. The worst was 30 microseconds and 360 MB, while liars had half the pieces failed and held. Each pause, refusal, timeout, departure or give-up has every idle peer looked at again, which at that size can take half a millisecond, so disconnect a peer that floods you with them. Timeouts that come from one report of the time share that cost.
 
 ## What's proved
 - **Complete pieces.** A new download has none. A piece becomes complete exactly when `checked` accepts your report that it passed, and it stays complete. `checked` accepts a report exactly when the piece has all its blocks and the bytes are of its size.
 - **Progress.** `complete_count` is always the number of complete pieces, and `is_done` is true exactly when every piece is complete. The pieces and their blocks cover a file of the size that you gave, and don't overlap.
 - **Requests.** A peer is only asked for a piece that you've reported it offering since it last left. It's only asked for a block that's missing, and never once it's distrusted.
-- **Storing blocks.** `received` returns true exactly when that peer has an open request for that block. The block was then missing, is now under that peer's name, and no other has changed. It's never in a piece that's being checked or has passed. Only `checked` discards stored blocks, and a piece that fails has none left. You're only told to check a piece that has all its blocks, and it keeps them until its own check.
+- **Storing blocks.** `received` returns true exactly when that peer has an open request for that block, or "Late blocks" says to store it. Otherwise it changes nothing. The block was missing, is now under that peer's name, and no other has changed. No request for it stays open, and no other request ends. It undoes no pause or refusal. It's never in a piece that's being checked or has passed. Only `checked` discards stored blocks, and a piece that fails has none left. You're only told to check a piece that has all its blocks, and it keeps them until its own check. Which pieces count as partial, which peer was last asked, and counting the liars whose blocks were discarded are only tested.
 - **Blame.** A peer becomes distrusted exactly when it supplied every block of a piece that fails, or a piece passes and a block from that peer, in a failed check of it since the last restart, had another SHA-256 than the verified block. That goes by the bytes that you checked, and the peer that each block was received from. `:distrust` names no other peer.
-- **Holds.** No other peer is asked for a piece while it's held, and `:hold` only names a piece's present holder. A hold begins exactly when a piece fails for the second time or later since the last restart, unless the peer that was last asked for it is distrusted, or when a peer is asked for such a piece that nobody holds. It ends exactly when its piece is checked, its holder is distrusted, the clock ends it or you give up on that peer for that piece, so no setback ends one. Giving up blames nobody, and changes no stored block or open request. Remembering which peer was last asked is only tested.
+- **Holds.** No other peer is asked for a piece while it's held, and `:hold` only names a piece's present holder. A hold begins exactly when a piece fails for the second time or later since the last restart, unless nobody has been asked for it or the peer that was last asked is distrusted, or when a peer is asked for such a piece that nobody holds. It ends exactly when its piece is checked, its holder is distrusted, the clock ends it or you give up on that peer for that piece, so no setback ends one. Giving up blames nobody, and changes no stored block or open request. Remembering which peer was last asked is only tested.
 - **Timers.** With the clock on, no request or hold outlives its timeout, and a report of the time ends just those whose timeouts have passed. A request's counts from when it was returned, and a hold's from when it began or a block of its piece was last stored. The deadline is exactly the earliest time at which one will have run out. A report of the time changes nothing if it's earlier than the last. With the clock off it never does, and there's no deadline. That the clock's timeouts have the same other effects as yours, and their order, is only tested.
 - **Resuming.** A download's own record is accepted, and gives back exactly its complete pieces and stored blocks (proved.stet).
 
 The proofs never see your file. They rely on you storing a block only when you're told to, and reporting each check truly. They're about calls that return, and it isn't proved that the package never panics.
 
 ## What's only tested
-**That a download finishes** while an honest peer keeps delivering, however many setbacks it has, so long as it gets its turn, and it delivers within the clock's timeouts or you run the timers. In tests/stalls.tests, one honest peer has to finish its pieces in about 12,000 small downloads, 3,000 of them with only the clock for timers, even if it's slow, or keeps pausing, refusing, timing out and leaving. Up to four other peers keep lying, refusing, pausing, going silent, reconnecting or being replaced by new ones, and the reports come in batches. In tests/busy_holder.tests, it takes longer over a piece than the hold timeout, while liars keep dropping in. Those tests know nothing of how peers are chosen.
+**That a download finishes** while an honest peer keeps delivering, however many setbacks it has, so long as it gets its turn, and it delivers within the clock's timeouts or you run the timers. In tests/stalls.tests, one honest peer has to finish its pieces in about 14,000 small downloads, 4,000 of them with only the clock for timers, even if it's slow, or keeps pausing, refusing, timing out and leaving. Up to four other peers keep lying, refusing, pausing, going silent, sending blocks unasked, reconnecting or being replaced by new ones, and the reports come in batches. In tests/busy_holder.tests, it takes longer over a piece than the hold timeout, while liars keep dropping in. Those tests know nothing of how peers are chosen. One way to stall it is known: among the final few blocks, an endless supply of new liars can win every duplicate (NOTES.md).
 
-A plain model judges every action of 4,800 random downloads, with liars, departures, holds, timers, stale reports and restarts (tests/referee.tests). That and the example tests cover:
+A plain model judges every action of 6,000 random downloads, with liars, departures, holds, timers, late blocks, stale reports and restarts (tests/referee.tests). That and the example tests cover:
 - partial pieces first, rarest first, whose turn it is, full queues, and the limits on duplicates
 - speeds, the queues that follow from them, and who gets a piece at its first failure
 - which requests are open, cancellations, and that a peer isn't asked while it's paused or refusing

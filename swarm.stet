@@ -402,7 +402,7 @@ pub fn Download.received(edit self, peer: Peer, block: Block) -> Bool {
   // No request for a stored block stays open, and no other request ends.
   claim if result { @has_ended_requests_for(old self, block) }
 
-  // A block doesn't undo a pause or a refusal, or count as being asked.
+  // A block doesn't undo a pause or a refusal, or change who was last asked for a failed piece.
   claim @has_same_willingness(old self) and @has_same_history(old self)
 
   // Nobody can spoil another peer's held piece without having been asked for that block.
