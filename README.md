@@ -100,7 +100,7 @@ So that liars can't use late blocks to stall a download, one is ignored if:
 - **`Options`**, the last argument of `new` and `resume`, also sets `endgame_blocks` (duplicates begin when 32 blocks are missing) and `endgame_copies` (2 peers for a block). `set_queue_size(peer, size)` sets one peer's queue, to 1 or more, whatever its speed or the limit.
 - **Memory** is 8 bytes for each piece, a few bits more for each piece and peer, and 16 bytes for each block of a started piece. The clock adds a timer for each request and hold, and a count for each peer and each recent millisecond in which it delivered. Until a failed piece passes, it also keeps two digests for each block and each peer that sent it. If the sizes come from a stranger, look at `layout.piece_count()` and `layout.piece_size` before you start.
 
-A 64 GiB file with 200 peers takes about 40 MB, and usually a microsecond or two of deciding for each 16 KiB block (test/large.stet). The clock adds about half a microsecond at most, with full queues and the time reported at every block (slow/large_with_clock.stet). If every block is late and cancels a request, it's about 2 microseconds (slow/large_and_late.stet). After a peer had left every piece partial, we measured 14 microseconds and 85 MB. The worst was 30 microseconds and 360 MB, while liars had half the pieces failed and held. Each pause, refusal, timeout, departure or give-up has every idle peer looked at again, which at that size can take half a millisecond, so disconnect a peer that floods you with them. Timeouts that come from one report of the time share that cost.
+A 64 GiB file with 200 peers takes about 40 MB, and usually a microsecond or two of deciding for each 16 KiB block (test/large.stet). The clock adds about half a microsecond at most, with full queues and the time reported at every block (slow/large_with_clock.stet). A late block that cancels a request takes about 2 microseconds, since every peer is looked at (slow/large_and_late.stet), so peers that keep pausing with full queues can bring the average near that. After a peer had left every piece partial, we measured 14 microseconds and 85 MB. The worst was 30 microseconds and 360 MB, while liars had half the pieces failed and held. Each pause, refusal, timeout, departure or give-up has every idle peer looked at again, which at that size can take half a millisecond, so disconnect a peer that floods you with them. Timeouts that come from one report of the time share that cost.
 
 ## What's proved
 - **Complete pieces.** A new download has none. A piece becomes complete exactly when `checked` accepts your report that it passed, and it stays complete. `checked` accepts a report exactly when the piece has all its blocks and the bytes are of its size.
