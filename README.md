@@ -106,11 +106,21 @@ A 64 GiB file with 200 peers takes about 40 MB, and usually a microsecond or two
 - **Complete pieces.** A new download has none. A piece becomes complete exactly when `checked` accepts your report that it passed, and it stays complete. `checked` accepts a report exactly when the piece has all its blocks and the bytes are of its size.
 - **Progress.** `complete_count` is always the number of complete pieces, and `is_done` is true exactly when every piece is complete. The pieces and their blocks cover a file of the size that you gave, and don't overlap.
 - **Requests.** A peer is only asked for a piece that you've reported it offering since it last left. It's only asked for a block that's missing, and never once it's distrusted.
-- **Storing blocks.** `received` returns true exactly when that peer has an open request for that block, or "Late blocks" says to store it. Otherwise it changes nothing. The block was missing, is now under that peer's name, and no other has changed. No request for it stays open, and no other request ends. It undoes no pause or refusal. It's never in a piece that's being checked or has passed. Only `checked` discards stored blocks, and a piece that fails has none left. You're only told to check a piece that has all its blocks, and it keeps them until its own check. Which pieces count as partial, which peer was last asked, and counting the liars whose blocks were discarded are only tested.
-- **Blame.** A peer becomes distrusted exactly when it supplied every block of a piece that fails, or a piece passes and a block from that peer, in a failed check of it since the last restart, had another SHA-256 than the verified block. That goes by the bytes that you checked, and the peer that each block was received from. `:distrust` names no other peer.
-- **Holds.** No other peer is asked for a piece while it's held, and `:hold` only names a piece's present holder. A hold begins exactly when a piece fails for the second time or later since the last restart, unless nobody has been asked for it or the peer that was last asked is distrusted, or when a peer is asked for such a piece that nobody holds. It ends exactly when its piece is checked, its holder is distrusted, the clock ends it or you give up on that peer for that piece, so no setback ends one. Giving up blames nobody, and changes no stored block or open request. Remembering which peer was last asked is only tested.
-- **Timers.** With the clock on, no request or hold outlives its timeout, and a report of the time ends just those whose timeouts have passed. A request's counts from when it was returned, and a hold's from when it began or a block of its piece was last stored. The deadline is exactly the earliest time at which one will have run out. A report of the time changes nothing if it's earlier than the last. With the clock off it never does, and there's no deadline. That the clock's timeouts have the same other effects as yours, and their order, is only tested.
+- **Storing blocks.** `received` returns true exactly when that peer has an open request for that block, or "Late blocks" says to store it. Otherwise it changes nothing.
+  - A block that you're told to store was missing, so it's never in a piece that's being checked or has passed. It's put down to that peer, and no other block changes.
+  - Every request for it ends, and no other does. It undoes no pause or refusal.
+- **Checks.** You're only told to check a piece that has all its blocks, and it keeps them until its own check. Only `checked` discards stored blocks, and a piece that fails has none left.
+- **Blame.** A peer becomes distrusted in exactly two cases, and `:distrust` names no other peer:
+  - It supplied every block of a piece that fails.
+  - A piece passes, and a block that the peer supplied for a failed check of it differs from the verified one. Blocks are compared by the SHA-256 of the bytes that you checked, and those from before a restart don't count.
+- **Holds.** No other peer is asked for a piece while it's held, and `:hold` only names a piece's present holder.
+  - Each time that a piece fails, from its second failure since the last restart, it's held for the peer that was last asked for it. If there's none, that peer is distrusted or the hold ends, the next peer to be asked for it holds it. No other hold begins.
+  - A hold ends exactly when its piece is checked, its holder is distrusted, its time runs out or you give up on it. So no pause, refusal, request timeout or departure ends one.
+  - Giving up blames nobody, and changes no stored block or open request.
+- **Timers.** With the clock on, a report of the time ends exactly the requests and holds whose timeouts have passed, and the deadline is exactly when the next one will have. A request's timeout counts from when it was returned, and a hold's from when it began or a block of its piece was last stored. A time that's earlier than the last changes nothing. With the clock off, no time changes anything, and there's no deadline.
 - **Resuming.** A download's own record is accepted, and gives back exactly its complete pieces and stored blocks (proved.stet).
+
+These rules go by the package's own records, and keeping some of those is only tested: that no offer is forgotten, which requests are open, which pieces are partial, which peer was last asked, and how many liars' blocks a piece has lost. It's also only tested that the clock's timeouts have the same other effects as yours, and come in order. Nothing proves that a peer is ever asked for anything, or that a download finishes.
 
 The proofs never see your file. They rely on you storing a block only when you're told to, and reporting each check truly. They're about calls that return, and it isn't proved that the package never panics.
 
