@@ -31,3 +31,38 @@ These follow from rules or gaps in README.md or NOTES.md, but could hurt a user.
 5. **Should new liars be able to win every duplicate?** This is the second open question, and it's real. Over 1,000 liars, none of an honest peer's blocks was stored. With `endgame_blocks: 0`, it finished its piece.
 6. **Should the README warn of peers that answer a cancellation with a refusal,** as BitTorrent's fast extension lets them? At a timeout, a lone peer's request is canceled and made again at once. Reporting that refusal ends the new request. Its block is then ignored, and there's no action and no deadline until the peer offers the piece again or unpauses.
 7. **Should the README's costs cover these?** With 200 peers and one piece of 4 million blocks, one pause among the final few blocks took 1.4 seconds. With all of 262,144 pieces partial, the record has 46 bits for each piece, where the README says about one.
+
+## 2027-01-07, second review, at 475e905
+I looked where the first review didn't: at silent peers beside honest ones that pause, at many downloads trading with each other, and at peers whose offers are runs of pieces. I also ran 5,000 downloads of real bytes, with uneven pieces and blocks, liars, restarts and checks that take up to 200 seconds. All of those finished with the right file, no honest peer was blamed, and nothing was stored in a piece that was being checked or had passed. A record was refused when it was doubled, padded or overwritten with zeros. Nothing panicked.
+
+The code hasn't changed since the first review, so its bugs still stand. Unless I say otherwise, the clock is on, the other options have their defaults, a piece has 16 blocks, and I take all the actions after each batch of reports.
+
+### Bugs
+**1. Silent peers can keep an honest one from ever being asked again, if it has timed out once and pauses now and then.**
+- **Input:** `Layout.new(256 << 10, 256 << 10)`, which is one piece, with seed 0. At time 0, three peers offer it and never answer. Then Ann offers it. She misses her first request, and would answer any later one within a second. She pauses for one second at 45 seconds, and once a minute after that. I report the time every second.
+- **Right answer:** the download finishes, by rules 4 and 10: "however many setbacks it has and whoever else ... goes silent". It takes 125 seconds if she never pauses. NOTES.md does say that a peer that has timed out gives way, and both rules only cover a peer that "gets its turn". But the README only denies a turn to a peer that waits for a held piece, and is unwilling at the handover or keeps reconnecting. Here nothing is held, nobody lies or reconnects, and Ann was willing whenever a request was made.
+- **What it did:** after 48 hours, no block was stored. Ann was never asked again, and the silent peers were asked 5,762 times. Seeds 1 to 3 did the same, and it also stalled with the clock off and my own 30-second timers. With 11 silent peers, one pause every five minutes is enough.
+- **It needs no special timing.** I gave an honest peer 64 pieces, random pauses of 10 seconds about once a minute, and a silence of 40 seconds about every ten minutes. Beside 20 silent peers, 192 of 500 downloads were unfinished after 24 hours, and 6 of 500 were with three such honest peers. Beside 10, all finished, but 70 took over three hours. With no pauses, the slowest of them all took 70 minutes.
+
+**2. When the rarest pieces are next to each other, nearly every seed picks the same ones.**
+- **Input:** 4,096 pieces. One peer offers everything, and a paused one offers all but the last 64, as a peer that downloads in order would. I made 1,000 downloads with random seeds, and looked at each one's first request.
+- **Right answer:** about 16 of them for each of the 64 pieces. NOTES.md says that the seed breaks ties, and `Download.new` says why: otherwise "everyone will fetch the same pieces first, and have nothing to trade". When the rare pieces are every 64th, no piece is picked more than 26 times.
+- **What it did:** 985 of the 1,000 picked the same piece, and 888 picked the same first eight in the same order. With the last tenth of the file rare, 909 picked the same piece. (These runs had one block to a piece.)
+- **What it costs.** Twenty downloads with random seeds lack only those 64 pieces, which are 1,024 blocks. They offer each other what they complete, and each sends 800 blocks a second. The one peer that has everything sends 100. In three runs it had to send 12,117 to 14,127 blocks, and they took 121 to 141 seconds. With every 64th piece rare, it sent 1,939 to 2,195, and they took 19 to 22. Had it left after 2,048 blocks, they would have had 8 to 11 of the 64 pieces between them, against 63 or 64.
+
+**3. When peers have runs of pieces of different lengths, deciding takes minutes, and grows with the square of the file's size.**
+- **Input:** one peer offers everything, and peer n of 200 more offers the first n/201 of the file, as peers that download in order do. I also tried the last n/201. All are honest, and requests are answered in the order made, 50 to a simulated millisecond, as in test/large.stet.
+- **Right answer:** a few seconds, as when every peer offers everything. The README gives "usually a microsecond or two" a block. It only warns of more after trouble, and there's none here.
+- **What it did:** these are the seconds spent after the offers were made. The runs of about five minutes shared the machine with each other.
+
+| Pieces | Blocks in each | The peers have | It took | When all have everything |
+|-|-|-|-|-|
+| 262,144 (the README's 64 GiB) | 16 | the start | 18 | 1.5 |
+| 262,144 | 16 | the end | 74 | 1.5 |
+| 524,288 | 16 | the end | 292 | 3.2 |
+| 262,144 | 1 | the start | 15 | 0.3 |
+| 1,048,576 (16 GiB, with a hash for each block) | 1 | the start | 303 | 1.2 |
+
+### For the owner to decide
+1. **Should one piece that can never pass get every peer distrusted?** A wrong hash or a bad sector on my own disk would do it. With one such piece in 1,024, all 20 honest peers were distrusted in turn, in each of four runs. Two of those ended with only 647 and 758 pieces, and no action or deadline. A lone peer with one rotten piece is likewise lost for the rest of the file. That follows rule 3, but the README doesn't warn of it, and there's no way to skip a piece, or to trust a peer again without resuming.
+2. **Should silent peers take turns one at a time?** This would remain if bug 1 were mended only for pauses. With its input, no pauses and 20 silent peers, Ann sat idle for ten minutes, since each of them had its 30 seconds first. Meanwhile just one of the 16 missing blocks was being asked for, with no duplicates.
