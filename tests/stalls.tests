@@ -55,6 +55,9 @@ type Siege {
   absence: Int = 0,  // How many rounds the honest peer is unwilling for, after a setback.
   honest_returns_at: Int? = none,
 
+  // Every so many rounds, these peers pause for a moment if they aren't being asked for anything.
+  fidget_periods: Map<Peer, Int> = Map(),
+
   // How many rounds a holder has to supply its next block. The honest peer may need ten.
   patience: Int = 12,
 }
@@ -247,11 +250,21 @@ fn Siege.answer_honestly(edit self, block: Block, manner: Manner) {
   if manner is :pauses | :refuses | :leaves { @honest_returns_at = @round + @absence }
 }
 
+fn Siege.fidget(edit self) {
+  for peer, period in copy @fidget_periods {
+    if @round % period == 0 and not @requests.any(((other, _)) => other == peer) {
+      @download.paused(peer)
+      @download.unpaused(peer)
+    }
+  }
+}
+
 // Takes every action, and then reports on the requests and the time in one batch.
 fn Siege.play_round(edit self, manner: Manner) {
   @round += 1
   @act()
   @give_up_on_late_holders()
+  @fidget()
   for edit one in @troublemakers {
     if replace(edit one.is_resting, false) { @download.unpaused(one.peer) }
   }
@@ -388,6 +401,28 @@ test "with only the clock for timers, an honest peer finishes however many setba
   siege.gather(edit rng)
   manners = List.filled_by(rng.between(1, 3), _ => some_manner(edit rng))
   siege.expect_to_finish_despite(manners + [Manner.delivers])
+}
+
+test "an honest peer that has timed out finishes, whoever pauses while they wait" {
+  seed = each(0..500)
+  var rng = random.new(seed)
+  layout = Layout.new(rng.between(1, 16), rng.between(1, 8), 1)
+  var siege = Siege.new(layout, rng.between(1, layout.piece_count()), seed, Options {
+    ..some_clock(edit rng),
+    has_clock: each(true, false),
+    queue_size: rng.between(1, 3),
+  })
+
+  for _ in 0..rng.between(0, 8) { siege.add_troublemaker([:stay_silent]) }
+  siege.gather(edit rng)
+  siege.fidget_periods[honest] = rng.between(1, 10)
+  for one in copy siege.troublemakers {
+    if rng.chance(0.3) { siege.fidget_periods[one.peer] = rng.between(1, 10) }
+  }
+
+  for _ in 0..rng.between(1, 10) { siege.play_round(:times_out) }
+  manners = List.filled_by(rng.between(0, 3), _ => some_manner(edit rng))
+  siege.expect_to_finish_despite(manners + [Manner.delivers], rounds: 10_000)
 }
 
 // Here several pieces are often held for the honest peer at once, and its setbacks can keep it on
