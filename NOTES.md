@@ -33,7 +33,7 @@
 - Among partial pieces the rarest comes first, and then the one with the fewest missing blocks.
 - With the clock on, a hold that begins on a piece that has failed three times or more becomes its holder's focus, unless it already has one. Until that hold ends, the holder is asked for that piece before any other. Otherwise liars could spoil two pieces by turns forever, each while a slow honest peer worked on the other.
 - A piece with no blocks stops being partial when its last request is refused, or its peer pauses, leaves or is distrusted. After a timeout or a failed check it stays partial.
-- A setback is a pause, a refusal, a timeout or a departure. Until it delivers a block, a peer that has timed out is kept out of a started piece while an unpaused peer offers it that has been connected for longer without a setback. That doesn't apply to a piece that it holds.
+- A setback is a pause, a refusal, a timeout or a departure. Until it delivers a block, a peer that has timed out is kept out of a started piece while an unpaused peer offers it that has been connected for longer without a setback that ended a request. So a pause with no request open costs no peer its turn. A peer isn't kept out of a piece that it holds.
 - A refusal lasts until I say that the peer is willing again.
 - Duplicates go by the blocks that the whole file is missing, including those that nobody offers. Only a peer with nothing else to fetch is given one.
 - A piece that has failed is fetched again in full, and is never duplicated. After its first failure it goes to one peer. That peer loses it by any later setback, even over another piece or if it's willing again at once. Then, or if there's no such peer, the next peer to be asked takes over.

@@ -123,8 +123,9 @@ fn Download.fastest_for(self, piece: Size) -> Peer? {
 // Of some started pieces in one row, returns those that a peer can serve and needn't give way on.
 //
 // A peer that's overdue gives way, or a dead one could be handed the block that it timed out on,
-// again and again. That goes by who had a setback last, and not by how many, since a count can be
-// reset by reconnecting. A holder doesn't give way, since nobody else may be asked.
+// again and again. That goes by who failed a request last, and not by how many, since a count can
+// be reset by reconnecting. So a peer only loses its place by having its turn, and never while it
+// waits. A holder doesn't give way, since nobody else may be asked.
 fn Download.open_to(self, peer: Peer, source: Source, row: Size, pieces: Bits) -> Bits {
   claim if result != 0 { (pieces & source.serves_in(row)) != 0 }
 
@@ -136,7 +137,7 @@ fn Download.open_to(self, peer: Peer, source: Source, row: Size, pieces: Bits) -
 
   var open = free
   for _, other in @sources {
-    if other.steady_since < source.steady_since { open &= ~other.serves_in(row) }
+    if other.reliable_since < source.reliable_since { open &= ~other.serves_in(row) }
     if open == 0 { break }
   }
 

@@ -19,14 +19,19 @@ pub type Queue = fixed(Count) | by_speed(Count)
 // A peer that's connected.
 pub data Source {
   queue: Queue,
-  waiting_since: Stamp,  // This is when it joined, or was last asked for a block.
-  steady_since: Stamp,   // This is when it joined, or last paused, refused or timed out.
+  waiting_since: Stamp,   // This is when it joined, or was last asked for a block.
+  steady_since: Stamp,    // This is when it joined, or last paused, refused or timed out.
+  reliable_since: Stamp,  // This is the same, but leaves out pauses that ended no request.
   offers: BitSet = BitSet.new(),
   refused: BitSet = BitSet.new(),  // These were offered, and have been taken out of `offers`.
   requests: Set<Block> = Set(),
   meter: Meter = Meter.new(),
   is_paused: Bool = false,
   is_overdue: Bool = false,  // It has timed out since the last block that it delivered.
+}
+
+pub fn Source.new(queue: Queue, now: Stamp) -> Source {
+  Source { queue, waiting_since: now, steady_since: now, reliable_since: now }
 }
 
 // A peer that may be dead gets one request at a time, so that it can't hold up much.

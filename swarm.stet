@@ -475,8 +475,8 @@ pub fn Download.refused(edit self, peer: Peer, block: Block) {
 }
 
 // Reports that a request has taken too long, which cancels it. Until the peer delivers a block, it
-// gets one request at a time, and leaves started pieces to peers that have been steady for longer,
-// apart from those that it holds.
+// gets one request at a time, and leaves started pieces to peers that have gone longer without
+// failing a request, apart from those that it holds.
 pub fn Download.timed_out(edit self, peer: Peer, block: Block) {
   if @time_out(peer, block) { @wake_all() }
 }
@@ -586,7 +586,7 @@ fn Download.join(edit self, peer: Peer) -> edit Source? {
   if @distrusted.has(peer) { return none }
   now = next_stamp(edit @last_stamp)
   queue = @options.first_queue()
-  @sources.get_or_insert_by(peer, () => Source { queue, waiting_since: now, steady_since: now })
+  @sources.get_or_insert_by(peer, () => Source.new(queue, now))
 }
 
 fn Options.first_queue(self) -> Queue {
@@ -721,6 +721,7 @@ fn Download.end_request(edit self, peer: Peer, block: Block) -> ignorable Bool {
   edit source = @sources.get(peer) else return false
   if not source.requests.swap_remove(block) { return false }
 
+  source.reliable_since = next_stamp(edit @last_stamp)
   @request_timers.stop((peer, block))
 
   // No other block's slot changes.

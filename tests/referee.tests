@@ -22,7 +22,7 @@ pub data Referee {
   now: Int = 0,
   members: Map<Peer, Member> = Map(),
   line: List<Peer> = [],       // A peer goes to the back when it joins, and whenever it's asked.
-  steadiest: List<Peer> = [],  // A peer goes to the back when it joins, and at each setback.
+  steadiest: List<Peer> = [],  // A peer goes to the back when it joins, or fails a request.
   requests: List<Request> = [],
   last_made_at: Map<Request, Int> = Map(),
   stored: List<Delivery> = [],
@@ -252,7 +252,8 @@ pub fn Referee.timed_out(edit self, peer: Peer, block: Block) {
 
 pub fn Referee.paused(edit self, peer: Peer) {
   if @admit(peer) { @members[peer].is_paused = true }
-  @set_back(peer)
+  if @requests.any(request => request.peer == peer) { @set_back(peer) }
+  @keepers.retain((_, keeper) => keeper != peer)
   @end_all(peer)
 }
 

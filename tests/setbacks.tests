@@ -127,3 +127,20 @@ test "a peer that timed out is asked again once the better peer gives the reques
   download.offered_all(bob)
   expect actions(edit download) == [:request(ann, block(0, 1))]
 }
+
+test "a peer that timed out keeps its turn through a pause, unless that ends a request" {
+  var download = download_of(1, 1, queue_size: 1)
+  only = block(0, 0)
+  for peer in [ann, bob] { download.offered_all(peer) }
+  _ = actions(edit download)
+  download.timed_out(ann, only)
+  _ = actions(edit download)
+  download.timed_out(bob, only)
+  download.paused(ann)
+  download.unpaused(ann)
+  expect actions(edit download) == [:cancel(bob, only), :request(ann, only)]
+
+  download.paused(ann)
+  download.unpaused(ann)
+  expect actions(edit download) == [:request(bob, only)]
+}
