@@ -1,3 +1,4 @@
+import swarm { Block, Download, Layout, Options, Peer }
 import ./helpers { actions, ann, asked_of, block, bob, cy, deliver, download_of }
 
 test "only the final few requests are duplicated, and the loser is canceled" {
@@ -36,4 +37,53 @@ test "a duplicate outlives the request that it copied" {
   download.left(ann)
   deliver(edit download, bob, [block(0, 0)])
   expect actions(edit download) == [:check(0)]
+}
+
+// Ann offers piece 0, and answers each request in a second. A new liar comes every half second, and
+// at once answers its requests for piece 1, and for the blocks that Ann is being asked for.
+test "an honest peer finishes its piece, though one new liar after another wins its duplicates" {
+  var download = Download.new(Layout.new(5, 4, 1), 0, Options { has_clock: true })
+  var file = List.filled(5, u8(9)), asked_at = Map<Block, Int>(), liar = Peer(100)
+  download.offered(ann, [0])
+
+  for now in 0..=600_000 by 500 {
+    download.set_time(now)
+    for wanted, time in copy asked_at {
+      if now - time < 1000 { continue }
+      deliver(edit download, ann, [wanted])
+      file[wanted.offset] = 0
+      asked_at.swap_remove(wanted)
+    }
+
+    download.left(liar)
+    liar = Peer(Int(liar) + 1)
+    download.set_queue_size(liar, 5)
+    download.offered_all(liar)
+
+    loop {
+      all = actions(edit download)
+      if all.is_empty() { break }
+      for action in all {
+        match action {
+          :request(peer, wanted) => if peer == ann { asked_at[wanted] = now }
+          :cancel(peer, wanted) => if peer == ann { asked_at.swap_remove(wanted) }
+          :check(piece) => {
+            bytes = file[4 * piece..].first_items(4)
+            download.checked(piece, bytes, passed: bytes.all(byte => byte == 0))
+          }
+          :distrust(_) | :hold(_, _) => {}
+        }
+      }
+
+      for wanted in asked_of(liar, all) {
+        if (wanted.piece == 1 or asked_at.has(wanted)) and download.received(liar, wanted) {
+          file[4 * wanted.piece + wanted.offset] = 1
+        }
+      }
+    }
+
+    if download.is_complete(0) { break }
+  }
+
+  expect download.is_complete(0) and not download.is_distrusted(ann)
 }

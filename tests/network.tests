@@ -1,6 +1,7 @@
 // Downloads over a simulated network, from peers of very different speeds.
 
 import swarm { Block, Download, Layout, Options, Peer }
+import ./helpers { actions, asked_of, deliver }
 
 // Times here are in nanoseconds, since a fast peer's block doesn't take a whole number of
 // milliseconds.
@@ -64,15 +65,15 @@ fn Plodder.work(edit self, now: Int) -> Block? {
   finished
 }
 
-test "four peers that are all slower than the request timeout finish within an hour" {
-  layout = Layout.new(1 << 20, 256 << 10, 16 << 10)
-  var download = Download.new(layout, seed: each(0..8), Options { has_clock: true })
-  var plodders = [35, 40, 45, 50].map(seconds => Plodder { pace: seconds * 1000 })
-  bytes = List.filled(layout.piece_size, u8(0))
+// Each of these honest peers offers everything, and takes so many seconds a block. Only a piece
+// that liars have touched may be held.
+fn expect_plodders_finish(take download: Download, paces: [Int], hours: Int, touched: [Int] = []) {
+  var plodders = paces.map(seconds => Plodder { pace: seconds * 1000 })
+  bytes = List.filled(download.layout.piece_size, u8(0))
   round_trip = 200
   for number in 0..plodders.size { download.offered_all(Peer(number)) }
 
-  for now in 0..=3_600_000 by round_trip {
+  for now in 0..=hours * 3_600_000 by round_trip {
     download.set_time(now)
     for number, edit plodder in plodders {
       if plodder.work(now) is some(block) { _ = download.received(Peer(number), block) }
@@ -83,7 +84,8 @@ test "four peers that are all slower than the request timeout finish within an h
         :request(peer, block) => plodders[Int(peer)].waiting.push((now + round_trip, block))
         :cancel(peer, block) => plodders[Int(peer)].waiting.retain(((_, other)) => other != block)
         :check(piece) => download.checked(piece, bytes, passed: true)
-        :distrust(_) | :hold(_, _) => panic("every peer is honest")
+        :distrust(_) => panic("every peer is honest")
+        :hold(_, piece) => expect touched.has(piece)
       }
     }
 
@@ -91,4 +93,34 @@ test "four peers that are all slower than the request timeout finish within an h
   }
 
   expect download.is_done()
+}
+
+test "four peers that are all slower than the request timeout finish within an hour" {
+  layout = Layout.new(1 << 20, 256 << 10, 16 << 10)
+  download = Download.new(layout, seed: each(0..8), Options { has_clock: true })
+  expect_plodders_finish(download, [35, 40, 45, 50], hours: 1)
+}
+
+// A liar leaves a block in one piece, and is then distrusted for supplying the whole of another.
+fn touch(edit download: Download, liar: Peer, touched: Int, spoiled: Int) {
+  download.offered(liar, [touched])
+  deliver(edit download, liar, asked_of(liar, actions(edit download)))
+  download.left(liar)
+
+  download.offered(liar, [spoiled])
+  while download.next_action() is some(action) {
+    if action is :request(peer, block) { expect download.received(peer, block) }
+    if action is :check(piece) {
+      download.checked(piece, List.filled(download.layout.piece_size, u8(1)), passed: false)
+    }
+  }
+
+  expect download.is_distrusted(liar)
+}
+
+test "slow peers finish within three hours, however many liars have touched a piece" {
+  var download = Download.new(Layout.new(256, 16, 1), 0, Options { has_clock: true })
+  for number in 0..each(1, 2, 3, 10) { touch(edit download, Peer(100 + number), 0, 1) }
+  paces: List<Int> = each([41, 45], [35, 40, 45, 50])
+  expect_plodders_finish(download, paces, hours: 3, touched: [0, 1])
 }
