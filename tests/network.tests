@@ -1,5 +1,6 @@
 // Downloads over a simulated network, from peers of very different speeds.
 
+import random
 import swarm { Block, Download, Layout, Options, Peer }
 import ./helpers { actions, asked_of, deliver }
 
@@ -65,27 +66,36 @@ fn Plodder.work(edit self, now: Int) -> Block? {
   finished
 }
 
-// Each of these honest peers offers everything, and takes so many seconds a block. Only a piece
-// that liars have touched may be held.
-fn expect_plodders_finish(take download: Download, paces: [Int], hours: Int, touched: [Int] = []) {
-  var plodders = paces.map(seconds => Plodder { pace: seconds * 1000 })
-  bytes = List.filled(download.layout.piece_size, u8(0))
+// Every peer offers everything, and a pace is how many seconds it takes over a block. The real file
+// is all zeros. Returns whether any piece was held.
+fn expect_plodders_finish(
+  take download: Download,
+  paces: [Int],
+  hours: Int,
+  liar_paces: [Int] = [],
+) -> ignorable Bool {
+  layout = download.layout
+  var plodders = (paces + liar_paces).map(seconds => Plodder { pace: seconds * 1000 })
+  var file = List.filled(layout.piece_count(), List.filled(layout.piece_size, u8(0)))
+  var has_held = false
   round_trip = 200
   for number in 0..plodders.size { download.offered_all(Peer(number)) }
 
   for now in 0..=hours * 3_600_000 by round_trip {
     download.set_time(now)
     for number, edit plodder in plodders {
-      if plodder.work(now) is some(block) { _ = download.received(Peer(number), block) }
+      if plodder.work(now) is some(block) and download.received(Peer(number), block) {
+        file[block.piece][block.offset] = u8(Int(number >= paces.size))
+      }
     }
 
     while download.next_action() is some(action) {
       match action {
         :request(peer, block) => plodders[Int(peer)].waiting.push((now + round_trip, block))
         :cancel(peer, block) => plodders[Int(peer)].waiting.retain(((_, other)) => other != block)
-        :check(piece) => download.checked(piece, bytes, passed: true)
-        :distrust(_) => panic("every peer is honest")
-        :hold(_, piece) => expect touched.has(piece)
+        :check(piece) => download.checked(piece, file[piece], file[piece].all(byte => byte == 0))
+        :distrust(peer) => expect Int(peer) >= paces.size
+        :hold(_, _) => has_held = true
       }
     }
 
@@ -93,12 +103,14 @@ fn expect_plodders_finish(take download: Download, paces: [Int], hours: Int, tou
   }
 
   expect download.is_done()
+  has_held
 }
 
 test "four peers that are all slower than the request timeout finish within an hour" {
   layout = Layout.new(1 << 20, 256 << 10, 16 << 10)
   download = Download.new(layout, seed: each(0..8), Options { has_clock: true })
-  expect_plodders_finish(download, [35, 40, 45, 50], hours: 1)
+  has_held = expect_plodders_finish(download, [35, 40, 45, 50], hours: 1)
+  expect not has_held
 }
 
 // A liar leaves a block in one piece, and is then distrusted for supplying the whole of another.
@@ -122,5 +134,26 @@ test "slow peers finish within three hours, however many liars have touched a pi
   var download = Download.new(Layout.new(256, 16, 1), 0, Options { has_clock: true })
   for number in 0..each(1, 2, 3, 10) { touch(edit download, Peer(100 + number), 0, 1) }
   paces: List<Int> = each([41, 45], [35, 40, 45, 50])
-  expect_plodders_finish(download, paces, hours: 3, touched: [0, 1])
+  expect_plodders_finish(download, paces, hours: 3)
+}
+
+// A peer that's slower than the request timeout is asked for each block again, and sends it twice.
+// So to outlast a liar that's still there, it has to send two blocks within the hold timeout.
+test "peers that beat the hold timeout finish, whatever pieces liars have touched or still spoil" {
+  seed = each(0..200)
+  var rng = random.new(seed)
+  pieces = rng.between(2, 4)
+  blocks_each = rng.between(2, 6)
+  layout = Layout.new(pieces * blocks_each, blocks_each, 1)
+  var download =
+    Download.new(layout, seed, Options { has_clock: true, endgame_blocks: rng.between(0, 32) })
+
+  for number in 0..rng.between(0, 6) {
+    touch(edit download, Peer(100 + number), rng.between(1, pieces - 1), 0)
+  }
+
+  liar_paces = List.filled_by(each(0, rng.between(1, 4)), _ => rng.between(1, 119))
+  slowest = if liar_paces.is_empty() { 119 } else { 59 }
+  paces = List.filled_by(rng.between(1, 4), _ => rng.between(20, slowest))
+  expect_plodders_finish(download, paces, hours: 24, liar_paces)
 }

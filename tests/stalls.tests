@@ -3,15 +3,16 @@
 // at how much memory the download holds.
 
 import random
-import swarm { Block, Download, Layout, Options, Peer }
+import swarm { Block, Count, Download, Layout, Options, Peer }
 import ./helpers { memory_of }
 
 // What a troublemaker does with a request. Most make it willing again in the same batch of reports.
 type Trick =
   | deliver
   | lie
-  | lie_and_rest    // It then pauses for one round.
-  | lie_and_retire  // It then pauses for good.
+  | lie_and_rest      // It then pauses for one round.
+  | lie_and_retire    // It then pauses for good.
+  | lie_to_get_ahead  // It only answers if the honest peer lacks the block, or is asked for it too.
   | refuse_and_offer
   | refuse_and_unpause
   | pause_and_unpause
@@ -46,6 +47,7 @@ type Siege {
   has_clock: Bool,  // If so, the download is told the time, and never of a timeout or giving up.
   honest_pieces: List<Int>,
   troublemakers: List<Troublemaker> = [],
+  troublemaker_queue: Count? = none,  // If it's none, they get the usual queues.
   last_peer: Int = 0,
   requests: Set<(Peer, Block)> = Set(),
   timers: Map<Int, (Peer, Int)> = Map(),  // Each held piece's holder, and the round it has until.
@@ -74,6 +76,7 @@ fn Siege.new(layout: Layout, honest_count: Int, seed: Int, options: Options) -> 
 fn Siege.new_peer(edit self) -> Peer {
   @last_peer += 1
   @download.offered_all(Peer(@last_peer))
+  if @troublemaker_queue is some(size) { @download.set_queue_size(Peer(@last_peer), size) }
   Peer(@last_peer)
 }
 
@@ -189,6 +192,13 @@ fn Siege.play_trick(edit self, at: Size, block: Block) {
     :lie_and_retire => {
       @send(peer, block, junk)
       @pause(peer)
+    }
+    :lie_to_get_ahead => {
+      if @requests.has((honest, block)) or not @honest_pieces.has(block.piece) {
+        @send(peer, block, junk)
+      } else {
+        @never_answer(peer, block)
+      }
     }
     :refuse_and_offer => {
       @download.refused(peer, block)
@@ -445,6 +455,30 @@ test "an honest peer finishes its pieces, whatever blocks the others send unaske
   siege.draw_pushes(edit rng)
   manners = List.filled_by(rng.between(0, 3), _ => some_manner(edit rng))
   siege.expect_to_finish_despite(manners + [Manner.delivers], rounds: 100 * patience)
+}
+
+// The last piece is short and only the liars have it, so that's where they're exposed.
+test "an honest peer finishes its pieces, though new liars keep racing it for its blocks" {
+  seed = each(0..500)
+  var rng = random.new(seed)
+  pieces = rng.between(1, 3)
+  blocks_each = rng.between(2, 5)
+  layout = Layout.new(pieces * blocks_each + 1, blocks_each, 1)
+  var siege = Siege.new(layout, pieces, seed, Options {
+    ..some_clock(edit rng),
+    has_clock: each(true, false),
+    endgame_blocks: 32,
+    endgame_copies: rng.between(2, 3),
+  })
+
+  siege.download.set_queue_size(honest, rng.between(1, 3))
+  siege.download.offered(honest, siege.honest_pieces)
+  siege.troublemaker_queue = rng.between(1, 16)
+  for _ in 0..rng.between(1, 3) { siege.add_troublemaker([:lie_to_get_ahead]) }
+  if rng.chance(0.5) { siege.draw_pushes(edit rng) }
+
+  manners = List.filled(rng.between(0, 2), Manner.dawdles)
+  siege.expect_to_finish_despite(manners + [Manner.delivers])
 }
 
 test "memory goes by the number of peers and blocks, however long the trouble lasts" {
