@@ -1,11 +1,7 @@
 # Notes
 
 ## Open questions
-- **May I ignore the late blocks that would let liars stall a download?** As written, the ticket on late blocks breaks rules 4 and 10, so I kept those rules. A late block is also ignored in these cases, none of which arises unless someone has sent bad data:
-  - Another peer holds its piece. Otherwise a liar spoils every try with one block, and is never exposed (tests/late.tests).
-  - Its piece has failed three times, and its sender isn't the peer that was last asked for it. Otherwise liars fill the piece between holds, and nobody else gets a turn (tests/holds.tests).
-  - Another peer is being asked for it, and two liars' blocks have been discarded from its piece. Otherwise one new liar after another gets in ahead of each honest block, and is then exposed over another piece, so this one never fills (tests/late.tests).
-- **Should such a piece stop being duplicated too?** Among the final few blocks, one new liar after another can do the same by winning each duplicate, which breaks rule 4 for as long as they keep coming. That was so before late blocks, and the ticket doesn't name duplicates, so I left it. Setting `endgame_blocks` to 0 avoids it.
+- **Is it acceptable that a slow liar can stall peers that take over half the hold timeout?** A peer that's slower than the request timeout is asked for each block again, and sends it twice. So at a minute or more a block it keeps losing its holds, and a liar that stays connected and is never exposed can spoil every try. I counted that under the accepted limit on peers slower than the hold timeout, and the README gives the real figure. Once the liars are gone, the whole hold timeout counts.
 
 ## Rules that must always hold
 1. A piece counts as complete only after it has passed my check, and then it stays complete.
@@ -24,22 +20,22 @@
 ## Other rules that a user would notice
 - A peer joins, unpaused, when it's first named in an offer, a pause or `set_queue_size`. Leaving forgets its pause, queue size, timeouts, speed and top speed.
 - A refusal or a timeout of a request that has already ended, or was never made, is ignored.
-- A block is late if its sender has no open request for it, whether or not it ever had one. A late block is stored if it's exactly a missing block of a partial piece, and its sender is connected and has offered that piece since it last left, even if it has paused, refused or timed out since. The open question has the exceptions. One that's ignored changes nothing. The clock makes no difference.
+- A block is late if its sender has no open request for it, whether or not it ever had one. A late block is stored if it's exactly a missing block of a partial piece, and its sender is connected and has offered that piece since it last left, even if it has paused, refused or timed out since. But it's ignored if another peer holds its piece, or if that has failed three times and its sender isn't the peer that was last asked for it. One that's ignored changes nothing. The clock makes no difference.
 - A late block that's stored counts like any other. It cancels other peers' requests for it, adds to its sender's speed, and is a delivery after a timeout. It doesn't undo a pause or a refusal, or count as being asked.
-- A piece can fail twice with nobody asked for it since a restart. Then the next peer to be asked holds it.
 - `paused` and `left` end a peer's requests with no cancellations. Distrust cancels them.
 - Cancellations are returned first, then peers to distrust, then checks, then new holds, and then requests. A hold that has already ended isn't announced. A request goes to the peer that has waited longest since it joined or was last asked.
 - A piece's rarity counts the connected peers that offer it, including paused ones, but not those that refused it. The seed breaks ties.
 - Among partial pieces the rarest comes first, and then the one with the fewest missing blocks.
 - With the clock on, a hold that begins on a piece that has failed three times or more becomes its holder's focus, unless it already has one. Until that hold ends, the holder is asked for that piece before any other. Otherwise liars could spoil two pieces by turns forever, each while a slow honest peer worked on the other.
-- A piece with no blocks stops being partial when its last request is refused, or its peer pauses, leaves or is distrusted. After a timeout or a failed check it stays partial.
+- A piece with no blocks stops being partial when its last request is refused, or its peer pauses, leaves or is distrusted. After a timeout or a failed check it stays partial, and so it does while it's held.
 - A setback is a pause, a refusal, a timeout or a departure. Until it delivers a block, a peer that has timed out is kept out of a started piece while an unpaused peer offers it that has been connected for longer without a setback that ended a request. So a pause with no request open costs no peer its turn. A peer isn't kept out of a piece that it holds.
 - A refusal lasts until I say that the peer is willing again.
 - Duplicates go by the blocks that the whole file is missing, including those that nobody offers. Only a peer with nothing else to fetch is given one.
-- A piece that has failed is fetched again in full, and is never duplicated. After its first failure it goes to one peer. That peer loses it by any later setback, even over another piece or if it's willing again at once. Then, or if there's no such peer, the next peer to be asked takes over.
+- A piece that has failed is fetched again in full, and is never duplicated. After its first failure it goes to one peer, unless it's disputed. That peer loses it by any later setback, even over another piece or if it's willing again at once. Then, or if there's no such peer, the next peer to be asked takes over.
   - With the clock off, it's the peer that was last asked for it.
   - With the clock on, it's the peer with the highest top speed, after any blame, and on a tie the one that has waited longest. Only peers that offer it count, unless they're paused, are refusing it, or have timed out and not delivered since.
-- At its second failure, and each later one, a piece is held for the peer that was last asked for it, even if that peer has paused or left. If that peer is distrusted, the next peer to be asked holds it.
+- A piece is disputed once it has failed twice, or two liars' blocks have been discarded from it, and until it passes. Any peer that's asked for a disputed piece holds it, so only its holder gets duplicates of it. Requests that were already open stay open.
+- A disputed piece that fails is held for the peer that was last asked for it, even if that peer has paused or left. If that peer is distrusted, or nobody has been asked since a restart, the next peer to be asked holds it.
 - A hold ends only when its piece is checked, its holder is distrusted, or I or the clock give up. After the last two, the next peer to be asked holds the piece. That's whoever has waited longest, even if the old holder has had no setback, and it may be the same peer.
 - Giving up blames nobody, isn't a setback, and leaves stored blocks and open requests alone. It's ignored unless it names a piece and its present holder.
 - The time starts at 0 when a download is made or resumed, and an earlier time than the last is ignored. Everything else happens at the latest time reported.

@@ -87,12 +87,11 @@ A block is late if its sender has no open request for it, whether or not it ever
 So that liars can't use late blocks to stall a download, one is ignored if:
 - another peer holds its piece
 - its piece has failed three times, and its sender isn't the peer that was last asked for it
-- another peer is being asked for it, and two liars' blocks have been discarded from its piece. Peers that are slower than the request timeout may never finish such a piece.
 
 ### What else to know
 - **Peers** are numbers that you choose. Give a peer that comes back the same one, so that blame follows it.
 - **Finish storing a piece's blocks before you check it,** and pass `checked` the bytes that you checked. Blame rests on them.
-- **Holds.** From its second failure, a piece is held for one peer, so that it either passes or exposes that peer. Nobody else is asked for it, even while the holder pauses, refuses, times out or is gone.
+- **Holds.** A piece is disputed once it has failed twice, or two liars' blocks have been discarded from it. It's then held for one peer, so that it either passes or exposes that peer. Nobody else is asked for it, even while the holder pauses, refuses, times out or is gone.
   - The clock goes by that piece alone. A holder whose setbacks keep it from the piece for the whole hold timeout loses it, even if it delivers others. One that sends a block just in time keeps it, however slow that is.
   - A peer that's unwilling whenever the piece changes hands gets no turn. Nor may one that keeps reconnecting while it waits, since that sends it to the back of the line.
 - **`resume_record(file_id)`** takes about a bit for each piece. Sync your file before you save it. It keeps no holds, times or speeds, and names no peers, so save those that you distrust yourself.
@@ -114,7 +113,7 @@ A 64 GiB file with 200 peers takes about 40 MB, and usually a microsecond or two
   - It supplied every block of a piece that fails.
   - A piece passes, and a block that the peer supplied for a failed check of it differs from the verified one. Blocks are compared by the SHA-256 of the bytes that you checked, and those from before a restart don't count.
 - **Holds.** No other peer is asked for a piece while it's held, and `:hold` only names a piece's present holder.
-  - Each time that a piece fails, from its second failure since the last restart, it's held for the peer that was last asked for it. If there's none, that peer is distrusted or the hold ends, the next peer to be asked for it holds it. No other hold begins.
+  - A peer that's asked for a disputed piece holds it. A piece that's disputed when it has failed a check is held for the peer that was last asked for it, unless there's none or that peer is distrusted. No other hold begins. Failures from before a restart don't count.
   - A hold ends exactly when its piece is checked, its holder is distrusted, its time runs out or you give up on it. So no pause, refusal, request timeout or departure ends one.
   - Giving up blames nobody, and changes no stored block or open request.
 - **Timers.** With the clock on, a report of the time ends exactly the requests and holds whose timeouts have passed, and the deadline is exactly when the next one will have. A request's timeout counts from when it was returned, and a hold's from when it began or a block of its piece was last stored. A time that's earlier than the last changes nothing. With the clock off, no time changes anything, and there's no deadline.
@@ -125,7 +124,7 @@ These rules go by the package's own records, and keeping some of those is only t
 The proofs never see your file. They rely on you storing a block only when you're told to, and reporting each check truly. They're about calls that return, and it isn't proved that the package never panics.
 
 ## What's only tested
-**That a download finishes** while an honest peer keeps delivering, however many setbacks it has, so long as it gets its turn, and it delivers within the clock's timeouts or you run the timers. In tests/stalls.tests, one honest peer has to finish its pieces in about 14,000 small downloads, 4,000 of them with only the clock for timers, even if it's slow, or keeps pausing, refusing, timing out and leaving. Up to four other peers keep lying, refusing, pausing, going silent, sending blocks unasked, reconnecting or being replaced by new ones, and the reports come in batches. In tests/busy_holder.tests, it takes longer over a piece than the hold timeout, while liars keep dropping in. Those tests know nothing of how peers are chosen. One way to stall it is known: among the final few blocks, an endless supply of new liars can win every duplicate (NOTES.md).
+**That a download finishes** while an honest peer keeps delivering, however many setbacks it has, so long as it gets its turn, and it delivers within the clock's timeouts or you run the timers. In tests/stalls.tests, one honest peer has to finish its pieces in about 16,000 small downloads, 5,000 of them with only the clock for timers, even if it's slow, keeps pausing, refusing, timing out and leaving, or pauses while it waits. Up to twelve other peers keep lying, refusing, pausing, going silent, sending blocks unasked, racing it for duplicates, reconnecting or being replaced by new ones, and the reports come in batches. In tests/busy_holder.tests, it takes longer over a piece than the hold timeout, while liars keep dropping in. In tests/network.tests, every honest peer may be slower than the request timeout, and liars have touched the pieces. Those tests know nothing of how peers are chosen.
 
 A plain model judges every action of 6,000 random downloads, with liars, departures, holds, timers, late blocks, stale reports and restarts (tests/referee.tests). That and the example tests cover:
 - partial pieces first, rarest first, whose turn it is, full queues, and the limits on duplicates

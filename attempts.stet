@@ -69,9 +69,6 @@ pub fn Attempt.is_full(self) -> Bool { @missing_count == 0 }
 
 pub fn Attempt.has_failed(self) -> Bool { @failure_count > 0 }
 
-// One failure isn't enough, so that an ordinary bad piece never waits for a hold's timer.
-pub fn Attempt.needs_holder(self) -> Bool { @failure_count >= 2 }
-
 // A hold usually settles a piece, so the strictest rules are kept for one that has failed again.
 pub fn Attempt.is_stubborn(self) -> Bool { @failure_count >= 3 }
 

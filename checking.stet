@@ -79,7 +79,7 @@ fn Download.reject(edit self, piece: Size, bytes: [u8]) {
 fn Download.hand_over_if_due(edit self, piece: Size) {
   claim @has_same_blocks(old self) and @keeps_full_pieces(old self) and @has_same_history(old self)
 
-  if not @options.has_clock or @started[piece].needs_holder() { return }
+  if not @options.has_clock or @needs_holder(piece) { return }
 
   fastest = @fastest_for(piece)
   @started[piece].hand_to(fastest, next_stamp(edit @last_stamp))
@@ -118,8 +118,8 @@ fn Download.distrust(edit self, peer: Peer) {
     for block in source.requests { @to_cancel.add((peer, block)) }
   }
 
-  @remove_source(peer)
   @end_holds_of(peer)
+  @remove_source(peer)
   @distrusted.add(peer)
   @to_distrust.add(peer)
   @discard_blocks_from(peer)

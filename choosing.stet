@@ -90,18 +90,18 @@ fn Download.best_duplicate(self, peer: Peer) -> (Size, Size)? {
 fn Download.may_help_with(self, peer: Peer, piece: Size) -> Bool {
   claim if result { @is_willing(peer, piece) and @is_free_for(peer, piece) }
 
-  prove if @holder_of(piece) is not none { @failures_of(piece) >= 2 }
+  prove if @holder_of(piece) is not none { @is_disputed(piece) }
   @open_to(peer, @sources[peer], row_of(piece), bit_of(piece)) != 0
     and (@reserved_for(piece) else peer) == peer
 }
 
 // A piece that has failed is fetched from one peer, so that it either passes or exposes that peer.
-// After one failure, that peer loses it by any setback, however soon it's willing again. After
-// more, it's the holder, if there is one.
+// Unless it needs a holder, that peer loses it by any setback, however soon it's willing again.
 fn Download.reserved_for(self, piece: Size) -> Peer? {
+  if @needs_holder(piece) { return @holds.holders.get(piece) }
+
   attempt = @started[piece]
   if not attempt.has_failed() { return none }
-  if attempt.needs_holder() { return @holds.holders.get(piece) }
 
   (peer, kept_since) = try attempt.keeper
   source = try @sources.get(peer)

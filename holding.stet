@@ -4,6 +4,10 @@
 // share it forever. So from its second failure it's held for one peer, whatever setbacks that has.
 // Only a timer, the clock's or the caller's, can tell that a holder isn't coming back.
 //
+// A piece is also held once it has lost two liars' blocks. One new liar after another could get in
+// ahead of an honest peer, with a duplicate or a late block, and then be exposed over another
+// piece. This one would never fill, so it would never fail.
+//
 // The clock also ends the hold of a peer that's only busy with another piece. Liars could then keep
 // spoiling two pieces by turns, each while an honest peer works on the other. So a holder can have
 // a focus, which is one held piece that it's asked for before any other. If that piece fails, the
@@ -11,17 +15,24 @@
 
 part of swarm
 
+// Once isn't enough, so that an ordinary bad piece or liar never makes anyone wait for a timer.
+fn Download.needs_holder(self, piece: Size) -> Bool {
+  claim result == @is_disputed(piece)
+
+  @started[piece].failure_count >= 2 or (@discards.get(piece) else 0) >= 2
+}
+
 // A failure or a request calls this, so that a piece is held for the peer that was last asked.
 fn Download.hold_if_due(edit self, piece: Size) {
   claim @has_timed_new_holds(old self)
   claim every other: Int {
     before = (old self).holder_of(other)
-    is_due = other == piece and before is none and @failures_of(piece) >= 2
+    is_due = other == piece and before is none and @is_disputed(piece)
     @holder_of(other) == if is_due { @if_trusted(@last_asked_for(piece)) } else { before }
   }
 
   attempt = @started[piece]
-  if not attempt.needs_holder() or @holds.holders.has(piece) { return }
+  if not @needs_holder(piece) or @holds.holders.has(piece) { return }
 
   peer = attempt.last_asked else return  // Late blocks alone can fill a piece that was resumed.
   if @distrusted.has(peer) { return }

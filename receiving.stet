@@ -12,12 +12,8 @@ fn Download.takes_late(self, peer: Peer, block: Block) -> Bool {
   if not source.offers.has(piece) and not source.refused.has(piece) { return false }
 
   index = block.offset / @layout.block_size
-  some(:missing(copies)) = attempt.slots.get(index) else return false
+  some(:missing(_)) = attempt.slots.get(index) else return false
   if block != @layout.block(piece, index) { return false }
-
-  // One new liar after another could get in ahead of an honest peer's every block, and then be
-  // exposed over another piece. This one would never fill, so it would never fail and be held.
-  if copies > 0 and (@discards.get(piece) else 0) >= 2 { return false }
 
   @is_left_open_to(peer, piece)
 }

@@ -92,7 +92,7 @@ pub type Download {
   // leave a piece unstarted, so this isn't kept in its Attempt.
   discards: Map<Size, Size> = Map(),
 
-  // The pieces that have failed twice, and that only one peer may be asked for.
+  // The pieces that are disputed, and that only one peer may be asked for.
   holds: Holds = Holds.new(),
 
   // The started pieces that have a block that nobody is being asked for.
@@ -143,9 +143,9 @@ pub type Download {
   claim every peer in @to_distrust { @distrusted.has(peer) }
   claim every peer in @distrusted { not @sources.has(peer) }
 
-  // Only a piece that has failed twice is held, and never by a distrusted peer.
+  // Only a started piece that's disputed is held, and never by a distrusted peer.
   claim every piece, holder in @holds.holders {
-    @failures_of(piece) >= 2 and not @distrusted.has(holder)
+    @started.has(piece) and @is_disputed(piece) and not @distrusted.has(holder)
   }
   claim every piece in @to_announce { @holds.holders.has(piece) }
 
@@ -564,7 +564,7 @@ pub fn Download.checked(edit self, piece: Int, bytes: [u8], passed: Bool) fails 
     every index: Size { not @has_block(piece, index) }
   }
 
-  // A check ends its piece's hold, and a second or later failure begins a new one.
+  // A check ends its piece's hold, and a disputed piece that fails is held again.
   claim if succeeds {
     if passed { @holder_of(piece) is none } else { @has_hold_after_failure(old self, piece) }
   }
@@ -737,11 +737,13 @@ fn Download.end_request(edit self, peer: Peer, block: Block) -> ignorable Bool {
 }
 
 // A piece with nothing to show isn't partial, and shouldn't come before rarer ones. But one that
-// has failed keeps its place, since a liar goes unnoticed until it passes.
+// has failed keeps its place, since a liar goes unnoticed until it passes, and so does one that's
+// held.
 fn Download.unstart_if_untouched(edit self, piece: Size) {
   claim @has_same_blocks(old self) and @keeps_full_pieces(old self) and @has_same_history(old self)
 
-  if @started[piece].has_failed() or not @started[piece].is_untouched() { return }
+  if @started[piece].has_failed() or @holds.holders.has(piece) { return }
+  if not @started[piece].is_untouched() { return }
 
   @started.swap_remove(piece)
   @unfilled.remove(piece)

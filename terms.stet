@@ -57,7 +57,6 @@ pub spec fn Download.is_missing(self, block: Block) -> Bool {
 pub spec fn Download.is_welcome(self, peer: Peer, block: Block) -> Bool {
   @has_offered(peer, block.piece)
     and @is_missing(block)
-    and (@copies_of(block) == 0 or @discards_of(block.piece) < 2)
     and if @holder_of(block.piece) is some(holder) {
       holder == peer
     } else {
@@ -209,6 +208,11 @@ pub spec fn Download.discards_of(self, piece: Int) -> Int {
   if Size.of(piece) is some(at) { @discards.get(at) else 0 } else { 0 }
 }
 
+// Whether a piece has failed twice, or lost two liars' blocks.
+pub spec fn Download.is_disputed(self, piece: Int) -> Bool {
+  @failures_of(piece) >= 2 or @discards_of(piece) >= 2
+}
+
 pub spec fn Download.last_asked_for(self, piece: Int) -> Peer? {
   (try @started.get(try Size.of(piece))).last_asked
 }
@@ -231,12 +235,12 @@ pub spec fn Download.has_same_history(self, before: Download) -> Bool {
   }
 }
 
-// Whether a piece whose check failed is held, from its second failure on, for the peer that was
+// Whether a piece whose check failed is held, if it's now disputed, for the peer that was
 // last asked for it.
 pub spec fn Download.has_hold_after_failure(self, before: Download, piece: Int) -> Bool {
   @failures_of(piece) == before.failures_of(piece) + 1
     and @holder_of(piece)
-      == if @failures_of(piece) >= 2 { @if_trusted(before.last_asked_for(piece)) } else { none }
+      == if @is_disputed(piece) { @if_trusted(before.last_asked_for(piece)) } else { none }
 }
 
 // Returns the peer, unless it's distrusted.
@@ -244,16 +248,12 @@ pub spec fn Download.if_trusted(self, peer: Peer?) -> Peer? {
   if peer is some(one) and @is_distrusted(one) { none } else { peer }
 }
 
-// Whether a peer that's asked for a piece has come to hold it, if it has failed twice, and no other
+// Whether a peer that's asked for a piece has come to hold it, if it's disputed, and no other
 // hold has changed.
 pub spec fn Download.has_holds_after(self, before: Download, peer: Peer, asked_for: Int) -> Bool {
   every piece: Int {
     @holder_of(piece)
-      == if piece == asked_for and @failures_of(piece) >= 2 {
-        peer
-      } else {
-        before.holder_of(piece)
-      }
+      == if piece == asked_for and @is_disputed(piece) { peer } else { before.holder_of(piece) }
   }
 }
 

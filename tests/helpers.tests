@@ -34,6 +34,23 @@ pub fn deliver(edit download: Download, peer: Peer, blocks: [Block]) {
   for one in blocks { expect download.received(peer, one) }
 }
 
+// A liar leaves a block in one piece, and is then distrusted for supplying the whole of another.
+pub fn touch(edit download: Download, liar: Peer, touched: Int, spoiled: Int) {
+  download.offered(liar, [touched])
+  deliver(edit download, liar, asked_of(liar, actions(edit download)))
+  download.left(liar)
+
+  download.offered(liar, [spoiled])
+  while download.next_action() is some(action) {
+    if action is :request(peer, block) { expect download.received(peer, block) }
+    if action is :check(piece) {
+      download.checked(piece, List.filled(download.layout.piece_size, u8(1)), passed: false)
+    }
+  }
+
+  expect download.is_distrusted(liar)
+}
+
 // Returns how many bytes a download holds on the heap, which is what it takes to copy it.
 pub fn memory_of(download: Download) -> Int {
   var kept: Download? = none

@@ -1,5 +1,5 @@
 import swarm { Block, Download, Layout, Peer }
-import ./helpers { actions, ann, block, bob, cy, deliver, download_of }
+import ./helpers { actions, ann, block, bob, cy, deliver, download_of, touch }
 
 type Setback = pause | timeout | refusal | departure
 
@@ -190,4 +190,41 @@ test "between holds, a piece that has failed three times only takes the last ask
   deliver(edit download, ann, [block(0, 0)])
   expect not download.received(bob, block(0, 1))
   expect actions(edit download) == [:request(cy, block(0, 1)), :hold(cy, 0)]
+}
+
+// Piece 0 has no blocks left, and has never failed.
+fn touched_by(liars: Int) -> Download {
+  var download = download_of(2, 2, queue_size: 1, endgame_blocks: 32)
+  for number in 0..liars { touch(edit download, Peer(100 + number), 0, 1) }
+  for peer in [ann, bob] { download.offered(peer, [0]) }
+  download
+}
+
+test "a piece that has lost one liar's blocks is still shared" {
+  var download = touched_by(1)
+  expect actions(edit download) == [:request(ann, block(0, 0)), :request(bob, block(0, 1))]
+}
+
+test "a piece that has lost two liars' blocks is held by the next peer to be asked" {
+  var download = touched_by(2)
+  expect actions(edit download) == [:request(ann, block(0, 0)), :hold(ann, 0)]
+
+  // It stays partial with no blocks, and only takes her late ones.
+  download.paused(ann)
+  expect actions(edit download) == [] and not download.received(bob, block(0, 0))
+  deliver(edit download, ann, [block(0, 0)])
+
+  download.gave_up(ann, 0)
+  expect actions(edit download) == [:request(bob, block(0, 1)), :hold(bob, 0)]
+}
+
+test "a piece that has lost two liars' blocks is held again at its first failure" {
+  var download = touched_by(2)
+  _ = actions(edit download)
+  deliver(edit download, ann, [block(0, 0)])
+  download.gave_up(ann, 0)
+  _ = actions(edit download)
+  deliver(edit download, bob, [block(0, 1)])
+  download.checked(0, "Xk", passed: false)
+  expect actions(edit download) == [:hold(bob, 0), :request(bob, block(0, 0))]
 }

@@ -178,11 +178,11 @@ test "one liar after another can't keep getting in ahead of an honest peer" {
   download.set_queue_size(ann, 1)
   expect offer(edit download, ann) == requests(ann, [0])
 
-  // Each time, the block is discarded and Ann is asked for it again.
+  // Each time, the block is discarded and Ann is asked for it again. Then she holds the piece.
   for number in 10..12 { expect cut_in(edit download, Peer(number), block(0, 0)) }
   expect not cut_in(edit download, Peer(12), block(0, 0))
   expect supply(edit download, ann, [0]) == requests(ann, [1])
 
-  // A block that nobody is being asked for is still stored.
+  // Her own late blocks are still stored.
   expect supply(edit download, ann, [3]) == []
 }

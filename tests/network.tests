@@ -2,7 +2,7 @@
 
 import random
 import swarm { Block, Download, Layout, Options, Peer }
-import ./helpers { actions, asked_of, deliver }
+import ./helpers { touch }
 
 // Times here are in nanoseconds, since a fast peer's block doesn't take a whole number of
 // milliseconds.
@@ -111,23 +111,6 @@ test "four peers that are all slower than the request timeout finish within an h
   download = Download.new(layout, seed: each(0..8), Options { has_clock: true })
   has_held = expect_plodders_finish(download, [35, 40, 45, 50], hours: 1)
   expect not has_held
-}
-
-// A liar leaves a block in one piece, and is then distrusted for supplying the whole of another.
-fn touch(edit download: Download, liar: Peer, touched: Int, spoiled: Int) {
-  download.offered(liar, [touched])
-  deliver(edit download, liar, asked_of(liar, actions(edit download)))
-  download.left(liar)
-
-  download.offered(liar, [spoiled])
-  while download.next_action() is some(action) {
-    if action is :request(peer, block) { expect download.received(peer, block) }
-    if action is :check(piece) {
-      download.checked(piece, List.filled(download.layout.piece_size, u8(1)), passed: false)
-    }
-  }
-
-  expect download.is_distrusted(liar)
 }
 
 test "slow peers finish within three hours, however many liars have touched a piece" {

@@ -56,9 +56,7 @@ pub fn Referee.judge(edit self, action: Action?) {
       @started.add(block.piece)
       @last_asked[block.piece] = peer
       @keepers[block.piece] = peer
-      if @failure_count(block.piece) >= 2 and not @holders.has(block.piece) {
-        @hold(peer, block.piece)
-      }
+      if @is_disputed(block.piece) and not @holders.has(block.piece) { @hold(peer, block.piece) }
     }
     some(other) => {
       expect @owed.has(other)
@@ -122,7 +120,7 @@ fn Referee.may_ask(self, peer: Peer, piece: Int) -> Bool {
     return false
   }
 
-  if @failure_count(piece) != 1 { return true }
+  if not @has_failed(piece) or @is_disputed(piece) { return true }
 
   keeper = @keepers.get(piece) else return true
   keeper == peer or able.get(keeper)?.is_overdue != false
@@ -137,6 +135,10 @@ fn Referee.offer_count(self, piece: Int) -> Int {
 fn Referee.failure_count(self, piece: Int) -> Int { @failures.count(failed => failed == piece) }
 
 fn Referee.has_failed(self, piece: Int) -> Bool { @failures.has(piece) }
+
+fn Referee.is_disputed(self, piece: Int) -> Bool {
+  @failure_count(piece) >= 2 or @discards.count(lost => lost == piece) >= 2
+}
 
 pub fn Referee.stored_of(self, piece: Int) -> List<Delivery> {
   @stored.filter(one => one.block.piece == piece).sorted_by(one => one.block.offset)
@@ -225,7 +227,6 @@ fn Referee.takes_late(self, peer: Peer, block: Block) -> Bool {
   member = @members.get(peer) else return false
   if (@holders.get(block.piece) else peer) != peer { return false }
   if @failure_count(block.piece) >= 3 and @last_asked.get(block.piece) != peer { return false }
-  if @discards.count(piece => piece == block.piece) >= 2 and @copies(block) > 0 { return false }
 
   (member.offers.has(block.piece) or member.refused.has(block.piece))
     and @started.has(block.piece)
@@ -291,7 +292,7 @@ pub fn Referee.checked(edit self, piece: Int, passed: Bool) {
 
     @failures.push(piece)
     if @failure_count(piece) == 1 and @options.has_clock { @choose_keeper(piece) }
-    if @failure_count(piece) >= 2 and @last_asked.get(piece) is some(last) {
+    if @is_disputed(piece) and @last_asked.get(piece) is some(last) {
       if not @distrusted.has(last) { @hold(last, piece) }
     }
   }
@@ -367,6 +368,6 @@ fn Referee.end_all(edit self, peer: Peer) {
 
 fn Referee.forget_if_empty(edit self, piece: Int) {
   is_asked_for = @requests.any(request => request.block.piece == piece)
-  if is_asked_for or @has_failed(piece) or not @stored_of(piece).is_empty() { return }
-  @started.swap_remove(piece)
+  if is_asked_for or @has_failed(piece) or @holders.has(piece) { return }
+  if @stored_of(piece).is_empty() { @started.swap_remove(piece) }
 }
