@@ -2,6 +2,7 @@
 
 ## Open questions
 - **Is it acceptable that a slow liar can stall peers that take over half the hold timeout?** A peer that's slower than the request timeout is asked for each block again, and sends it twice. So at a minute or more a block it keeps losing its holds, and a liar that stays connected and is never exposed can spoil every try. I counted that under the accepted limit on peers slower than the hold timeout, and the README gives the real figure. Once the liars are gone, the whole hold timeout counts.
+- **Should the seed also break ties between partial pieces?** I took "pieces that tie" to mean those that could be started. Partial ones were already drawn, and all get finished first, so their order doesn't affect what there is to trade. Drawing among them at each request would spread a peer over all of them.
 
 ## Rules that must always hold
 1. A piece counts as complete only after it has passed my check, and then it stays complete.
@@ -24,8 +25,8 @@
 - A late block that's stored counts like any other. It cancels other peers' requests for it, adds to its sender's speed, and is a delivery after a timeout. It doesn't undo a pause or a refusal, or count as being asked.
 - `paused` and `left` end a peer's requests with no cancellations. Distrust cancels them.
 - Cancellations are returned first, then peers to distrust, then checks, then new holds, and then requests. A hold that has already ended isn't announced. A request goes to the peer that has waited longest since it joined or was last asked.
-- A piece's rarity counts the connected peers that offer it, including paused ones, but not those that refused it. The seed breaks ties.
-- Among partial pieces the rarest comes first, and then the one with the fewest missing blocks.
+- A piece's rarity counts the connected peers that offer it, including paused ones, but not those that refused it. Each time that a piece is started, it's drawn afresh by the seed, and those that tie are equally likely.
+- Among partial pieces the rarest comes first, and then the one with the fewest missing blocks. The seed doesn't break those ties.
 - With the clock on, a hold that begins on a piece that has failed three times or more becomes its holder's focus, unless it already has one. Until that hold ends, the holder is asked for that piece before any other. Otherwise liars could spoil two pieces by turns forever, each while a slow honest peer worked on the other.
 - A piece with no blocks stops being partial when its last request is refused, or its peer pauses, leaves or is distrusted. After a timeout or a failed check it stays partial, and so it does while it's held.
 - A setback is a pause, a refusal, a timeout or a departure. Until it delivers a block, a peer that has timed out is kept out of a started piece while an unpaused peer offers it that has been connected for longer without a setback that ended a request. So a pause with no request open costs no peer its turn. A peer isn't kept out of a piece that it holds.

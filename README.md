@@ -128,6 +128,7 @@ The proofs never see your file. They rely on you storing a block only when you'r
 
 A plain model judges every action of 6,000 random downloads, with liars, departures, holds, timers, late blocks, stale reports and restarts (tests/referee.tests). That and the example tests cover:
 - partial pieces first, rarest first, whose turn it is, full queues, and the limits on duplicates
+- that equally rare pieces are equally likely to be started, at every pick (tests/ties.tests)
 - speeds, the queues that follow from them, and who gets a piece at its first failure
 - which requests are open, cancellations, and that a peer isn't asked while it's paused or refusing
 - that you're told of each piece to check, each distrusted peer and each new hold

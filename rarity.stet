@@ -2,9 +2,7 @@
 
 import bitset { BitSet }
 import random
-
-// The unstarted pieces that are offered by the same number of peers.
-type Level { pieces: BitSet = BitSet.new(), size: Size = 0 }
+import ./level { Level }
 
 // `levels[n]` has the unstarted pieces that n peers offer. So a count changes in constant time, and
 // a search compares a level with a peer's offers 64 pieces at a time.
@@ -21,11 +19,12 @@ pub spec fn Rarity.is_unstarted(self, piece: Int) -> Bool { @unstarted.has(piece
 pub fn Rarity.new(piece_count: Size, seed: Int) -> Rarity {
   claim every piece: Int { result.is_unstarted(piece) == (0 <= piece < piece_count) }
 
-  every_piece = BitSet.new().complement(piece_count)
+  var unoffered = Level.new()
+  for piece in 0..piece_count { unoffered.add(piece) }
   Rarity {
     counts: List.filled(piece_count, 0),
-    levels: [Level { pieces: every_piece, size: piece_count }],
-    unstarted: every_piece,
+    levels: [unoffered],
+    unstarted: BitSet.new().complement(piece_count),
     rng: random.new(seed),
   }
 }
@@ -62,9 +61,8 @@ pub fn Rarity.rarest(edit self, offers: BitSet) -> Size? {
 
   if not offers.has_any(@unstarted) { return none }
 
-  start = @rng.below(@counts.size)
   for level in @levels[1..] {
-    if level.size > 0 and first_shared(level.pieces, offers, start) is some(piece) { return piece }
+    if level.draw(offers, edit @rng) is some(piece) { return piece }
   }
 
   panic("every offer is counted")
@@ -81,41 +79,12 @@ fn Rarity.enter_level(edit self, piece: Size) {
   proved require @is_unstarted(piece)
 
   count = @counts[piece]
-  if count >= @levels.size { @levels.grow_to(count + 1, Level {}) }
-  @levels[count].pieces.add(piece)
-  @levels[count].size += 1
+  if count >= @levels.size { @levels.grow_to(count + 1, Level.new()) }
+  @levels[count].add(piece)
 }
 
 fn Rarity.leave_level(edit self, piece: Size) {
   claim every level in @levels { not level.pieces.has(piece) }
 
-  edit level = @levels[@counts[piece]]
-  level.pieces.remove(piece)
-  level.size -= 1
-}
-
-// Returns the first number from `start` on that's in both sets, going around to 0 if need be.
-fn first_shared(a: BitSet, b: BitSet, start: Size) -> Size? {
-  claim if result is some(n) { a.has(n) and b.has(n) }
-
-  first_shared_from(a.key(), b.key(), start) else first_shared_from(a.key(), b.key(), 0)
-}
-
-fn first_shared_from(a: [u64], b: [u64], start: Size) -> Size? {
-  claim if result is some(n) { has_number(a, n) and has_number(b, n) }
-
-  var mask = u64.max_value() <<% (start % 64)
-
-  // A set has no numbers past its last word.
-  for at in start / 64..min(a.size, b.size) {
-    both = a[at] & b[at] & mask
-    if both != 0 { return at * 64 + both.trailing_zeros() }
-    mask = u64.max_value()
-  }
-
-  none
-}
-
-spec fn has_number(words: [u64], n: Int) -> Bool {
-  0 <= n and n >> 6 < words.size and ((words[n >> 6] >> (n & 63)) & 1) == 1
+  @levels[@counts[piece]].remove(piece)
 }

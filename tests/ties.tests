@@ -86,3 +86,13 @@ test "pieces that tie are equally likely at every pick, wherever they lie and wh
     expect_even(steps, at_once)
   }
 }
+
+test "the same seed and reports give the same actions" (seed: Int) {
+  runs = List.filled_by(2, _ => {
+    var download = Download.new(Layout.new(4096, 1, 1), seed)
+    for peer in [ann, bob] { download.offered_all(peer) }
+    actions(edit download)
+  })
+
+  expect runs[0] == runs[1]
+}
