@@ -1,7 +1,8 @@
 // Fails if deciding gets slow when many pieces fail once.
 
+import random
 import swarm { Download, Options, Peer }
-import ./timed { expect_within, new_download, serve, time_of }
+import ./timed { expect_in_step, expect_within, new_download, serve, time_of }
 
 fn every_nth(step: Int, pieces: Int) -> Set<Int> {
   Set.of(List.filled_by(pieces.ceil_div(step), at => at * step))
@@ -14,17 +15,58 @@ fn leave_a_block(edit download: Download, liar: Peer, piece: Int) {
   download.left(liar)
 }
 
+fn restarted(download: Download, has_clock: Bool) -> Download {
+  Download.resume(download.layout, "id", download.resume_record("id"), 0, Options { has_clock })
+}
+
 // A liar has left a block in some pieces, and after a restart, honest peers have offered them all.
 fn resumed_with(touched: Set<Int>, pieces: Int, peers: Int, has_clock: Bool) -> Download {
   var download = new_download(pieces, 16, has_clock)
   for piece in touched { leave_a_block(edit download, Peer(-1), piece) }
-  saved = download.resume_record("id")
-  download = Download.resume(download.layout, "id", saved, 0, Options { has_clock })
+  download = restarted(download, has_clock)
   for number in 0..peers { download.offered_all(Peer(number)) }
   download
 }
 
+// Who has left a bad block in every piece.
+type Liars =
+  | forgotten           // There has been a restart since.
+  | one_for_each_piece  // Each is distrusted when its piece passes.
+  | one_for_two_pieces  // Each still has a block in a second piece when it's distrusted.
+
+data Scene { liars: Liars, has_clock: Bool, has_halves: Bool, has_setbacks: Bool }
+
+fn play(scene: Scene, pieces: Int) {
+  var download = new_download(pieces, 4, scene.has_clock), rng = random.new(1)
+  spoiled = every_nth(1, pieces)
+  liar_count = if scene.liars is :one_for_two_pieces { pieces / 2 } else { pieces }
+  for piece in spoiled {
+    leave_a_block(edit download, Peer(-1 - piece % liar_count), piece)
+  }
+
+  if scene.liars is :forgotten { download = restarted(download, scene.has_clock) }
+
+  download.offered_all(Peer(0))
+  for number in 1..20 {
+    download.offered(
+      Peer(number),
+      spoiled.keys().filter(_ => not scene.has_halves or rng.chance(0.5)),
+    )
+  }
+
+  serve(edit download, spoiled, scene.has_setbacks)
+}
+
 fn main() {
+  for liars in Liars.all {
+    for has_clock in [false, true] {
+      for (has_halves, has_setbacks) in [(false, false), (true, false), (false, true)] {
+        scene = Scene { liars, has_clock, has_halves, has_setbacks }
+        expect_in_step("{scene}", 1 << 15, pieces => play(scene, pieces))
+      }
+    }
+  }
+
   for has_clock in [false, true] {
     expect_within("all of 8,192 pieces fail, clock {has_clock}", 3s, () => {
       spoiled = every_nth(1, 8192)
