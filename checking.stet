@@ -20,6 +20,7 @@ fn Download.accept(edit self, piece: Size, bytes: [u8]) {
       == ((old self).is_distrusted(peer) or (old self).is_contradicted(peer, piece, bytes))
   }
 
+  @forget_suppliers(piece)
   @started.swap_remove(piece)
   @discards.swap_remove(piece)
   @mark_complete(piece)
@@ -83,6 +84,7 @@ fn Download.hand_over_if_due(edit self, piece: Size) {
 
   fastest = @fastest_for(piece)
   @started[piece].hand_to(fastest, next_stamp(edit @last_stamp))
+  @refile(piece)
 }
 
 fn Download.fetch_again(edit self, piece: Size) {
@@ -94,10 +96,20 @@ fn Download.fetch_again(edit self, piece: Size) {
   claim @last_asked_for(piece) == (old self).last_asked_for(piece)
   claim @keeps_other_failures(old self, piece)
 
+  @forget_suppliers(piece)
   @started[piece].retry()
   @missing_blocks += @layout.blocks_in(piece)
   @refile(piece)
   @wake_all()
+}
+
+fn Download.forget_suppliers(edit self, piece: Size) {
+  for slot in @started[piece].slots {
+    :supplied(peer) = slot else continue
+    edit pieces = @supplied_to.get(peer) else continue
+    pieces.swap_remove(piece)
+    if pieces.is_empty() { @supplied_to.swap_remove(peer) }
+  }
 }
 
 fn Download.distrust(edit self, peer: Peer) {
@@ -132,7 +144,7 @@ fn Download.discard_blocks_from(edit self, peer: Peer) {
     and @keeps_full_pieces(old self)
     and @has_same_history(old self)
 
-  for piece in @started.keys() {
+  for piece in @supplied_to.swap_remove(peer) else Set() {
     invariant @has_no_new_suppliers(old self)
       and @keeps_full_pieces(old self)
       and @has_same_history(old self)

@@ -59,7 +59,9 @@ fn Download.best_partial(self, peer: Peer) -> Size? {
 
   source = @sources[peer]
   @unfilled.most_urgent(
-    (row, pieces) => @open_to(peer, source, row, pieces),
+    peer,
+    (row, pieces) => @open_to(source, row, pieces),
+    (row, pieces) => pieces & source.serves_in(row),
     piece => @may_help_with(peer, piece),
   )
 }
@@ -86,26 +88,31 @@ fn Download.best_duplicate(self, peer: Peer) -> (Size, Size)? {
   best
 }
 
-// Says whether a peer can serve a started piece, and needn't leave it to another.
+// Says whether a peer can serve a started piece, and needn't leave it to another. A holder doesn't
+// give way, since nobody else may be asked.
 fn Download.may_help_with(self, peer: Peer, piece: Size) -> Bool {
   claim if result { @is_willing(peer, piece) and @is_free_for(peer, piece) }
 
   prove if @holder_of(piece) is not none { @is_disputed(piece) }
-  @open_to(peer, @sources[peer], row_of(piece), bit_of(piece)) != 0
-    and (@reserved_for(piece) else peer) == peer
+  source = @sources[peer]
+  if @reservation_of(piece) is some(reservation) {
+    reservation.peer() == peer and (source.serves_in(row_of(piece)) & bit_of(piece)) != 0
+  } else {
+    @open_to(source, row_of(piece), bit_of(piece)) != 0
+  }
 }
 
 // A piece that has failed is fetched from one peer, so that it either passes or exposes that peer.
 // Unless it needs a holder, that peer loses it by any setback, however soon it's willing again.
-fn Download.reserved_for(self, piece: Size) -> Peer? {
-  if @needs_holder(piece) { return @holds.holders.get(piece) }
+fn Download.reservation_of(self, piece: Size) -> Reservation? {
+  if @needs_holder(piece) { return :held(try @holds.holders.get(piece)) }
 
   attempt = @started[piece]
   if not attempt.has_failed() { return none }
 
   (peer, kept_since) = try attempt.keeper
   source = try @sources.get(peer)
-  if source.steady_since < kept_since and not source.is_overdue { peer } else { none }
+  if source.steady_since < kept_since and not source.is_overdue { :kept(peer) } else { none }
 }
 
 // Of the peers that can serve a piece and aren't overdue, returns the one with the highest top
@@ -125,23 +132,19 @@ fn Download.fastest_for(self, piece: Size) -> Peer? {
 // A peer that's overdue gives way, or a dead one could be handed the block that it timed out on,
 // again and again. That goes by who failed a request last, and not by how many, since a count can
 // be reset by reconnecting. So a peer only loses its place by having its turn, and never while it
-// waits. A holder doesn't give way, since nobody else may be asked.
-fn Download.open_to(self, peer: Peer, source: Source, row: Size, pieces: Bits) -> Bits {
+// waits.
+fn Download.open_to(self, source: Source, row: Size, pieces: Bits) -> Bits {
   claim if result != 0 { (pieces & source.serves_in(row)) != 0 }
 
-  served = pieces & source.serves_in(row)
-  if served == 0 { return 0 }
+  var open = pieces & source.serves_in(row)
+  if open == 0 or not source.is_overdue { return open }
 
-  (free, own) = @holds.free_and_own(peer, row, served)
-  if free == 0 or not source.is_overdue { return free | own }
-
-  var open = free
   for _, other in @sources {
     if other.reliable_since < source.reliable_since { open &= ~other.serves_in(row) }
     if open == 0 { break }
   }
 
-  open | own
+  open
 }
 
 fn Download.assign(edit self, peer: Peer, piece: Size, index: Size) -> Block {

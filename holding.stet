@@ -31,24 +31,25 @@ fn Download.hold_if_due(edit self, piece: Size) {
     @holder_of(other) == if is_due { @if_trusted(@last_asked_for(piece)) } else { before }
   }
 
-  attempt = @started[piece]
   if not @needs_holder(piece) or @holds.holders.has(piece) { return }
 
-  peer = attempt.last_asked else return  // Late blocks alone can fill a piece that was resumed.
+  peer = @started[piece].last_asked else return  // Late blocks alone can fill a resumed piece.
   if @distrusted.has(peer) { return }
 
   @holds.add(piece, peer)
+  @refile(piece)
   @to_announce.add(piece)
   if not @options.has_clock { return }
 
   @hold_timers.start(piece, @now)
-  if attempt.is_stubborn() { @holds.focus_on(piece) }
+  if @started[piece].is_stubborn() { @holds.focus_on(piece) }
 }
 
 fn Download.end_hold(edit self, piece: Size) {
   @holds.remove(piece)
   @hold_timers.stop(piece)
   @to_announce.swap_remove(piece)
+  @refile(piece)
 }
 
 fn Download.end_holds_of(edit self, peer: Peer) {

@@ -12,13 +12,14 @@ import sorted { SortedMap }
 import ./attempts { Attempt, Slot }
 import ./blame { Digest, Evidence }
 import ./holds { Holds }
+import ./lanes { Lanes, Reservation }
 import ./layout as layouts
 import ./peers { Queue, Source, Stamp }
 import ./rarity { Rarity }
 import ./record { Progress }
 import ./speed { Time }
 import ./timers { Timers }
-import ./unfilled { Bits, Unfilled, bit_of, row_of }
+import ./unfilled { Bits, bit_of, row_of }
 
 pub type Block = layouts.Block
 pub type Layout = layouts.Layout
@@ -92,11 +93,14 @@ pub type Download {
   // leave a piece unstarted, so this isn't kept in its Attempt.
   discards: Map<Size, Size> = Map(),
 
+  // The started pieces that each peer has a block in, so that a liar's are found at once.
+  supplied_to: Map<Peer, Set<Size>> = Map(),
+
   // The pieces that are disputed, and that only one peer may be asked for.
   holds: Holds = Holds.new(),
 
-  // The started pieces that have a block that nobody is being asked for.
-  unfilled: Unfilled = Unfilled.new(),
+  // The started pieces that have a block that nobody is being asked for, if anyone offers them.
+  unfilled: Lanes = Lanes.new(),
 
   // The peers that there may be a request for, by their `waiting_since`. The others are full, or
   // have nothing that's needed, and aren't looked at until that could have changed.
@@ -462,8 +466,8 @@ pub fn Download.received(edit self, peer: Peer, block: Block) -> Bool {
 pub fn Download.refused(edit self, peer: Peer, block: Block) {
   if not @end_request(peer, block) { return }
 
+  @set_back(peer)
   edit source = @sources[peer]
-  source.steady_since = next_stamp(edit @last_stamp)
   if source.offers.remove(block.piece) {
     source.refused.add(block.piece)
     @rarity.remove_offer(block.piece)
@@ -487,10 +491,9 @@ pub fn Download.paused(edit self, peer: Peer) {
   claim every piece: Int { not @is_willing(peer, piece) }
 
   // This is a setback even with no requests, or a paused peer could keep a failed piece.
-  now = next_stamp(edit @last_stamp)
   edit source = @join(peer) else return
   source.is_paused = true
-  source.steady_since = now
+  @set_back(peer)
   @end_requests(peer)
 }
 
@@ -639,6 +642,7 @@ fn Download.store(edit self, peer: Peer, block: Block) {
   edit attempt = @started[block.piece]
   attempt.supply(block.offset / @layout.block_size, peer)
   if attempt.is_full() { @to_check.add(block.piece) }
+  @supplied_to.get_or_insert(peer, Set()).add(block.piece)
   @refile(block.piece)
 }
 
@@ -663,6 +667,7 @@ fn Download.remove_source(edit self, peer: Peer) {
 
   if not @sources.has(peer) { return }
 
+  @set_back(peer)
   @end_requests(peer)
   for piece in @sources[peer].offers.list() {
     @rarity.remove_offer(piece)
@@ -706,10 +711,15 @@ fn Download.time_out(edit self, peer: Peer, block: Block) -> Bool {
 
   // The piece stays started even if it's untouched, so that a better peer takes it over.
   @to_cancel.add((peer, block))
-  edit source = @sources[peer]
-  source.is_overdue = true
-  source.steady_since = next_stamp(edit @last_stamp)
+  @sources[peer].is_overdue = true
+  @set_back(peer)
   true
+}
+
+// A setback costs a peer the pieces that it was keeping.
+fn Download.set_back(edit self, peer: Peer) {
+  @sources[peer].steady_since = next_stamp(edit @last_stamp)
+  @unfilled.release(peer)
 }
 
 // Ends a request that won't be answered. Returns false if there's no such request.
@@ -750,14 +760,15 @@ fn Download.unstart_if_untouched(edit self, piece: Size) {
   @rarity.mark_unstarted(piece)
 }
 
-// Brings `unfilled` up to date after a piece's blocks or offers have changed. The rarest piece is
-// the most urgent, and then the one that's closest to being finished.
+// Brings `unfilled` up to date after a piece's blocks, offers or reservation have changed. The
+// rarest piece is the most urgent, and then the one that's closest to being finished.
 fn Download.refile(edit self, piece: Size) {
   attempt = @started.get(piece) else return
-  if attempt.first_unasked is none {
+  offer_count = @rarity.offer_count(piece)
+  if attempt.first_unasked is none or offer_count == 0 {
     @unfilled.remove(piece)
   } else {
-    @unfilled.put(piece, (@rarity.offer_count(piece), attempt.missing_count))
+    @unfilled.put(piece, (offer_count, attempt.missing_count), @reservation_of(piece))
   }
 }
 

@@ -1,7 +1,10 @@
 // Finds the most urgent of the started pieces that have a block that nobody is being asked for.
 //
 // There are usually few, but one peer can leave every piece of the file partial. So they're kept in
-// rows of 64, and a search compares a whole row with a peer's offers at once.
+// rows of 64, and a search compares a whole row with a peer's offers at once. It begins with the
+// most urgent row, and stops when no other can do better.
+
+import sorted { SortedSet }
 
 // The lower this is, the sooner a piece is worked on.
 pub type Urgency = (Size, Size)
@@ -19,34 +22,70 @@ type Tier { urgency: Urgency, pieces: Bits }
 // The most urgent tier comes first, and `pieces` has those of every tier.
 type Row { pieces: Bits = 0, tiers: List<Tier> = [] }
 
-pub type Unfilled { rows: Map<Size, Row> = Map() }
+// `order` has each row's number, after the urgency of its first tier.
+pub type Unfilled {
+  rows: Map<Size, Row> = Map(),
+  order: SortedSet<(Urgency, Size)> = SortedSet.new(),
+}
 
 pub fn Unfilled.new() -> Unfilled { Unfilled {} }
+
+pub fn Unfilled.is_empty(self) -> Bool { @rows.is_empty() }
+
+pub fn Unfilled.entries(self) -> List<(Size, Urgency)> {
+  var entries = List<(Size, Urgency)>()
+  for number, row in @rows {
+    for tier in row.tiers {
+      var rest = tier.pieces
+      while rest != 0 {
+        entries.push((number * 64 + rest.trailing_zeros(), tier.urgency))
+        rest &= rest - 1
+      }
+    }
+  }
+
+  entries
+}
 
 // Adds a piece, or changes its urgency.
 pub fn Unfilled.put(edit self, piece: Size, urgency: Urgency) {
   edit row = @rows.get_or_insert(row_of(piece), Row {})
+  before = row.urgency()
   row.remove(bit_of(piece))
   row.add(bit_of(piece), urgency)
+  @reorder(row_of(piece), before, row.urgency())
 }
 
 pub fn Unfilled.remove(edit self, piece: Size) {
   edit row = @rows.get(row_of(piece)) else return
+  before = row.urgency()
   row.remove(bit_of(piece))
-  if row.pieces == 0 { @rows.swap_remove(row_of(piece)) }
+  after = row.urgency()
+  if after is none { @rows.swap_remove(row_of(piece)) }
+  @reorder(row_of(piece), before, after)
 }
 
-// Returns the most urgent piece that `accepts` is true of. That's only asked about the pieces that
-// `narrow` keeps, when it's given a row's number and its pieces.
+fn Unfilled.reorder(edit self, row: Size, before: Urgency?, after: Urgency?) {
+  if before == after { return }
+  if before is some(urgency) { _ = @order.remove((urgency, row)) }
+  if after is some(urgency) { _ = @order.add((urgency, row)) }
+}
+
+// Returns the most urgent piece that `accepts` is true of, or `rival` if none is more urgent than
+// that. `accepts` is only asked about the pieces that `narrow` keeps, when it's given a row's
+// number and its pieces.
 pub fn Unfilled.most_urgent(
   self,
+  rival: (Size, Urgency)?,
   narrow: pure fn(Size, Bits) -> Bits,
   accepts: pure fn(Size) -> Bool,
-) -> Size? {
-  claim if result is some(piece) { accepts(piece) }
+) -> (Size, Urgency)? {
+  claim result == rival or (result is some((piece, _)) and accepts(piece))
 
-  var best: (Size, Urgency)? = none
-  for number, row in @rows {
+  var best = rival
+  for (first, number) in @order.iter() {
+    if best is some((_, urgency)) and urgency <= first { break }
+    row = @rows[number]
     kept = narrow(number, row.pieces)
     if kept == 0 { continue }
     for tier in row.tiers {
@@ -57,7 +96,7 @@ pub fn Unfilled.most_urgent(
     }
   }
 
-  (try best).0
+  best
 }
 
 fn first_accepted(row: Size, pieces: Bits, accepts: pure fn(Size) -> Bool) -> Size? {
@@ -70,6 +109,8 @@ fn first_accepted(row: Size, pieces: Bits, accepts: pure fn(Size) -> Bool) -> Si
 
   none
 }
+
+fn Row.urgency(self) -> Urgency? { @tiers.first()?.urgency }
 
 fn Row.add(edit self, bit: Bits, urgency: Urgency) {
   @pieces |= bit

@@ -24,11 +24,12 @@ test "it finds a piece that's as urgent as a plain search does" (steps: List<Ste
     for refused in pieces {
       choices = plain.filter((piece, _) => piece != hidden and piece != refused)
       found = unfilled.most_urgent(
+        none,
         (row, bits) => if row == hidden / 64 { bits & ~(u64(1) << (hidden % 64)) } else { bits },
         piece => piece != refused,
       )
 
-      expect found.map(piece => choices[piece]) == choices.values().min()
+      expect found.map(((piece, _)) => choices[piece]) == choices.values().min()
     }
   }
 }
