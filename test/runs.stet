@@ -1,17 +1,26 @@
 // Fails if deciding gets slow when peers have runs of pieces of different lengths.
 
 import swarm { Download, Peer }
-import ./timed { expect_within, new_download, serve, time_of }
+import ./timed { expect_in_step, expect_within, new_download, serve, time_of }
 
 // One peer offers everything, and peer n of the others has a run that's n shares of the file long.
-type Shape = everything | first | last
+type Shape =
+  | everything
+  | first
+  | last
+  | middle
+  | anywhere   // Each run begins at a different place, and may go around the end.
+  | scattered  // It's a run in an order that all the peers share, and that jumps about the file.
 
+// The number of pieces is a power of two, so any odd stride visits each of them once.
 fn offers_of(shape: Shape, length: Int, pieces: Int) -> List<Int> {
-  match shape {
-    :everything => List.filled_by(pieces, at => at)
-    :first => List.filled_by(length, at => at)
-    :last => List.filled_by(length, at => pieces - length + at)
-  }
+  List.filled_by(if shape is :everything { pieces } else { length }, at => match shape {
+    :everything | :first => at
+    :last => pieces - length + at
+    :middle => (pieces - length) / 2 + at
+    :anywhere => (length * 7 + at) % pieces
+    :scattered => at * 40_503 % pieces
+  })
 }
 
 fn after_offers(shape: Shape, pieces: Int, blocks_each: Int, peers: Int) -> Download {
@@ -30,6 +39,15 @@ fn serve_copy(ready: Download) {
 }
 
 fn main() {
+  for shape in Shape.all {
+    for has_setbacks in [false, true] {
+      expect_in_step("{shape}, setbacks {has_setbacks}", 1 << 18, pieces => {
+        var download = after_offers(shape, pieces, 1, peers: 50)
+        serve(edit download, has_setbacks: has_setbacks)
+      })
+    }
+  }
+
   full = after_offers(:everything, 1 << 18, 16, peers: 200)
   calm = time_of(() => serve_copy(full))
   for shape in [Shape.last, :first] {
