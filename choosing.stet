@@ -43,7 +43,7 @@ fn Download.choose(edit self, peer: Peer) -> (Size, Size)? {
     return (piece, @started[piece].first_unasked else panic("the piece is unfilled"))
   }
 
-  if @rarity.rarest(@sources[peer].offers) is some(piece) { return (piece, 0) }
+  if @rarity.rarest(peer, @sources[peer].offers) is some(piece) { return (piece, 0) }
   if @missing_blocks <= @options.endgame_blocks { @best_duplicate(peer) } else { none }
 }
 

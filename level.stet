@@ -2,53 +2,81 @@
 
 import bitset { BitSet }
 import random
-import ./unfilled { Bits, row_of }
+import ./unfilled { Bits, bit_of, row_of }
 
-// `rows` has the rows of 64 that have any of the pieces, so a draw never looks at the others.
-pub type Level { pub readonly pieces: BitSet = BitSet.new(), rows: Set<Size> = Set() }
+pub type Level {
+  // The pieces in each row of 64. There are none past the last word.
+  words: List<Bits> = [],
+
+  // A draw only looks at these rows. They include all that have a piece, and some that had one.
+  rows: List<Size> = [],
+  listed: BitSet = BitSet.new(),
+}
 
 pub fn Level.new() -> Level { Level {} }
 
+pub spec fn Level.has(self, piece: Size) -> Bool { has_piece(@words, piece) }
+
 pub fn Level.add(edit self, piece: Size) {
-  if bits_in(@pieces, row_of(piece)) == 0 { @rows.add(row_of(piece)) }
-  @pieces.add(piece)
+  claim every other: Size { @has(other) == ((old self).has(other) or other == piece) }
+
+  row = row_of(piece)
+  if @listed.add(row) { @rows.push(row) }
+  @words.grow_to(row + 1, 0)
+  @words[row] |= bit_of(piece)
 }
 
 pub fn Level.remove(edit self, piece: Size) {
-  @pieces.remove(piece)
-  if bits_in(@pieces, row_of(piece)) != 0 { return }
+  claim every other: Size { @has(other) == ((old self).has(other) and other != piece) }
 
-  // Each peer that offers the whole file moves every piece up, and leaves an empty level behind.
-  @rows.swap_remove(row_of(piece))
-  if @rows.is_empty() { @rows.shrink_to_fit() }
+  if edit @words.get(row_of(piece)) is some(bits) { bits &= ~bit_of(piece) }
 }
 
 // Returns one of the pieces that's among a peer's offers, if there is one. Each is equally likely.
-pub fn Level.draw(self, offers: BitSet, edit rng: random.Rng) -> Size? {
-  claim if result is some(piece) { @pieces.has(piece) and offers.has(piece) }
+pub fn Level.draw(edit self, offers: BitSet, edit rng: random.Rng) -> Size? {
+  claim if result is some(piece) { @has(piece) and offers.has(piece) }
+  claim @words == old @words
 
   // If there are many, a guess soon hits one. This gives up before it has cost more than counting.
-  for _ in 0..@rows.size / 4 {
+  for _ in 0..@rows.size / 16 {
     guess = rng.below(@rows.size * 64)
-    piece = @rows.key_at(guess / 64) * 64 + guess % 64
-    if @pieces.has(piece) and offers.has(piece) { return piece }
+    piece = @rows[guess / 64] * 64 + guess % 64
+    if has_piece(@words, piece) and offers.has(piece) { return piece }
   }
 
-  // Each row takes over from those before it, with a chance that goes by its share so far.
-  var chosen: Size? = none, total = 0
+  offered = offers.key()
+  var count = 0, empty_count = 0
   for row in @rows {
-    both = bits_in(@pieces, row) & bits_in(offers, row)
-    if both == 0 { continue }
-    total += both.count_ones()
-    place = rng.below(total)
-    if place < both.count_ones() { chosen = row * 64 + position_of(both, place) }
+    count += @shared_in(row, offered).count_ones()
+    empty_count += Int(@words[row] == 0)
   }
 
-  chosen
+  if empty_count > @rows.size / 4 { @forget_empty_rows() }
+  if count == 0 { return none }
+
+  var place = rng.below(count)
+  for row in @rows {
+    shared = @shared_in(row, offered)
+    if place < shared.count_ones() { return row * 64 + position_of(shared, place) }
+    place -= shared.count_ones()
+  }
+
+  panic("every piece was counted")
 }
 
-// A set has no numbers past its last word.
-fn bits_in(set: BitSet, row: Size) -> Bits { set.key().get(row) else 0 }
+fn Level.forget_empty_rows(edit self) {
+  for at in reverse 0..@rows.size {
+    if @words[@rows[at]] == 0 { @listed.remove(@rows.swap_remove(at)) }
+  }
+}
+
+fn Level.shared_in(self, row: Size, offered: [Bits]) -> Bits {
+  @words[row] & (offered.get(row) else 0)
+}
+
+fn has_piece(words: [Bits], piece: Size) -> Bool {
+  ((words.get(row_of(piece)) else 0) & bit_of(piece)) != 0
+}
 
 // Returns where the set bit is that has `place` others below it.
 fn position_of(bits: Bits, place: Size) -> Size {

@@ -3,13 +3,23 @@
 import bitset { BitSet }
 import random
 import ./level { Level }
+import ./peers { Peer }
 
-// `levels[n]` has the unstarted pieces that n peers offer. So a count changes in constant time, and
-// a search compares a level with a peer's offers 64 pieces at a time.
-pub type Rarity { counts: List<Size>, levels: List<Level>, unstarted: BitSet, rng: random.Rng }
+pub type Rarity {
+  counts: List<Size>,
+
+  // `levels[n]` has the unstarted pieces that n peers offer, so a count changes in constant time.
+  levels: List<Level>,
+  unstarted: BitSet,
+
+  // A peer offers nothing in the levels below its floor, and nothing unstarted if it has none. So
+  // it doesn't search through the rarer pieces that it lacks again for each request.
+  floors: Map<Peer, Size> = Map(),
+  rng: random.Rng,
+}
   claim every count, level in @levels {
-    every piece: Int {
-      if level.pieces.has(piece) { @unstarted.has(piece) and @counts.get(piece) == count }
+    every piece: Size {
+      if level.has(piece) { @unstarted.has(piece) and @counts.get(piece) == count }
     }
   }
 
@@ -31,9 +41,21 @@ pub fn Rarity.new(piece_count: Size, seed: Int) -> Rarity {
 
 pub fn Rarity.offer_count(self, piece: Size) -> Size { @counts[piece] }
 
-pub fn Rarity.add_offer(edit self, piece: Size) { @set_count(piece, @counts[piece] + 1) }
+pub fn Rarity.add_offer(edit self, peer: Peer, piece: Size) {
+  @set_count(piece, @counts[piece] + 1)
+  if @unstarted.has(piece) { @lower_floor(peer, piece) }
+}
 
-pub fn Rarity.remove_offer(edit self, piece: Size) { @set_count(piece, @counts[piece] - 1) }
+// Takes back some of one peer's offers, so no piece falls by more than one level.
+pub fn Rarity.remove_offers(edit self, pieces: [Size]) {
+  for piece in pieces { @set_count(piece, @counts[piece] - 1) }
+  if pieces.any(piece => @unstarted.has(piece)) {
+    for _, edit floor in @floors { floor = max(floor - 1, 1) }
+  }
+}
+
+// This is for a peer that no longer offers anything.
+pub fn Rarity.forget(edit self, peer: Peer) { @floors.swap_remove(peer) }
 
 // Leaves a piece out of searches. Its offers are still counted.
 pub fn Rarity.mark_started(edit self, piece: Size) {
@@ -46,26 +68,40 @@ pub fn Rarity.mark_started(edit self, piece: Size) {
   @unstarted.remove(piece)
 }
 
-pub fn Rarity.mark_unstarted(edit self, piece: Size) {
+pub fn Rarity.mark_unstarted(edit self, piece: Size, offered_by: [Peer]) {
   claim every other: Int {
     @is_unstarted(other) == ((old self).is_unstarted(other) or other == piece)
   }
 
   if @unstarted.add(piece) { @enter_level(piece) }
+  for peer in offered_by { @lower_floor(peer, piece) }
 }
 
 // Returns one of the rarest unstarted pieces among a peer's offers. Ties are broken at random, so
 // that downloaders who see the same offers end up with different pieces to trade.
-pub fn Rarity.rarest(edit self, offers: BitSet) -> Size? {
+pub fn Rarity.rarest(edit self, peer: Peer, offers: BitSet) -> Size? {
   claim if result is some(piece) { offers.has(piece) and @is_unstarted(piece) }
 
-  if not offers.has_any(@unstarted) { return none }
-
-  for level in @levels[1..] {
-    if level.draw(offers, edit @rng) is some(piece) { return piece }
+  floor = try @floors.get(peer)
+  if @levels[floor].draw(offers, edit @rng) is some(piece) { return piece }
+  if not offers.has_any(@unstarted) {
+    @forget(peer)
+    return none
   }
 
-  panic("every offer is counted")
+  for count in floor + 1..@levels.size {
+    if @levels[count].draw(offers, edit @rng) is some(piece) {
+      @floors[peer] = count
+      return piece
+    }
+  }
+
+  panic("every offer is counted, and none is below the floor")
+}
+
+fn Rarity.lower_floor(edit self, peer: Peer, piece: Size) {
+  edit floor = @floors.get_or_insert(peer, @counts[piece])
+  floor = min(floor, @counts[piece])
 }
 
 fn Rarity.set_count(edit self, piece: Size, count: Size) {
@@ -84,7 +120,7 @@ fn Rarity.enter_level(edit self, piece: Size) {
 }
 
 fn Rarity.leave_level(edit self, piece: Size) {
-  claim every level in @levels { not level.pieces.has(piece) }
+  claim every level in @levels { not level.has(piece) }
 
   @levels[@counts[piece]].remove(piece)
 }

@@ -3,29 +3,34 @@ const pieces: [Size] = [0, 1, 63, 64, 65, 129]
 
 type Pick = Int where 0 <= it < 6
 type Who = Int where 0 <= it < 3
-type Step = offer(Who, Pick) | withdraw(Who, Pick) | start(Pick) | put_back(Pick)
+type Step = offer(Who, Pick) | withdraw(Who, Pick) | leave(Who) | start(Pick) | put_back(Pick)
 
 test "it finds a piece that's as rare as a plain search does" (steps: List<Step>, seed: Int) {
   var rarity = Rarity.new(130, seed), started = Set<Size>()
   var offers = List.filled(3, BitSet.new())
   for step in steps {
     match step {
-      :offer(who, at) => if offers[who].add(pieces[at]) { rarity.add_offer(pieces[at]) }
-      :withdraw(who, at) => if offers[who].remove(pieces[at]) { rarity.remove_offer(pieces[at]) }
+      :offer(who, at) => if offers[who].add(pieces[at]) { rarity.add_offer(Peer(who), pieces[at]) }
+      :withdraw(who, at) => if offers[who].remove(pieces[at]) { rarity.remove_offers([pieces[at]]) }
+      :leave(who) => {
+        rarity.remove_offers(replace(edit offers[who], BitSet.new()).list())
+        rarity.forget(Peer(who))
+      }
       :start(at) => {
         started.add(pieces[at])
         rarity.mark_started(pieces[at])
       }
       :put_back(at) => {
         started.swap_remove(pieces[at])
-        rarity.mark_unstarted(pieces[at])
+        offered_by = [0, 1, 2].filter(who => offers[who].has(pieces[at])).map(who => Peer(who))
+        rarity.mark_unstarted(pieces[at], offered_by)
       }
     }
 
-    for mine in offers {
+    for who, mine in offers {
       choices = mine.list().filter(piece => not started.has(piece))
       fewest = choices.map(piece => offers.count(theirs => theirs.has(piece))).min()
-      found = rarity.rarest(mine)
+      found = rarity.rarest(Peer(who), mine)
       expect found.map(piece => offers.count(theirs => theirs.has(piece))) == fewest
       if found is some(piece) { expect choices.has(piece) }
     }
@@ -37,8 +42,8 @@ test "any of the pieces that tie can be chosen" {
   var chosen = Set<Size>()
   for seed in 0..1000 {
     var rarity = Rarity.new(70, seed)
-    for piece in 0..70 { rarity.add_offer(piece) }
-    chosen.add(rarity.rarest(all) else panic("all are offered"))
+    for piece in 0..70 { rarity.add_offer(Peer(0), piece) }
+    chosen.add(rarity.rarest(Peer(0), all) else panic("all are offered"))
   }
 
   expect chosen.size == 70

@@ -470,7 +470,7 @@ pub fn Download.refused(edit self, peer: Peer, block: Block) {
   edit source = @sources[peer]
   if source.offers.remove(block.piece) {
     source.refused.add(block.piece)
-    @rarity.remove_offer(block.piece)
+    @rarity.remove_offers([block.piece])
     @refile(block.piece)
   }
 
@@ -605,9 +605,9 @@ fn Download.add_offer(edit self, peer: Peer, piece: Size) {
     }
   }
 
-  edit source = @join(peer) else return
+  edit source = @sources.get(peer) else return
   if source.offers.add(piece) {
-    @rarity.add_offer(piece)
+    @rarity.add_offer(peer, piece)
     @refile(piece)
   }
 }
@@ -669,10 +669,10 @@ fn Download.remove_source(edit self, peer: Peer) {
 
   @set_back(peer)
   @end_requests(peer)
-  for piece in @sources[peer].offers.list() {
-    @rarity.remove_offer(piece)
-    @refile(piece)
-  }
+  offers = @sources[peer].offers.list()
+  @rarity.remove_offers(offers)
+  @rarity.forget(peer)
+  for piece in offers { @refile(piece) }
 
   _ = @awake.remove(@sources[peer].waiting_since)
   @sources.swap_remove(peer)
@@ -757,7 +757,9 @@ fn Download.unstart_if_untouched(edit self, piece: Size) {
 
   @started.swap_remove(piece)
   @unfilled.remove(piece)
-  @rarity.mark_unstarted(piece)
+  offered_by =
+    @sources.filter_map((peer, source) => if source.offers.has(piece) { peer } else { none })
+  @rarity.mark_unstarted(piece, offered_by)
 }
 
 // Brings `unfilled` up to date after a piece's blocks, offers or reservation have changed. The
