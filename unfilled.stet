@@ -4,7 +4,7 @@
 // rows of 64, and a search compares a whole row with a peer's offers at once. It begins with the
 // most urgent row, and stops when no other can do better.
 
-import sorted { SortedSet }
+import sorted { SortedMap }
 
 // The lower this is, the sooner a piece is worked on.
 pub type Urgency = (Size, Size)
@@ -22,10 +22,10 @@ type Tier { urgency: Urgency, pieces: Bits }
 // The most urgent tier comes first, and `pieces` has those of every tier.
 type Row { pieces: Bits = 0, tiers: List<Tier> = [] }
 
-// `order` has each row's number, after the urgency of its first tier.
+// `order` has each row's pieces again, by the urgency of its first tier and then its number.
 pub type Unfilled {
   rows: Map<Size, Row> = Map(),
-  order: SortedSet<(Urgency, Size)> = SortedSet.new(),
+  order: SortedMap<(Urgency, Size), Bits> = SortedMap.new(),
 }
 
 pub fn Unfilled.new() -> Unfilled { Unfilled {} }
@@ -50,25 +50,25 @@ pub fn Unfilled.entries(self) -> List<(Size, Urgency)> {
 // Adds a piece, or changes its urgency.
 pub fn Unfilled.put(edit self, piece: Size, urgency: Urgency) {
   edit row = @rows.get_or_insert(row_of(piece), Row {})
-  before = row.urgency()
+  before = row.summary()
   row.remove(bit_of(piece))
   row.add(bit_of(piece), urgency)
-  @reorder(row_of(piece), before, row.urgency())
+  @reorder(row_of(piece), before, row.summary())
 }
 
 pub fn Unfilled.remove(edit self, piece: Size) {
   edit row = @rows.get(row_of(piece)) else return
-  before = row.urgency()
+  before = row.summary()
   row.remove(bit_of(piece))
-  after = row.urgency()
+  after = row.summary()
   if after is none { @rows.swap_remove(row_of(piece)) }
   @reorder(row_of(piece), before, after)
 }
 
-fn Unfilled.reorder(edit self, row: Size, before: Urgency?, after: Urgency?) {
+fn Unfilled.reorder(edit self, row: Size, before: (Urgency, Bits)?, after: (Urgency, Bits)?) {
   if before == after { return }
-  if before is some(urgency) { _ = @order.remove((urgency, row)) }
-  if after is some(urgency) { _ = @order.add((urgency, row)) }
+  if before is some((urgency, _)) and urgency != after?.0 { _ = @order.remove((urgency, row)) }
+  if after is some((urgency, pieces)) { _ = @order.put((urgency, row), pieces) }
 }
 
 // Returns the most urgent piece that `accepts` is true of, or `rival` if none is more urgent than
@@ -83,12 +83,11 @@ pub fn Unfilled.most_urgent(
   claim result == rival or (result is some((piece, _)) and accepts(piece))
 
   var best = rival
-  for (first, number) in @order.iter() {
+  for ((first, number), pieces) in @order.pairs() {
     if best is some((_, urgency)) and urgency <= first { break }
-    row = @rows[number]
-    kept = narrow(number, row.pieces)
+    kept = narrow(number, pieces)
     if kept == 0 { continue }
-    for tier in row.tiers {
+    for tier in @rows[number].tiers {
       if best is some((_, urgency)) and urgency <= tier.urgency { break }
       if first_accepted(number, tier.pieces & kept, accepts) is some(piece) {
         best = (piece, tier.urgency)
@@ -110,7 +109,7 @@ fn first_accepted(row: Size, pieces: Bits, accepts: pure fn(Size) -> Bool) -> Si
   none
 }
 
-fn Row.urgency(self) -> Urgency? { @tiers.first()?.urgency }
+fn Row.summary(self) -> (Urgency, Bits)? { ((try @tiers.first()).urgency, @pieces) }
 
 fn Row.add(edit self, bit: Bits, urgency: Urgency) {
   @pieces |= bit
