@@ -104,12 +104,7 @@ fn Download.fetch_again(edit self, piece: Size) {
 }
 
 fn Download.forget_suppliers(edit self, piece: Size) {
-  for slot in @started[piece].slots {
-    :supplied(peer) = slot else continue
-    edit pieces = @supplied_to.get(peer) else continue
-    pieces.swap_remove(piece)
-    if pieces.is_empty() { @supplied_to.swap_remove(peer) }
-  }
+  if edit @suppliers is some(suppliers) { suppliers.remove_piece(piece, @started[piece].slots) }
 }
 
 fn Download.distrust(edit self, peer: Peer) {
@@ -144,7 +139,10 @@ fn Download.discard_blocks_from(edit self, peer: Peer) {
     and @keeps_full_pieces(old self)
     and @has_same_history(old self)
 
-  for piece in @supplied_to.swap_remove(peer) else Set() {
+  var suppliers = @suppliers.take() else Suppliers.of(@started)
+  pieces = suppliers.remove_peer(peer)
+  @suppliers = suppliers
+  for piece in pieces {
     invariant @has_no_new_suppliers(old self)
       and @keeps_full_pieces(old self)
       and @has_same_history(old self)

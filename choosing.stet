@@ -93,7 +93,6 @@ fn Download.best_duplicate(self, peer: Peer) -> (Size, Size)? {
 fn Download.may_help_with(self, peer: Peer, piece: Size) -> Bool {
   claim if result { @is_willing(peer, piece) and @is_free_for(peer, piece) }
 
-  prove if @holder_of(piece) is not none { @is_disputed(piece) }
   source = @sources[peer]
   if @reservation_of(piece) is some(reservation) {
     reservation.peer() == peer and (source.serves_in(row_of(piece)) & bit_of(piece)) != 0
@@ -105,10 +104,10 @@ fn Download.may_help_with(self, peer: Peer, piece: Size) -> Bool {
 // A piece that has failed is fetched from one peer, so that it either passes or exposes that peer.
 // Unless it needs a holder, that peer loses it by any setback, however soon it's willing again.
 fn Download.reservation_of(self, piece: Size) -> Reservation? {
-  if @needs_holder(piece) { return :held(try @holds.holders.get(piece)) }
+  if @holds.holders.get(piece) is some(holder) { return :held(holder) }
 
   attempt = @started[piece]
-  if not attempt.has_failed() { return none }
+  if not attempt.has_failed() or @needs_holder(piece) { return none }
 
   (peer, kept_since) = try attempt.keeper
   source = try @sources.get(peer)

@@ -18,6 +18,7 @@ import ./peers { Queue, Source, Stamp }
 import ./rarity { Rarity }
 import ./record { Progress }
 import ./speed { Time }
+import ./suppliers { Suppliers }
 import ./timers { Timers }
 import ./unfilled { Bits, bit_of, row_of }
 
@@ -93,8 +94,9 @@ pub type Download {
   // leave a piece unstarted, so this isn't kept in its Attempt.
   discards: Map<Size, Size> = Map(),
 
-  // The started pieces that each peer has a block in, so that a liar's are found at once.
-  supplied_to: Map<Peer, Set<Size>> = Map(),
+  // This finds a liar's blocks. It takes time at every block, so it's only kept from the first liar
+  // on.
+  suppliers: Suppliers? = none,
 
   // The pieces that are disputed, and that only one peer may be asked for.
   holds: Holds = Holds.new(),
@@ -642,7 +644,7 @@ fn Download.store(edit self, peer: Peer, block: Block) {
   edit attempt = @started[block.piece]
   attempt.supply(block.offset / @layout.block_size, peer)
   if attempt.is_full() { @to_check.add(block.piece) }
-  @supplied_to.get_or_insert(peer, Set()).add(block.piece)
+  if edit @suppliers is some(suppliers) { suppliers.add(peer, block.piece) }
   @refile(block.piece)
 }
 
