@@ -71,8 +71,16 @@ fn Download.reject(edit self, piece: Size, bytes: [u8]) {
     @evidence.get_or_insert(piece, Evidence.new()).add(@layout, slots, bytes)
   }
 
+  prove every other: Int {
+    @holder_of(other) == @if_trusted((old self).holder_of(other))
+  }
+
+  prove @has_no_new_suppliers(old self) and @has_no_new_hold_timers(old self)
+  prove @has_fair_evidence(old self, piece, bytes, passed: false)
+
   @fetch_again(piece)
   @hand_over_if_due(piece)
+  prove @has_no_new_suppliers(old self)
   @hold_if_due(piece)
 }
 

@@ -37,12 +37,13 @@ fn Download.hold_if_due(edit self, piece: Size) {
   if @distrusted.has(peer) { return }
 
   @holds.add(piece, peer)
-  @refile(piece)
   @to_announce.add(piece)
-  if not @options.has_clock { return }
+  if @options.has_clock {
+    @hold_timers.start(piece, @now)
+    if @started[piece].is_stubborn() { @holds.focus_on(piece) }
+  }
 
-  @hold_timers.start(piece, @now)
-  if @started[piece].is_stubborn() { @holds.focus_on(piece) }
+  @refile(piece)
 }
 
 fn Download.end_hold(edit self, piece: Size) {

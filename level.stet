@@ -57,7 +57,15 @@ pub fn Level.draw(edit self, offers: BitSet, edit rng: random.Rng) -> Size? {
   var place = rng.below(count)
   for row in @rows {
     shared = @shared_in(row, offered)
-    if place < shared.count_ones() { return row * 64 + position_of(shared, place) }
+    if place < shared.count_ones() {
+      position = position_of(shared, place)
+      piece = row * 64 + position
+      prove piece >> 6 == row and (piece & 63) == position
+      prove row < offered.size and ((offered[row] >> position) & 1) == 1
+      prove ((@words[row] >> position) & 1) == 1
+      return piece
+    }
+
     place -= shared.count_ones()
   }
 
@@ -80,7 +88,14 @@ fn has_piece(words: [Bits], piece: Size) -> Bool {
 
 // Returns where the set bit is that has `place` others below it.
 fn position_of(bits: Bits, place: Size) -> Size {
-  var rest = bits
-  for _ in 0..place { rest &= rest - 1 }
-  rest.trailing_zeros()
+  claim result < 64 and ((bits >> result) & 1) == 1
+
+  var passed = 0
+  for position in 0..64 {
+    if ((bits >> position) & 1) == 0 { continue }
+    if passed == place { return position }
+    passed += 1
+  }
+
+  panic("there are more set bits than that")
 }

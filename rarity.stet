@@ -30,7 +30,12 @@ pub fn Rarity.new(piece_count: Size, seed: Int) -> Rarity {
   claim every piece: Int { result.is_unstarted(piece) == (0 <= piece < piece_count) }
 
   var unoffered = Level.new()
-  for piece in 0..piece_count { unoffered.add(piece) }
+  for piece in 0..piece_count {
+    invariant every other: Size { unoffered.has(other) == (other < piece) }
+
+    unoffered.add(piece)
+  }
+
   Rarity {
     counts: List.filled(piece_count, 0),
     levels: [unoffered],

@@ -385,7 +385,16 @@ pub fn Download.offered_all(edit self, peer: Peer) {
   }
 
   _ = @join(peer)
-  for piece in 0..@layout.piece_count() { @add_offer(peer, piece) }
+  for piece in 0..@layout.piece_count() {
+    invariant every other: Peer {
+      every offer: Int {
+        if @has_offered(other, offer) { (old self).has_offered(other, offer) or other == peer }
+      }
+    }
+
+    @add_offer(peer, piece)
+  }
+
   @wake(peer)
 }
 
@@ -693,12 +702,18 @@ fn Download.end_requests(edit self, peer: Peer) {
     }
 
     invariant @has_no_new_offers(old self)
-      and @has_same_blocks(old self)
-      and @keeps_full_pieces(old self)
-      and @has_same_history(old self)
+    invariant @has_same_blocks(old self)
+    invariant @keeps_full_pieces(old self)
+    invariant @has_same_history(old self)
 
+    spec before = self
     @end_request(peer, block)
+    prove @has_same_blocks(before) and @keeps_full_pieces(before)
+    spec ended = self
     @unstart_if_untouched(block.piece)
+    prove @has_same_blocks(ended) and @keeps_full_pieces(ended)
+    proof blocks_carry_over(old self, before, ended)
+    proof blocks_carry_over(old self, ended, self)
   }
 
   @wake_all()

@@ -113,6 +113,12 @@ pub spec fn Download.keeps_full_pieces(self, before: Download) -> Bool {
   }
 }
 
+proof fn blocks_carry_over(first: Download, second: Download, third: Download) {
+  require second.has_same_blocks(first), third.has_same_blocks(second)
+  require second.keeps_full_pieces(first), third.keeps_full_pieces(second)
+  claim third.has_same_blocks(first) and third.keeps_full_pieces(first)
+}
+
 pub spec fn Download.keeps_other_full_pieces(self, before: Download, checked: Int) -> Bool {
   every piece: Size {
     if piece != checked and before.has_every_block(piece) { @has_every_block(piece) }
@@ -227,11 +233,13 @@ pub spec fn Download.keeps_other_failures(self, before: Download, checked: Int) 
   }
 }
 
-// Whether each piece has failed as often as before, and a failed one was last asked of the same
-// peer.
+// Whether each piece has failed as often as before, and each started one was already started, and
+// was last asked of the same peer.
 pub spec fn Download.has_same_history(self, before: Download) -> Bool {
-  @has_same_failures(before) and every piece: Int {
-    if @failures_of(piece) > 0 { @last_asked_for(piece) == before.last_asked_for(piece) }
+  @has_same_failures(before) and every piece: Size {
+    if @started.has(piece) {
+      before.started.has(piece) and @last_asked_for(piece) == before.last_asked_for(piece)
+    }
   }
 }
 

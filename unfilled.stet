@@ -84,10 +84,14 @@ pub fn Unfilled.most_urgent(
 
   var best = rival
   for ((first, number), pieces) in @order.pairs() {
+    invariant best == rival or (best is some((found, _)) and accepts(found))
+
     if best is some((_, urgency)) and urgency <= first { break }
     kept = narrow(number, pieces)
     if kept == 0 { continue }
     for tier in @rows[number].tiers {
+      invariant best == rival or (best is some((found, _)) and accepts(found))
+
       if best is some((_, urgency)) and urgency <= tier.urgency { break }
       if first_accepted(number, tier.pieces & kept, accepts) is some(piece) {
         best = (piece, tier.urgency)
@@ -99,6 +103,8 @@ pub fn Unfilled.most_urgent(
 }
 
 fn first_accepted(row: Size, pieces: Bits, accepts: pure fn(Size) -> Bool) -> Size? {
+  claim if result is some(piece) { accepts(piece) }
+
   var rest = pieces
   while rest != 0 {
     piece = row * 64 + rest.trailing_zeros()
