@@ -74,7 +74,7 @@ Read progress with `is_done()`, `is_complete(piece)`, `complete_count` and `is_d
 - **A request** times out after `request_timeout` (30,000). A slower peer still delivers, since its late blocks are kept. Four that take 35 to 50 seconds a block finish 64 blocks in about 20 minutes (tests/network.tests). But each timeout can have another peer send the same block, and a peer that drops a block that it has begun when you cancel may never deliver one. So raise the timeout if your peers are that slow or your blocks are large.
 - **A hold** is given up `hold_timeout` (120,000) after it began, or a block of its piece was last stored. Keep that above twice the request timeout, since a holder's other requests may be ahead in its queue. You can still call `timed_out` or `gave_up` sooner.
 - **`speed_of(peer)`** is how many of its blocks you were told to store in the last 2,000 milliseconds. Its queue is one more than that, up to `queue_limit` (250).
-- **A piece that fails** for the first time goes to the willing peer with the highest top speed.
+- **A piece that fails** for the first time goes to the willing peer with the highest top speed, unless it's disputed (see Holds).
 
 The clock is off unless you set `has_clock`. While it's off, `set_time` is ignored, speeds read 0, there's no deadline, each peer gets `queue_size` requests (16), and the timers are yours:
 - Start one at each `:request`, and call `timed_out` if it runs out.
@@ -94,12 +94,20 @@ So that liars can't use late blocks to stall a download, one is ignored if:
 - **Holds.** A piece is disputed once it has failed twice, or two liars' blocks have been discarded from it. It's then held for one peer, so that it either passes or exposes that peer. Nobody else is asked for it, even while the holder pauses, refuses, times out or is gone.
   - The clock goes by that piece alone. A holder whose setbacks keep it from the piece for the whole hold timeout loses it, even if it delivers others. One that sends a block just in time keeps it, however slow that is.
   - A peer that's unwilling whenever the piece changes hands gets no turn. Nor may one that keeps reconnecting while it waits, since that sends it to the back of the line.
-- **`resume_record(file_id)`** takes about a bit for each piece. Sync your file before you save it. It keeps no holds, times or speeds, and names no peers, so save those that you distrust yourself.
+- **`resume_record(file_id)`** takes about a bit for each piece, and more for a partial one. Sync your file before you save it. It keeps no holds, times or speeds, and names no peers, so save those that you distrust yourself.
 - **`layout.start_of` and `size_of` panic** if there's no such piece, so only use a peer's numbers once `received` has returned true.
 - **`Options`**, the last argument of `new` and `resume`, also sets `endgame_blocks` (duplicates begin when 32 blocks are missing) and `endgame_copies` (2 peers for a block). `set_queue_size(peer, size)` sets one peer's queue, to 1 or more, whatever its speed or the limit.
-- **Memory** is 8 bytes for each piece, a few bits more for each piece and peer, and 16 bytes for each block of a started piece. The clock adds a timer for each request and hold, and a count for each peer and each recent millisecond in which it delivered. Until a failed piece passes, it also keeps two digests for each block and each peer that sent it. If the sizes come from a stranger, look at `layout.piece_count()` and `layout.piece_size` before you start.
+- **Memory** is 8 bytes for each piece, a few bits more for each piece and peer, and 16 bytes for each block of a started piece. The clock adds a timer for each request and hold, and a count for each peer and each recent millisecond in which it delivered. Until a failed piece passes, it also keeps two digests for each block and each peer that sent it. Once a peer has been distrusted, it keeps an entry for each started piece and each peer with a block in it. If the sizes come from a stranger, look at `layout.piece_count()` and `layout.piece_size` before you start.
 
-A 64 GiB file with 200 peers takes about 40 MB, and usually a microsecond or two of deciding for each 16 KiB block (test/large.stet). The clock adds about half a microsecond at most, with full queues and the time reported at every block (slow/large_with_clock.stet). A late block that cancels a request takes about 2 microseconds, since every peer is looked at (slow/large_and_late.stet), so peers that keep pausing with full queues can bring the average near that. After a peer had left every piece partial, we measured 14 microseconds and 85 MB. The worst was 30 microseconds and 360 MB, while liars had half the pieces failed and held. Each pause, refusal, timeout, departure or give-up has every idle peer looked at again, which at that size can take half a millisecond, so disconnect a peer that floods you with them. Timeouts that come from one report of the time share that cost.
+A 64 GiB file with 200 peers takes about 40 MB, and usually a microsecond or two of deciding for each 16 KiB block (test/large.stet). The clock adds about half a microsecond at most, with full queues and the time reported at every block (slow/large_with_clock.stet). A late block that cancels a request takes about 2 microseconds, since every peer is looked at (slow/large_and_late.stet), so peers that keep pausing with full queues can bring the average near that. The time grows in step with the file when many pieces fail (test/failures.stet), and when peers have runs of pieces (test/runs.stet). With every piece partial and then failing once, we measured under 2 microseconds a block and 730 MB. But at each request, a peer passes over any rarer partial pieces that it lacks or gives way on, 64 at a time. With every piece partial and peers that have runs, that came to 4 microseconds and 130 MB, and it grows with the number of partial pieces. Each pause, refusal, timeout, departure or give-up has every idle peer looked at again, which at that size can take half a millisecond, so disconnect a peer that floods you with them. Timeouts that come from one report of the time share that cost.
+
+## Limits
+- **Peers that are slower than the hold timeout may never finish a piece that a liar has touched.** While a liar stays connected, half of it can be too slow, since a peer that keeps timing out sends each block twice. Raise `request_timeout` above your slowest peer's time for a block, and keep `hold_timeout` above twice that.
+- **A peer that has timed out can be kept out of a started piece** for as long as a slower one delivers it. Peers that have timed out also take their turns one at a time, so 20 silent ones can cost ten minutes. Disconnect peers that stay silent or crawl. To give a peer a fresh start, report that it left, and then its offers again.
+- **Even peers that take 20 to 29 seconds a block leave many pieces partial, and send many blocks twice,** since a second request waits behind the first and times out. Raise both timeouts.
+- **A refusal that only answers a cancellation can end a newer request for that block.** Don't report those.
+- **A piece that can never pass, as with a wrong hash, gets every peer that supplies it distrusted.** If one piece keeps failing, check your hash and your disk, and resume from a record, which forgets the distrust. To skip the piece, leave it out of the offers that you report.
+- **Partial pieces make the resume record larger,** by about six bytes for a piece of 16 blocks, so don't give it a fixed space. **A piece of millions of blocks makes the final few slow.** Use smaller pieces, or set `endgame_blocks` to 0.
 
 ## What's proved
 - **Complete pieces.** A new download has none. A piece becomes complete exactly when `checked` accepts your report that it passed, and it stays complete. `checked` accepts a report exactly when the piece has all its blocks and the bytes are of its size.
@@ -119,12 +127,12 @@ A 64 GiB file with 200 peers takes about 40 MB, and usually a microsecond or two
 - **Timers.** With the clock on, a report of the time ends exactly the requests and holds whose timeouts have passed, and the deadline is exactly when the next one will have. A request's timeout counts from when it was returned, and a hold's from when it began or a block of its piece was last stored. A time that's earlier than the last changes nothing. With the clock off, no time changes anything, and there's no deadline.
 - **Resuming.** A download's own record is accepted, and gives back exactly its complete pieces and stored blocks (proved.stet).
 
-These rules go by the package's own records, and keeping some of those is only tested: that no offer is forgotten, which requests are open, which pieces are partial, which peer was last asked, and how many liars' blocks a piece has lost. It's also only tested that the clock's timeouts have the same other effects as yours, and come in order. Nothing proves that a peer is ever asked for anything, or that a download finishes.
+These rules go by the package's own records, and keeping some of those is only tested: that no offer is forgotten, which requests are open, which pieces are partial, which peer was last asked, and how many liars' blocks a piece has lost, which is one of the two ways that it becomes disputed. It's also only tested that the clock's timeouts have the same other effects as yours, and come in order. Nothing proves that a peer is ever asked for anything, or that a download finishes.
 
 The proofs never see your file. They rely on you storing a block only when you're told to, and reporting each check truly. They're about calls that return, and it isn't proved that the package never panics.
 
 ## What's only tested
-**That a download finishes** while an honest peer keeps delivering, however many setbacks it has, so long as it gets its turn, and it delivers within the clock's timeouts or you run the timers. In tests/stalls.tests, one honest peer has to finish its pieces in about 16,000 small downloads, 5,000 of them with only the clock for timers, even if it's slow, keeps pausing, refusing, timing out and leaving, or pauses while it waits. Up to twelve other peers keep lying, refusing, pausing, going silent, sending blocks unasked, racing it for duplicates, reconnecting or being replaced by new ones, and the reports come in batches. In tests/busy_holder.tests, it takes longer over a piece than the hold timeout, while liars keep dropping in. In tests/network.tests, every honest peer may be slower than the request timeout, and liars have touched the pieces. Those tests know nothing of how peers are chosen.
+**That a download finishes** while an honest peer keeps delivering, however many setbacks it has, so long as it gets its turn, and it delivers within the clock's timeouts or you run the timers. In tests/stalls.tests, one honest peer has to finish its pieces in over 14,000 small downloads, 5,000 of them with only the clock for timers, even if it's slow, keeps pausing, refusing, timing out and leaving, or pauses while it waits. Up to twelve other peers keep lying, refusing, pausing, going silent, sending blocks unasked, racing it for duplicates, reconnecting or being replaced by new ones, and the reports come in batches. In tests/busy_holder.tests, it takes longer over a piece than the hold timeout, while liars keep dropping in. In tests/network.tests, every honest peer may be slower than the request timeout, and liars have touched the pieces. Those tests know nothing of how peers are chosen.
 
 A plain model judges every action of 6,000 random downloads, with liars, departures, holds, timers, late blocks, stale reports and restarts (tests/referee.tests). That and the example tests cover:
 - partial pieces first, rarest first, whose turn it is, full queues, and the limits on duplicates
