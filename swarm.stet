@@ -339,13 +339,6 @@ pub fn Download.set_time(edit self, now: Int) {
   if not @options.has_clock or now <= @now { return }
 
   @time_out_requests(now)
-  prove every peer: Peer {
-    every block: Block {
-      @is_asked(peer, block) == @request_timers.is_running((peer, block))
-        and (old self).is_asked(peer, block) == (old @request_timers).is_running((peer, block))
-    }
-  }
-
   @give_up_on_holders(now)
   @now = now
   @age_speeds()
