@@ -1,22 +1,15 @@
 # Notes
 
-## Open questions
-- **Is it acceptable that a slow liar can stall peers that take over half the hold timeout?** A peer that's slower than the request timeout is asked for each block again, and sends it twice. So at a minute or more a block it keeps losing its holds, and a liar that stays connected and is never exposed can spoil every try. I counted that under the accepted limit on peers slower than the hold timeout, and the README gives the real figure. Once the liars are gone, the whole hold timeout counts.
-- **Should the seed also break ties between partial pieces?** I took "pieces that tie" to mean those that could be started. Partial ones were already drawn, and all get finished first, so their order doesn't affect what there is to trade. Drawing among them at each request would spread a peer over all of them.
-
 ## Rules that must always hold
 1. A piece counts as complete only after it has passed my check, and then it stays complete.
 2. No peer is asked for a piece that it hasn't offered.
 3. A peer is blamed only if it supplied a whole bad piece, or its block differs from the verified one.
-4. My download finishes while an honest peer keeps delivering what I need, however many setbacks it has and whoever else leaves, refuses, goes silent or lies, so long as it gets its turn, I wait out its setbacks, and I give up on holders that stop.
+4. My download finishes while an honest peer gets its turn and keeps delivering what I need, however many setbacks it has and whoever else leaves, refuses, goes silent or lies. With only the clock for timers, it has to deliver within the timeouts. With my own, I have to wait out its setbacks, and give up on holders that stop.
 5. I don't download anything twice, apart from the final few blocks and data that's in doubt.
-6. I'm never told to overwrite a block that's being checked or has passed.
+6. I'm only told to store a block that was missing, so I never overwrite one that's being checked or has passed. No request for it then stays open.
 7. Resuming gives me back exactly what I had. A damaged record, or another file's, is refused.
 8. No other peer is asked for a piece while it's held.
 9. With the clock on, no request or hold outlives its timeout, and the clock never ends one early.
-10. With only the clock for timers, my download finishes while an honest peer gets its turn and keeps delivering within the timeouts.
-11. I'm only told to store a block that was missing.
-12. Once I'm told to store a block, no request for it stays open.
 
 ## Other rules that a user would notice
 - A peer joins, unpaused, when it's first named in an offer, a pause or `set_queue_size`. Leaving forgets its pause, queue size, timeouts, speed and top speed.
