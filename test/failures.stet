@@ -3,6 +3,7 @@
 import random
 import swarm { Download, Options, Peer }
 import ./timed { expect_in_step, expect_within, new_download, serve, time_of }
+import ../tests/restart { restarted }
 
 fn every_nth(step: Int, pieces: Int) -> Set<Int> {
   Set.of(List.filled_by(pieces.ceil_div(step), at => at * step))
@@ -15,15 +16,11 @@ fn leave_a_block(edit download: Download, liar: Peer, piece: Int) {
   download.left(liar)
 }
 
-fn restarted(download: Download, has_clock: Bool) -> Download {
-  Download.resume(download.layout, "id", download.resume_record("id"), 0, Options { has_clock })
-}
-
 // A liar has left a block in some pieces, and after a restart, honest peers have offered them all.
 fn resumed_with(touched: Set<Int>, pieces: Int, peers: Int, has_clock: Bool) -> Download {
   var download = new_download(pieces, 16, has_clock)
   for piece in touched { leave_a_block(edit download, Peer(-1), piece) }
-  download = restarted(download, has_clock)
+  download = restarted(download, Options { has_clock })
   for number in 0..peers { download.offered_all(Peer(number)) }
   download
 }
@@ -44,7 +41,9 @@ fn play(scene: Scene, pieces: Int) {
     leave_a_block(edit download, Peer(-1 - piece % liar_count), piece)
   }
 
-  if scene.liars is :forgotten { download = restarted(download, scene.has_clock) }
+  if scene.liars is :forgotten {
+    download = restarted(download, Options { has_clock: scene.has_clock })
+  }
 
   download.offered_all(Peer(0))
   for number in 1..20 {

@@ -4,6 +4,7 @@
 import random
 import swarm { Block, Download, Layout, Options, Peer }
 import tasks
+import ../tests/restart { restarted }
 
 const piece_count = 8192
 const blocks_each = 16
@@ -93,10 +94,7 @@ fn play(scene: Scene) {
   }
 
   make_trouble(edit download, scene.habit)
-  if scene.restarts {
-    saved = download.resume_record("id")
-    download = Download.resume(download.layout, "id", saved, 1)
-  }
+  if scene.restarts { download = restarted(download, seed: 1) }
 
   match scene.supply {
     :everything => {}

@@ -1,6 +1,8 @@
 import swarm { Action, Download, Layout, Options, Peer }
-import ./helpers { actions, ann, block, bob, cy, deliver, memory_of }
-import ./scenes { actions_at, clocked, offer, one_piece, requests, supply }
+import ./helpers {
+  actions, actions_at, ann, block, bob, clocked, cy, deliver, memory_of, offer, one_piece, requests,
+  supply,
+}
 
 test "a peer's queue is its speed plus one" {
   var download = one_piece(100)

@@ -3,6 +3,7 @@
 import random
 import swarm { Block, Download, Layout, Options, Peer }
 import ./referee { Referee, Request }
+import ./restart { restarted }
 
 // Peers 0 and 1 are honest, and the others sometimes lie.
 const peer_count = 5
@@ -134,8 +135,7 @@ fn Game.report_something(edit self) {
       @referee.set_queue_size(peer, size)
     }
     else => {
-      saved = @download.resume_record("id")
-      @download = Download.resume(@download.layout, "id", saved, 0, @referee.options)
+      @download = restarted(@download, @referee.options)
       @referee = @referee.restarted()
     }
   }

@@ -1,3 +1,5 @@
+// What the tests share. Each block has one byte, so its offset is also its index.
+
 import sim
 import swarm { Action, Block, Count, Download, Layout, Options, Peer }
 
@@ -5,7 +7,9 @@ pub const ann = Peer(1)
 pub const bob = Peer(2)
 pub const cy = Peer(3)
 
-// Each block has one byte, so its offset is also its index.
+pub const clocked = Options { has_clock: true, endgame_blocks: 0 }
+pub const unclocked = Options { endgame_blocks: 0 }
+
 pub fn download_of(
   pieces: Int,
   blocks_each: Int,
@@ -18,6 +22,10 @@ pub fn download_of(
   })
 }
 
+pub fn one_piece(blocks: Int, options: Options = clocked) -> Download {
+  Download.new(Layout.new(blocks, blocks, 1), 0, options)
+}
+
 pub fn block(piece: Int, offset: Int) -> Block { Block { piece, offset, size: 1 } }
 
 pub fn actions(edit download: Download) -> List<Action> {
@@ -26,12 +34,34 @@ pub fn actions(edit download: Download) -> List<Action> {
   all
 }
 
+pub fn actions_at(edit download: Download, time: Int) -> List<Action> {
+  download.set_time(time)
+  actions(edit download)
+}
+
 pub fn asked_of(peer: Peer, all: [Action]) -> List<Block> {
   all.filter_map(action => if action is :request(who, what) and who == peer { what } else { none })
 }
 
 pub fn deliver(edit download: Download, peer: Peer, blocks: [Block]) {
   for one in blocks { expect download.received(peer, one) }
+}
+
+// Returns requests for some blocks of piece 0.
+pub fn requests(peer: Peer, indexes: [Int]) -> List<Action> {
+  indexes.map(index => Action.request(peer, block(0, index)))
+}
+
+// A peer offers piece 0. Returns the actions that follow.
+pub fn offer(edit download: Download, peer: Peer) -> List<Action> {
+  download.offered(peer, [0])
+  actions(edit download)
+}
+
+// A peer supplies some blocks of piece 0. Returns the actions that follow.
+pub fn supply(edit download: Download, peer: Peer, indexes: [Int]) -> List<Action> {
+  deliver(edit download, peer, indexes.map(index => block(0, index)))
+  actions(edit download)
 }
 
 // A liar leaves a block in one piece, and is then distrusted for supplying the whole of another.

@@ -1,5 +1,6 @@
 import swarm { Block, Download, Layout, Peer }
 import ./helpers { actions, ann, block, bob, cy, deliver, download_of, touch }
+import ./restart { restarted }
 
 type Setback = pause | timeout | refusal | departure
 
@@ -150,8 +151,7 @@ test "a hold that has already ended isn't announced" {
 }
 
 test "a record keeps no holds, and no count of failures" {
-  before = after_ann_pauses_halfway()
-  var download = Download.resume(before.layout, "id", before.resume_record("id"), 0)
+  var download = restarted(after_ann_pauses_halfway())
   download.offered(bob, [0])
   expect actions(edit download) == [:request(bob, block(0, 1))]
 

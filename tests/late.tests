@@ -1,14 +1,11 @@
 // Blocks whose senders have no open request for them.
 
 import swarm { Block, Download, Layout, Options, Peer }
-import ./helpers { actions, ann, asked_of, block, bob, cy, deliver }
-import ./scenes { actions_at, clocked, offer, one_piece, requests, supply }
-
-const unclocked = Options { endgame_blocks: 0 }
-
-fn restarted(download: Download) -> Download {
-  Download.resume(download.layout, "id", download.resume_record("id"), 0, unclocked)
+import ./helpers {
+  actions, actions_at, ann, asked_of, block, bob, clocked, cy, deliver, offer, one_piece, requests,
+  supply, unclocked,
 }
+import ./restart { restarted }
 
 test "a block that comes after its timeout is stored, and the new request for it is canceled" {
   var download = one_piece(2)
@@ -107,19 +104,19 @@ test "a resumed piece takes a late block, which is in the next record" {
   var download = one_piece(3, unclocked)
   expect offer(edit download, ann) == requests(ann, [0, 1, 2])
   expect supply(edit download, ann, [0]) == []
-  download = restarted(download)
+  download = restarted(download, unclocked)
   download.paused(bob)
   expect offer(edit download, bob) == []
   expect supply(edit download, bob, [2]) == []
 
-  download = restarted(download)
+  download = restarted(download, unclocked)
   expect offer(edit download, ann) == requests(ann, [1])
 }
 
 test "if a piece fails twice with nobody asked for it, the next peer to be asked holds it" {
   var download = one_piece(2, unclocked)
   _ = offer(edit download, ann) + supply(edit download, ann, [0])
-  download = restarted(download)
+  download = restarted(download, unclocked)
   for peer in [bob, cy] {
     download.paused(peer)
     download.offered(peer, [0])

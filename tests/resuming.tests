@@ -1,9 +1,6 @@
 import swarm { Download, Layout }
 import ./helpers { actions, ann, asked_of, block, bob, deliver, download_of }
-
-fn restarted(download: Download) -> Download {
-  Download.resume(download.layout, "id", download.resume_record("id"), 0)
-}
+import ./restart { restarted }
 
 test "a resumed download keeps its pieces and blocks, and checks what was still unchecked" {
   var download = download_of(3, 2, queue_size: 6)

@@ -1,15 +1,14 @@
 // An honest peer that has timed out, and pauses while it waits for its turn among silent ones.
 
 import swarm { Block, Download, Layout, Options, Peer }
-
-const ann = Peer(0)
+import ./helpers { ann }
 
 // Ann misses what she's asked at first, and answers each later request in a second. She pauses for
 // a second at 45 seconds, and every `period` after that. With no clock, the timers are run here.
 fn expect_done_within(minutes: Int, silent_peers: Int, period: Int, has_clock: Bool) {
   var download = Download.new(Layout.new(16, 16, 1), 0, Options { has_clock })
   var asked_at = Map<(Peer, Block), Int>()
-  for number in 1..=silent_peers { download.offered_all(Peer(number)) }
+  for number in 0..silent_peers { download.offered_all(Peer(100 + number)) }
   download.offered_all(ann)
 
   for second in 0..=minutes * 60 {
