@@ -11,10 +11,10 @@ pub type Attempt {
   pub readonly slots: List<Slot>,
   pub readonly missing_count: Size,
   pub readonly failure_count: Size = 0,
-  pub readonly last_asked: Peer? = none,
 
-  // The peer that was last asked for the piece or handed it, and when.
-  pub readonly keeper: (Peer, Stamp)? = none,
+  // The peer that was last asked for one of the blocks, and when.
+  pub readonly last_asked: Peer? = none,
+  pub readonly last_asked_at: Stamp = 0,
 
   // The missing blocks that nobody is being asked for, and the first of them.
   unasked: BitSet,
@@ -80,10 +80,8 @@ pub fn Attempt.ask(edit self, index: Size, peer: Peer, now: Stamp) {
 
   @set(index, :missing(@asked_count(index) + 1))
   @last_asked = peer
-  @keeper = (peer, now)
+  @last_asked_at = now
 }
-
-pub fn Attempt.hand_to(edit self, peer: Peer?, now: Stamp) { @keeper = peer.map(one => (one, now)) }
 
 pub fn Attempt.unask(edit self, index: Size) {
   proved require @copies_of(index) > 0

@@ -79,20 +79,9 @@ fn Download.reject(edit self, piece: Size, bytes: [u8]) {
   prove @has_fair_evidence(old self, piece, bytes, passed: false)
 
   @fetch_again(piece)
-  @hand_over_if_due(piece)
+  @choose_keeper(piece)
   prove @has_no_new_suppliers(old self)
   @hold_if_due(piece)
-}
-
-// One slow peer could take minutes over a whole piece, so if speeds are known, the fastest gets it.
-fn Download.hand_over_if_due(edit self, piece: Size) {
-  claim @has_same_blocks(old self) and @keeps_full_pieces(old self) and @has_same_history(old self)
-
-  if not @options.has_clock or @needs_holder(piece) { return }
-
-  fastest = @fastest_for(piece)
-  @started[piece].hand_to(fastest, next_stamp(edit @last_stamp))
-  @refile(piece)
 }
 
 fn Download.fetch_again(edit self, piece: Size) {
@@ -172,6 +161,7 @@ fn Download.discard_in_piece(edit self, peer: Peer, piece: Size) {
 
   @missing_blocks += discarded
   @discards.get_or_insert(piece, 0) += 1
+  if @needs_holder(piece) { @lanes.drop_keeper(piece) }
   @refile(piece)
   @unstart_if_untouched(piece)
 }

@@ -58,7 +58,7 @@ fn Download.best_partial(self, peer: Peer) -> Size? {
   }
 
   source = @sources[peer]
-  @unfilled.most_urgent(
+  @lanes.most_urgent(
     peer,
     (row, pieces) => @open_to(source, row, pieces),
     (row, pieces) => pieces & source.serves_in(row),
@@ -101,31 +101,6 @@ fn Download.may_help_with(self, peer: Peer, piece: Size) -> Bool {
   }
 }
 
-// A piece that has failed is fetched from one peer, so that it either passes or exposes that peer.
-// Unless it needs a holder, that peer loses it by any setback, however soon it's willing again.
-fn Download.reservation_of(self, piece: Size) -> Reservation? {
-  if @holds.holders.get(piece) is some(holder) { return :held(holder) }
-
-  attempt = @started[piece]
-  if not attempt.has_failed() or @needs_holder(piece) { return none }
-
-  (peer, kept_since) = try attempt.keeper
-  source = try @sources.get(peer)
-  if source.steady_since < kept_since and not source.is_overdue { :kept(peer) } else { none }
-}
-
-// Of the peers that can serve a piece and aren't overdue, returns the one with the highest top
-// speed, and on a tie the one that has waited longest. Their present speeds would mislead, since a
-// fast peer sits idle while it waits for a slow one's last block.
-fn Download.fastest_for(self, piece: Size) -> Peer? {
-  able = @sources.keys().filter(peer => {
-    source = @sources[peer]
-    source.offers.has(piece) and not source.is_paused and not source.is_overdue
-  })
-
-  able.min_by(peer => (-@sources[peer].meter.top_speed, @sources[peer].waiting_since))
-}
-
 // Of some started pieces in one row, returns those that a peer can serve and needn't give way on.
 //
 // A peer that's overdue gives way, or a dead one could be handed the block that it timed out on,
@@ -139,7 +114,10 @@ fn Download.open_to(self, source: Source, row: Size, pieces: Bits) -> Bits {
   if open == 0 or not source.is_overdue { return open }
 
   for _, other in @sources {
-    if other.reliable_since < source.reliable_since { open &= ~other.serves_in(row) }
+    if other.last_failed_request_at < source.last_failed_request_at {
+      open &= ~other.serves_in(row)
+    }
+
     if open == 0 { break }
   }
 
@@ -157,6 +135,7 @@ fn Download.assign(edit self, peer: Peer, piece: Size, index: Size) -> Block {
   block = @layout.block(piece, index)
   now = next_stamp(edit @last_stamp)
   @started[piece].ask(index, peer, now)
+  if @needs_keeper(piece) { @lanes.set_keeper(piece, peer) }
   @refile(piece)
   @add_request(peer, block, now)
   @hold_if_due(piece)

@@ -19,9 +19,13 @@ pub type Queue = fixed(Count) | by_speed(Count)
 // A peer that's connected.
 pub data Source {
   queue: Queue,
-  waiting_since: Stamp,   // This is when it joined, or was last asked for a block.
-  steady_since: Stamp,    // This is when it joined, or last paused, refused or timed out.
-  reliable_since: Stamp,  // This is the same, but leaves out pauses that ended no request.
+  waiting_since: Stamp,  // This is when it joined, or was last asked for a block.
+
+  // A setback is a pause, a refusal or a timeout. Each fails a request, apart from a pause with
+  // none open. Joining counts as both, so that a peer gains nothing by reconnecting.
+  last_setback_at: Stamp,
+  last_failed_request_at: Stamp,
+
   offers: BitSet = BitSet.new(),
   refused: BitSet = BitSet.new(),  // These were offered, and have been taken out of `offers`.
   requests: Set<Block> = Set(),
@@ -31,7 +35,12 @@ pub data Source {
 }
 
 pub fn Source.new(queue: Queue, now: Stamp) -> Source {
-  Source { queue, waiting_since: now, steady_since: now, reliable_since: now }
+  Source { queue, waiting_since: now, last_setback_at: now, last_failed_request_at: now }
+}
+
+pub fn Source.note_setback(edit self, now: Stamp, fails_request: Bool) {
+  @last_setback_at = now
+  if fails_request { @last_failed_request_at = now }
 }
 
 // A peer that may be dead gets one request at a time, so that it can't hold up much.

@@ -5,7 +5,7 @@
 
 pub module
 
-part checking, choosing, holding, receiving, resuming, terms, timing
+part checking, choosing, holding, keeping, receiving, resuming, terms, timing
 
 import bitset { BitSet }
 import sorted { SortedMap }
@@ -101,8 +101,8 @@ pub type Download {
   // The pieces that are disputed, and that only one peer may be asked for.
   holds: Holds = Holds.new(),
 
-  // The started pieces that have a block that nobody is being asked for, if anyone offers them.
-  unfilled: Lanes = Lanes.new(),
+  // Who keeps each piece that has failed once, and the unfilled pieces that anyone offers.
+  lanes: Lanes = Lanes.new(),
 
   // The peers that there may be a request for, by their `waiting_since`. The others are full, or
   // have nothing that's needed, and aren't looked at until that could have changed.
@@ -477,7 +477,7 @@ pub fn Download.received(edit self, peer: Peer, block: Block) -> Bool {
 pub fn Download.refused(edit self, peer: Peer, block: Block) {
   if not @end_request(peer, block) { return }
 
-  @set_back(peer)
+  @set_back(peer, fails_request: true)
   edit source = @sources[peer]
   if source.offers.remove(block.piece) {
     source.refused.add(block.piece)
@@ -501,10 +501,8 @@ pub fn Download.timed_out(edit self, peer: Peer, block: Block) {
 pub fn Download.paused(edit self, peer: Peer) {
   claim every piece: Int { not @is_willing(peer, piece) }
 
-  // This is a setback even with no requests, or a paused peer could keep a failed piece.
   edit source = @join(peer) else return
   source.is_paused = true
-  @set_back(peer)
   @end_requests(peer)
 }
 
@@ -592,6 +590,7 @@ pub fn Download.checked(edit self, piece: Int, bytes: [u8], passed: Bool) fails 
 
   @to_check.swap_remove(piece)
   @end_hold(piece)
+  @lanes.drop_keeper(piece)
   if passed { @accept(piece, bytes) } else { @reject(piece, bytes) }
 }
 
@@ -678,7 +677,6 @@ fn Download.remove_source(edit self, peer: Peer) {
 
   if not @sources.has(peer) { return }
 
-  @set_back(peer)
   @end_requests(peer)
   offers = @sources[peer].offers.list()
   @rarity.remove_offers(offers)
@@ -689,12 +687,14 @@ fn Download.remove_source(edit self, peer: Peer) {
   @sources.swap_remove(peer)
 }
 
+// This is a setback even with no requests, or a paused peer could keep a failed piece.
 fn Download.end_requests(edit self, peer: Peer) {
   claim @has_no_new_offers(old self) and @has_same_blocks(old self) and @keeps_full_pieces(old self)
   claim @has_same_history(old self) and @has_no_new_request_timers(old self)
   claim every block: Block { not @is_asked(peer, block) }
 
   blocks = @sources[peer].requests.keys()
+  @set_back(peer, fails_request: not blocks.is_empty())
   for at, block in blocks {
     invariant @has_no_new_request_timers(old self)
     invariant every other: Block {
@@ -729,14 +729,14 @@ fn Download.time_out(edit self, peer: Peer, block: Block) -> Bool {
   // The piece stays started even if it's untouched, so that a better peer takes it over.
   @to_cancel.add((peer, block))
   @sources[peer].is_overdue = true
-  @set_back(peer)
+  @set_back(peer, fails_request: true)
   true
 }
 
 // A setback costs a peer the pieces that it was keeping.
-fn Download.set_back(edit self, peer: Peer) {
-  @sources[peer].steady_since = next_stamp(edit @last_stamp)
-  @unfilled.release(peer)
+fn Download.set_back(edit self, peer: Peer, fails_request: Bool) {
+  @sources[peer].note_setback(next_stamp(edit @last_stamp), fails_request)
+  @lanes.release(peer)
 }
 
 // Ends a request that won't be answered. Returns false if there's no such request.
@@ -748,7 +748,6 @@ fn Download.end_request(edit self, peer: Peer, block: Block) -> ignorable Bool {
   edit source = @sources.get(peer) else return false
   if not source.requests.swap_remove(block) { return false }
 
-  source.reliable_since = next_stamp(edit @last_stamp)
   @request_timers.stop((peer, block))
 
   // No other block's slot changes.
@@ -773,21 +772,22 @@ fn Download.unstart_if_untouched(edit self, piece: Size) {
   if not @started[piece].is_untouched() { return }
 
   @started.swap_remove(piece)
-  @unfilled.remove(piece)
+  @lanes.remove(piece, reservation: none)
   offered_by =
     @sources.filter_map((peer, source) => if source.offers.has(piece) { peer } else { none })
   @rarity.mark_unstarted(piece, offered_by)
 }
 
-// Brings `unfilled` up to date after a piece's blocks, offers or reservation have changed. The
+// Brings `lanes` up to date after a piece's blocks, offers or reservation have changed. The
 // rarest piece is the most urgent, and then the one that's closest to being finished.
 fn Download.refile(edit self, piece: Size) {
   attempt = @started.get(piece) else return
   offer_count = @rarity.offer_count(piece)
+  reservation = @reservation_of(piece)
   if attempt.first_unasked is none or offer_count == 0 {
-    @unfilled.remove(piece)
+    @lanes.remove(piece, reservation)
   } else {
-    @unfilled.put(piece, (offer_count, attempt.missing_count), @reservation_of(piece))
+    @lanes.put(piece, (offer_count, attempt.missing_count), reservation)
   }
 }
 

@@ -58,6 +58,8 @@ pub fn Unfilled.put(edit self, piece: Size, urgency: Urgency) {
 
 pub fn Unfilled.remove(edit self, piece: Size) {
   edit row = @rows.get(row_of(piece)) else return
+  if (row.pieces & bit_of(piece)) == 0 { return }
+
   before = row.summary()
   row.remove(bit_of(piece))
   after = row.summary()

@@ -1,7 +1,7 @@
 import swarm { Action, Download, Layout, Options, Peer }
 import ./helpers {
-  actions, actions_at, ann, block, bob, clocked, cy, deliver, memory_of, offer, one_piece, requests,
-  supply,
+  actions, actions_at, ann, block, bob, clocked, cy, deliver, fail_check, leave_blocks, memory_of,
+  offer, one_piece, requests, spoil, supply, touch,
 }
 
 test "a peer's queue is its speed plus one" {
@@ -151,11 +151,6 @@ fn shared_by_fast_ann_and_slow_bob() -> Download {
   download
 }
 
-fn fail_check(edit download: Download) -> List<Action> {
-  download.checked(0, List.filled(download.layout.file_size, u8(9)), passed: false)
-  actions(edit download)
-}
-
 test "at its first failure, a piece goes to the peer with the highest top speed" {
   var download = shared_by_fast_ann_and_slow_bob()
   expect fail_check(edit download) == requests(ann, [0])
@@ -254,6 +249,39 @@ test "a holder's late block restarts its hold's timer, and another peer's doesn'
   download.set_time(1000)
   expect not download.received(ann, block(0, 0)) and download.deadline() == 120_000
   expect supply(edit download, bob, [0]) == [] and download.deadline() == 121_000
+}
+
+test "a hold's timer runs on while its piece waits for its check" {
+  var download = Download.new(Layout.new(8, 4, 1), 0, clocked)
+  for number in 0..2 { touch(edit download, Peer(100 + number), 0, 1) }
+  expect offer(edit download, ann) == [:request(ann, block(0, 0)), :hold(ann, 0)]
+
+  download.set_time(1000)
+  expect supply(edit download, ann, [0]) == requests(ann, [1, 2])
+  expect supply(edit download, ann, [1]) == requests(ann, [3])
+  expect supply(edit download, ann, [2]) == []
+  expect supply(edit download, ann, [3]) == [:check(0)] and download.deadline() == 121_000
+
+  expect actions_at(edit download, 121_000) == [] and download.deadline() is none
+  download.checked(0, "good", passed: true)
+  expect download.is_complete(0)
+}
+
+test "with the clock on, a holder is asked first for a piece that has failed three times" {
+  (liars, has_clock, first) = each((3, true, 0), (2, true, 1), (3, false, 1))
+  options = Options { has_clock, queue_size: 1, endgame_blocks: 0 }
+  var download = Download.new(Layout.new(8, 4, 1), 0, options)
+  for number in 0..liars { spoil(edit download, Peer(100 + number), 0) }
+  leave_blocks(edit download, bob, piece: 1, blocks: 1)
+
+  // Cy's offer makes piece 1 the rarer.
+  download.paused(cy)
+  expect offer(edit download, cy) == []
+  download.set_queue_size(ann, 1)
+  expect offer(edit download, ann) == [:request(ann, block(0, 0)), :hold(ann, 0)]
+  download.offered(ann, [1])
+  expect actions(edit download) == []
+  expect supply(edit download, ann, [0]) == [:request(ann, block(first, 1))]
 }
 
 test "giving up sooner stops a hold's timer" {

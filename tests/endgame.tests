@@ -1,5 +1,7 @@
 import swarm { Block, Download, Layout, Options, Peer }
-import ./helpers { actions, ann, asked_of, block, bob, cy, deliver, download_of }
+import ./helpers {
+  actions, ann, asked_of, block, bob, cy, deliver, download_of, offer, requests, supply,
+}
 
 test "only the final few requests are duplicated, and the loser is canceled" {
   var download = download_of(1, 3, queue_size: 3, endgame_blocks: 2)
@@ -14,6 +16,13 @@ test "only the final few requests are duplicated, and the loser is canceled" {
   deliver(edit download, bob, [block(0, 2)])
   expect actions(edit download) == [:cancel(ann, block(0, 2))]
   expect not download.received(ann, block(0, 2))
+}
+
+test "duplicates go by all the missing blocks, even those that nobody offers" {
+  var download = download_of(2, 4, queue_size: 4, endgame_blocks: 7)
+  expect offer(edit download, ann) == requests(ann, [0, 1, 2, 3])
+  expect offer(edit download, bob) == []
+  expect supply(edit download, ann, [0]) == requests(bob, [1, 2, 3])
 }
 
 test "a block is asked of at most two peers" {

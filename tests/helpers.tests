@@ -64,21 +64,41 @@ pub fn supply(edit download: Download, peer: Peer, indexes: [Int]) -> List<Actio
   actions(edit download)
 }
 
-// A liar leaves a block in one piece, and is then distrusted for supplying the whole of another.
-pub fn touch(edit download: Download, liar: Peer, touched: Int, spoiled: Int) {
-  download.offered(liar, [touched])
-  deliver(edit download, liar, asked_of(liar, actions(edit download)))
-  download.left(liar)
-
-  download.offered(liar, [spoiled])
-  while download.next_action() is some(action) {
-    if action is :request(peer, block) { expect download.received(peer, block) }
-    if action is :check(piece) {
-      download.checked(piece, List.filled(download.layout.piece_size, u8(1)), passed: false)
-    }
+// A peer offers a piece, and supplies its first few blocks as it's asked for them. Returns the
+// actions that follow the last one.
+pub fn fetch(edit download: Download, peer: Peer, piece: Int, blocks: Int) -> List<Action> {
+  download.offered(peer, [piece])
+  var latest = actions(edit download), asked = List<Block>()
+  for index in 0..blocks {
+    asked += asked_of(peer, latest)
+    expect asked.has(block(piece, index)) and download.received(peer, block(piece, index))
+    latest = actions(edit download)
   }
 
-  expect download.is_distrusted(liar)
+  latest
+}
+
+pub fn leave_blocks(edit download: Download, peer: Peer, piece: Int, blocks: Int) {
+  _ = fetch(edit download, peer, piece, blocks)
+  download.left(peer)
+}
+
+// Reports that a piece has failed, and returns the actions that follow.
+pub fn fail_check(edit download: Download, piece: Int = 0) -> List<Action> {
+  download.checked(piece, List.filled(download.layout.size_of(piece), u8(9)), passed: false)
+  actions(edit download)
+}
+
+// A liar is distrusted for supplying the whole of a piece.
+pub fn spoil(edit download: Download, liar: Peer, piece: Int) {
+  expect fetch(edit download, liar, piece, download.layout.blocks_in(piece)) == [:check(piece)]
+  expect fail_check(edit download, piece) == [:distrust(liar)] and download.is_distrusted(liar)
+}
+
+// A liar leaves blocks in one piece, which are discarded when it spoils another.
+pub fn touch(edit download: Download, liar: Peer, touched: Int, spoiled: Int, blocks: Int = 1) {
+  leave_blocks(edit download, liar, touched, blocks)
+  spoil(edit download, liar, spoiled)
 }
 
 // Returns how many bytes a download holds on the heap, which is what it takes to copy it.

@@ -1,5 +1,8 @@
-import swarm { Block, Download, Layout, Peer }
-import ./helpers { actions, ann, block, bob, cy, deliver, download_of, touch }
+import swarm { Block, Download, Layout, Options, Peer }
+import ./helpers {
+  actions, ann, block, bob, cy, deliver, download_of, fail_check, fetch, leave_blocks, offer,
+  requests, supply, touch,
+}
 import ./restart { restarted }
 
 type Setback = pause | timeout | refusal | departure
@@ -227,4 +230,32 @@ test "a piece that has lost two liars' blocks is held again at its first failure
   deliver(edit download, bob, [block(0, 1)])
   download.checked(0, "Xk", passed: false)
   expect actions(edit download) == [:hold(bob, 0), :request(bob, block(0, 0))]
+}
+
+test "a dispute goes by liars and not by their blocks, and a record keeps no count of them" {
+  (liars, blocks, restarts, is_held) =
+    each((1, 2, false, false), (2, 1, false, true), (2, 1, true, false))
+  options = Options { queue_size: 1, endgame_blocks: 0 }
+  var download = Download.new(Layout.new(8, 4, 1), 0, options)
+  for number in 0..liars { touch(edit download, Peer(100 + number), 0, 1, blocks) }
+  if restarts { download = restarted(download, options) }
+
+  for peer in [ann, bob] { download.offered(peer, [0]) }
+  expect download.next_action() == :request(ann, block(0, 0))
+  expect actions(edit download)
+    == [if is_held { :hold(ann, 0) } else { :request(bob, block(0, 1)) }]
+}
+
+test "requests stay open when their piece becomes disputed, and the next peer asked holds it" {
+  var download = download_of(2, 4, queue_size: 1)
+  touch(edit download, Peer(100), 0, 1)
+  liar = Peer(101)
+  leave_blocks(edit download, liar, piece: 0, blocks: 1)
+  expect fetch(edit download, liar, piece: 1, blocks: 4) == [:check(1)]
+  expect offer(edit download, ann) == requests(ann, [1])
+  expect offer(edit download, bob) == requests(bob, [2])
+
+  expect fail_check(edit download, piece: 1) == [:distrust(liar)]
+  expect supply(edit download, bob, [2]) == [:request(bob, block(0, 0)), :hold(bob, 0)]
+  expect supply(edit download, ann, [1]) == []
 }

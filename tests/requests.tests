@@ -1,5 +1,5 @@
 import swarm { Block, Download, Layout }
-import ./helpers { actions, ann, asked_of, block, bob, cy, deliver, download_of }
+import ./helpers { actions, ann, asked_of, block, bob, cy, deliver, download_of, leave_blocks }
 
 test "a piece is complete only once it has passed its check" {
   var download = download_of(1, 2, queue_size: 2)
@@ -61,6 +61,18 @@ test "a partial piece is finished before a rarer one is started" {
   expect actions(edit download) == [:request(ann, block(0, 0))]
   download.offered(bob, [0, 1])
   expect actions(edit download) == [:request(bob, block(0, 1))]
+}
+
+test "the rarest partial piece comes first, and then the one with the fewest missing blocks" {
+  var download = download_of(3, 4, queue_size: 16)
+  for piece in 0..3 { leave_blocks(edit download, ann, piece, blocks: piece + 1) }
+  download.paused(cy)
+  download.offered(cy, [2])
+  expect actions(edit download) == []
+
+  download.offered_all(bob)
+  expect asked_of(bob, actions(edit download))
+    == [block(1, 2), block(1, 3), block(0, 1), block(0, 2), block(0, 3), block(2, 3)]
 }
 
 test "a peer is only asked for what it has offered" {
