@@ -57,11 +57,13 @@ fn Download.best_partial(self, peer: Peer) -> Size? {
     return focus
   }
 
+  // A lane's pieces are narrowed 64 at a time, but `may_help_with` has the last word on each. The
+  // open lane can have a kept piece, since it isn't refiled when an overdue keeper delivers
+  // another.
   source = @sources[peer]
   @lanes.most_urgent(
     peer,
-    (row, pieces) => @open_to(source, row, pieces),
-    (row, pieces) => pieces & source.serves_in(row),
+    (is_own, row, pieces) => @helps_in(source, row, pieces, is_own),
     piece => @may_help_with(peer, piece),
   )
 }
@@ -88,40 +90,36 @@ fn Download.best_duplicate(self, peer: Peer) -> (Size, Size)? {
   best
 }
 
-// Says whether a peer can serve a started piece, and needn't leave it to another. A holder doesn't
-// give way, since nobody else may be asked.
+// Says whether a peer can serve a started piece, and needn't leave it to another.
 fn Download.may_help_with(self, peer: Peer, piece: Size) -> Bool {
   claim if result { @is_willing(peer, piece) and @is_free_for(peer, piece) }
 
-  source = @sources[peer]
-  if @reservation_of(piece) is some(reservation) {
-    reservation.peer() == peer and (source.serves_in(row_of(piece)) & bit_of(piece)) != 0
-  } else {
-    @open_to(source, row_of(piece), bit_of(piece)) != 0
-  }
+  owner = @reservation_of(piece)?.peer()
+  if owner is some(other) and other != peer { return false }
+
+  @helps_in(@sources[peer], row_of(piece), bit_of(piece), is_own: owner == peer) != 0
 }
 
 // Of some started pieces in one row, returns those that a peer can serve and needn't give way on.
+// It never gives way on those that are reserved for it, since nobody else may be asked.
 //
 // A peer that's overdue gives way, or a dead one could be handed the block that it timed out on,
 // again and again. That goes by who failed a request last, and not by how many, since a count can
 // be reset by reconnecting. So a peer only loses its place by having its turn, and never while it
 // waits.
-fn Download.open_to(self, source: Source, row: Size, pieces: Bits) -> Bits {
+fn Download.helps_in(self, source: Source, row: Size, pieces: Bits, is_own: Bool) -> Bits {
   claim if result != 0 { (pieces & source.serves_in(row)) != 0 }
 
-  var open = pieces & source.serves_in(row)
-  if open == 0 or not source.is_overdue { return open }
+  var left = pieces & source.serves_in(row)
+  if left == 0 or is_own or not source.is_overdue { return left }
 
+  failed_at = source.last_failed_request_at
   for _, other in @sources {
-    if other.last_failed_request_at < source.last_failed_request_at {
-      open &= ~other.serves_in(row)
-    }
-
-    if open == 0 { break }
+    if other.last_failed_request_at < failed_at { left &= ~other.serves_in(row) }
+    if left == 0 { break }
   }
 
-  open
+  left
 }
 
 fn Download.assign(edit self, peer: Peer, piece: Size, index: Size) -> Block {

@@ -79,20 +79,20 @@ fn Lanes.leave_lane(edit self, piece: Size, reservation: Reservation) {
 }
 
 // Returns the most urgent piece that's open or reserved for a peer, as `Unfilled.most_urgent` does.
-// Each of the two kinds has its own way of narrowing a row.
+// `narrow` is also told whether the row is from one of the peer's own lanes, which win ties.
 pub fn Lanes.most_urgent(
   self,
   peer: Peer,
-  narrow_open: pure fn(Size, Bits) -> Bits,
-  narrow_own: pure fn(Size, Bits) -> Bits,
+  narrow: pure fn(Bool, Size, Bits) -> Bits,
   accepts: pure fn(Size) -> Bool,
 ) -> Size? {
   claim if result is some(piece) { accepts(piece) }
 
   var best: (Size, Urgency)? = none
   for lane in [Reservation.held(peer), :kept(peer)] {
-    if @reserved.get(lane) is some(own) { best = own.most_urgent(best, narrow_own, accepts) }
+    own = @reserved.get(lane) else continue
+    best = own.most_urgent(best, (row, pieces) => narrow(true, row, pieces), accepts)
   }
 
-  (try @open.most_urgent(best, narrow_open, accepts)).0
+  (try @open.most_urgent(best, (row, pieces) => narrow(false, row, pieces), accepts)).0
 }
