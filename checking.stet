@@ -79,7 +79,6 @@ fn Download.reject(edit self, piece: Size, bytes: [u8]) {
   prove @has_fair_evidence(old self, piece, bytes, passed: false)
 
   @fetch_again(piece)
-  @choose_keeper(piece)
   prove @has_no_new_suppliers(old self)
   @hold_if_due(piece)
 }
@@ -96,6 +95,7 @@ fn Download.fetch_again(edit self, piece: Size) {
   @forget_suppliers(piece)
   @started[piece].retry()
   @missing_blocks += @layout.blocks_in(piece)
+  if @first_keeper(piece) is some(keeper) { @lanes.set_keeper(piece, keeper) }
   @refile(piece)
   @wake_all()
 }

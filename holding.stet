@@ -47,7 +47,8 @@ fn Download.hold_if_due(edit self, piece: Size) {
 }
 
 fn Download.end_hold(edit self, piece: Size) {
-  if @holds.holders.get(piece) is some(holder) { @lanes.remove(piece, :held(holder)) }
+  holder = @holds.holders.get(piece) else return
+  @lanes.remove(piece, :held(holder))
   @holds.remove(piece)
   @hold_timers.stop(piece)
   @to_announce.swap_remove(piece)

@@ -21,13 +21,9 @@ fn Download.reservation_of(self, piece: Size) -> Reservation? {
 }
 
 // One slow peer could take minutes over a whole piece, so if speeds are known, the fastest gets it.
-fn Download.choose_keeper(edit self, piece: Size) {
-  if not @needs_keeper(piece) { return }
-
-  chosen = if @options.has_clock { @fastest_for(piece) } else { @last_asked_unless_set_back(piece) }
-  keeper = chosen else return
-  @lanes.set_keeper(piece, keeper)
-  @refile(piece)
+fn Download.first_keeper(self, piece: Size) -> Peer? {
+  if not @needs_keeper(piece) { return none }
+  if @options.has_clock { @fastest_for(piece) } else { @last_asked_unless_set_back(piece) }
 }
 
 // Of the peers that can serve a piece and aren't overdue, returns the one with the highest top
