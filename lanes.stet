@@ -5,7 +5,8 @@
 // apart, and nobody else's search has to pass over them.
 
 import ./peers { Peer }
-import ./unfilled { Bits, Unfilled, Urgency }
+import ./rows { Bits }
+import ./unfilled { Unfilled, Urgency }
 
 // A peer loses a piece that it only keeps by any setback, unlike one that it holds.
 pub type Reservation = kept(Peer) | held(Peer)

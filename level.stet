@@ -2,7 +2,7 @@
 
 import bitset { BitSet }
 import random
-import ./unfilled { Bits, bit_of, row_of }
+import ./rows { Bits, bit_of, piece_at, row_of }
 
 pub type Level {
   // The pieces in each row of 64. There are none past the last word.
@@ -40,7 +40,7 @@ pub fn Level.draw(edit self, offers: BitSet, edit rng: random.Rng) -> Size? {
   // If there are many, a guess soon hits one. This gives up before it has cost more than counting.
   for _ in 0..@rows.size / 16 {
     guess = rng.below(@rows.size * 64)
-    piece = @rows[guess / 64] * 64 + guess % 64
+    piece = piece_at(@rows[guess / 64], guess % 64)
     if has_piece(@words, piece) and offers.has(piece) { return piece }
   }
 
@@ -59,7 +59,7 @@ pub fn Level.draw(edit self, offers: BitSet, edit rng: random.Rng) -> Size? {
     shared = @shared_in(row, offered)
     if place < shared.count_ones() {
       position = position_of(shared, place)
-      piece = row * 64 + position
+      piece = piece_at(row, position)
       prove piece >> 6 == row and (piece & 63) == position
       prove row < offered.size and ((offered[row] >> position) & 1) == 1
       prove ((@words[row] >> position) & 1) == 1

@@ -2,8 +2,8 @@
 
 import bitset { BitSet }
 import ./layout { Block }
+import ./rows { Bits }
 import ./speed { Meter }
-import ./unfilled { Bits }
 
 // The caller's own number for a peer.
 pub type Peer = distinct Int

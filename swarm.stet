@@ -17,10 +17,10 @@ import ./layout as layouts
 import ./peers { Queue, Source, Stamp }
 import ./rarity { Rarity }
 import ./record { Progress }
+import ./rows { Bits, bit_of, row_of }
 import ./speed { Time }
 import ./suppliers { Suppliers }
 import ./timers { Timers }
-import ./unfilled { Bits, bit_of, row_of }
 
 pub type Block = layouts.Block
 pub type Layout = layouts.Layout

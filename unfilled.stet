@@ -5,16 +5,10 @@
 // most urgent row, and stops when no other can do better.
 
 import sorted { SortedMap }
+import ./rows { Bits, bit_of, piece_at, row_of }
 
 // The lower this is, the sooner a piece is worked on.
 pub type Urgency = (Size, Size)
-
-// Some of the pieces of one row, as a bit for each.
-pub type Bits = u64
-
-pub fn row_of(piece: Size) -> Size { piece >> 6 }
-
-pub fn bit_of(piece: Size) -> Bits { u64(1) << (piece & 63) }
 
 // The pieces of a row that are equally urgent.
 type Tier { urgency: Urgency, pieces: Bits }
@@ -38,7 +32,7 @@ pub fn Unfilled.entries(self) -> List<(Size, Urgency)> {
     for tier in row.tiers {
       var rest = tier.pieces
       while rest != 0 {
-        entries.push((number * 64 + rest.trailing_zeros(), tier.urgency))
+        entries.push((piece_at(number, rest.trailing_zeros()), tier.urgency))
         rest &= rest - 1
       }
     }
@@ -109,7 +103,7 @@ fn first_accepted(row: Size, pieces: Bits, accepts: pure fn(Size) -> Bool) -> Si
 
   var rest = pieces
   while rest != 0 {
-    piece = row * 64 + rest.trailing_zeros()
+    piece = piece_at(row, rest.trailing_zeros())
     if accepts(piece) { return piece }
     rest &= rest - 1
   }
