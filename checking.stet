@@ -161,7 +161,7 @@ fn Download.discard_in_piece(edit self, peer: Peer, piece: Size) {
 
   @missing_blocks += discarded
   @discards.get_or_insert(piece, 0) += 1
-  if @needs_holder(piece) { @lanes.drop_keeper(piece) }
+  if @is_in_dispute(piece) { @lanes.drop_keeper(piece) }
   @refile(piece)
   @unstart_if_untouched(piece)
 }

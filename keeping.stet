@@ -8,7 +8,7 @@
 part of swarm
 
 fn Download.needs_keeper(self, piece: Size) -> Bool {
-  @started[piece].has_failed() and not @needs_holder(piece)
+  @started[piece].has_failed() and not @is_in_dispute(piece)
 }
 
 // Returns who alone may be asked for a piece. A keeper that's overdue may be dead, so it doesn't

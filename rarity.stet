@@ -59,8 +59,9 @@ pub fn Rarity.remove_offers(edit self, pieces: [Size]) {
   }
 }
 
-// This is for a peer that no longer offers anything.
-pub fn Rarity.forget(edit self, peer: Peer) { @floors.swap_remove(peer) }
+// This is for a peer that offers no unstarted piece, because it has left or all of its pieces have
+// been started.
+pub fn Rarity.drop_floor(edit self, peer: Peer) { @floors.swap_remove(peer) }
 
 // Leaves a piece out of searches. Its offers are still counted.
 pub fn Rarity.mark_started(edit self, piece: Size) {
@@ -90,7 +91,7 @@ pub fn Rarity.rarest(edit self, peer: Peer, offers: BitSet) -> Size? {
   floor = try @floors.get(peer)
   if @levels[floor].draw(offers, edit @rng) is some(piece) { return piece }
   if not offers.has_any(@unstarted) {
-    @forget(peer)
+    @drop_floor(peer)
     return none
   }
 

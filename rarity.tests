@@ -14,7 +14,7 @@ test "it finds a piece that's as rare as a plain search does" (steps: List<Step>
       :withdraw(who, at) => if offers[who].remove(pieces[at]) { rarity.remove_offers([pieces[at]]) }
       :leave(who) => {
         rarity.remove_offers(replace(edit offers[who], BitSet.new()).list())
-        rarity.forget(Peer(who))
+        rarity.drop_floor(Peer(who))
       }
       :start(at) => {
         started.add(pieces[at])

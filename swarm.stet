@@ -5,7 +5,7 @@
 
 pub module
 
-part checking, choosing, holding, keeping, receiving, resuming, terms, timing
+part checking, choosing, disputing, keeping, receiving, resuming, terms, expiring
 
 import bitset { BitSet }
 import sorted { SortedMap }
@@ -417,7 +417,8 @@ pub fn Download.received(edit self, peer: Peer, block: Block) -> Bool {
   // No request for a stored block stays open, and no other request ends.
   claim if result { @has_ended_requests_for(old self, block) }
 
-  // A block doesn't undo a pause or a refusal, or change who was last asked for a failed piece.
+  // A block doesn't undo a pause or a refusal, or start a piece. Nor does it change how often any
+  // piece has failed, or who was last asked for it.
   claim @has_same_willingness(old self) and @has_same_history(old self)
 
   // Nobody can spoil another peer's held piece without having been asked for that block.
@@ -680,7 +681,7 @@ fn Download.remove_source(edit self, peer: Peer) {
   @end_requests(peer)
   offers = @sources[peer].offers.list()
   @rarity.remove_offers(offers)
-  @rarity.forget(peer)
+  @rarity.drop_floor(peer)
   for piece in offers { @refile(piece) }
 
   _ = @awake.remove(@sources[peer].waiting_since)

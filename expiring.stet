@@ -1,4 +1,4 @@
-// What follows from the time passing.
+// Ends the requests and holds whose time is up, and takes old blocks off the peers' speeds.
 
 part of swarm
 

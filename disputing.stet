@@ -1,4 +1,4 @@
-// Begins and ends holds.
+// Decides which pieces are disputed, and begins and ends their holds.
 //
 // A piece that fails with several suppliers exposes nobody, and peers that keep having setbacks can
 // share it forever. So from its second failure it's held for one peer, whatever setbacks that has.
@@ -16,7 +16,7 @@
 part of swarm
 
 // Once isn't enough, so that an ordinary bad piece or liar never makes anyone wait for a timer.
-fn Download.needs_holder(self, piece: Size) -> Bool {
+fn Download.is_in_dispute(self, piece: Size) -> Bool {
   claim result == @is_disputed(piece)
 
   @started[piece].failure_count >= 2 or (@discards.get(piece) else 0) >= 2
@@ -31,7 +31,7 @@ fn Download.hold_if_due(edit self, piece: Size) {
     @holder_of(other) == if is_due { @if_trusted(@last_asked_for(piece)) } else { before }
   }
 
-  if not @needs_holder(piece) or @holds.holders.has(piece) { return }
+  if not @is_in_dispute(piece) or @holds.holders.has(piece) { return }
 
   peer = @started[piece].last_asked else return  // Late blocks alone can fill a resumed piece.
   if @distrusted.has(peer) { return }
