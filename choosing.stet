@@ -140,15 +140,6 @@ fn Download.assign(edit self, peer: Peer, piece: Size, index: Size) -> Block {
   block
 }
 
-fn Download.start(edit self, piece: Size) {
-  proved require @rarity.is_unstarted(piece)
-  claim @started.get(piece) is some(attempt) and attempt.is_missing(0)
-  claim @has_same_blocks(old self) and @keeps_full_pieces(old self) and @has_same_failures(old self)
-
-  @rarity.mark_started(piece)
-  @started[piece] = Attempt.new(@layout.blocks_in(piece))
-}
-
 fn Download.add_request(edit self, peer: Peer, block: Block, now: Stamp) {
   proved require @asker_count(block) < @copies_of(block)
   claim @has_no_new_offers(old self) and @has_timed_request(old self, peer, block)

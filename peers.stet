@@ -13,6 +13,11 @@ pub type Count = Int where it >= 1
 // Says which of two events came first. A download never gives out the same one twice.
 pub type Stamp = Size
 
+pub fn next_stamp(edit last: Stamp) -> Stamp {
+  last += 1
+  last
+}
+
 // How many requests a peer has at once. One that goes by its speed has a limit.
 pub type Queue = fixed(Count) | by_speed(Count)
 

@@ -2,10 +2,12 @@
 // network and the disk to its caller, who also tells it the time.
 //
 // Report what happens with a Download's methods, and then call `next_action` until it returns none.
+// This file has the state and the public calls, and each of its parts has the rules for one job.
 
 pub module
 
-part checking, choosing, disputing, keeping, receiving, resuming, terms, expiring
+part checking, choosing, disputing, expiring, filing, joining
+part keeping, receiving, recovering, resuming, terms, waking
 
 import bitset { BitSet }
 import sorted { SortedMap }
@@ -14,7 +16,7 @@ import ./blame { Digest, Evidence }
 import ./holds { Holds }
 import ./lanes { Lanes, Reservation }
 import ./layout as layouts
-import ./peers { Queue, Source, Stamp }
+import ./peers { Queue, Source, Stamp, next_stamp }
 import ./rarity { Rarity }
 import ./record { Progress }
 import ./rows { Bits, bit_of, row_of }
@@ -593,220 +595,6 @@ pub fn Download.checked(edit self, piece: Int, bytes: [u8], passed: Bool) fails 
   @end_hold(piece)
   @lanes.drop_keeper(piece)
   if passed { @accept(piece, bytes) } else { @reject(piece, bytes) }
-}
-
-// A peer joins when it's first mentioned, unless it's distrusted.
-fn Download.join(edit self, peer: Peer) -> edit Source? {
-  if @distrusted.has(peer) { return none }
-  now = next_stamp(edit @last_stamp)
-  queue = @options.first_queue()
-  @sources.get_or_insert_by(peer, () => Source.new(queue, now))
-}
-
-fn Options.first_queue(self) -> Queue {
-  if @has_clock { :by_speed(@queue_limit) } else { :fixed(@queue_size) }
-}
-
-fn Download.add_offer(edit self, peer: Peer, piece: Size) {
-  claim every other: Peer {
-    every offer: Int {
-      if @has_offered(other, offer) {
-        (old self).has_offered(other, offer) or (other == peer and offer == piece)
-      }
-    }
-  }
-
-  edit source = @sources.get(peer) else return
-  if source.offers.add(piece) {
-    @rarity.add_offer(peer, piece)
-    @refile(piece)
-  }
-}
-
-fn Download.count_delivery(edit self, peer: Peer) {
-  claim @has_no_new_offers(old self) and @has_same_willingness(old self)
-  claim every block: Block { @asker_count(block) == (old self).asker_count(block) }
-  claim every other: Peer {
-    every block: Block { @is_asked(other, block) == (old self).is_asked(other, block) }
-  }
-
-  edit source = @sources[peer]
-  source.is_overdue = false
-  if @options.has_clock and source.meter.add(@now) { @to_age.push_back((@now, peer)) }
-  line_up(edit @awake, peer, source)
-}
-
-fn Download.store(edit self, peer: Peer, block: Block) {
-  proved require @is_missing(block) and @asker_count(block) == 0
-  claim @keeps_full_pieces(old self) and @has_same_history(old self)
-  claim every piece: Size {
-    every index: Size {
-      @stored_at(piece, index)
-        == if piece == block.piece and index == @layout.index_of(block) {
-          :supplied(peer)
-        } else {
-          (old self).stored_at(piece, index)
-        }
-    }
-  }
-
-  edit attempt = @started[block.piece]
-  attempt.supply(block.offset / @layout.block_size, peer)
-  if attempt.is_full() { @to_check.add(block.piece) }
-  if edit @suppliers is some(suppliers) { suppliers.add(peer, block.piece) }
-  @refile(block.piece)
-}
-
-fn Download.cancel_duplicates(edit self, block: Block) {
-  claim @has_no_new_offers(old self) and @has_same_willingness(old self)
-  claim @asker_count(block) == 0 and @has_ended_requests_for(old self, block)
-  claim @has_no_new_request_timers(old self)
-
-  for peer, edit source in @sources {
-    if source.requests.swap_remove(block) {
-      @request_timers.stop((peer, block))
-      @to_cancel.add((peer, block))
-      line_up(edit @awake, peer, source)
-    }
-  }
-}
-
-fn Download.remove_source(edit self, peer: Peer) {
-  claim not @sources.has(peer) and @keeps_full_pieces(old self)
-  claim @has_no_new_offers(old self) and @has_same_blocks(old self) and @has_same_history(old self)
-  claim @has_no_new_request_timers(old self)
-
-  if not @sources.has(peer) { return }
-
-  @end_requests(peer)
-  offers = @sources[peer].offers.list()
-  @rarity.remove_offers(offers)
-  @rarity.drop_floor(peer)
-  for piece in offers { @refile(piece) }
-
-  _ = @awake.remove(@sources[peer].waiting_since)
-  @sources.swap_remove(peer)
-}
-
-// This is a setback even with no requests, or a paused peer could keep a failed piece.
-fn Download.end_requests(edit self, peer: Peer) {
-  claim @has_no_new_offers(old self) and @has_same_blocks(old self) and @keeps_full_pieces(old self)
-  claim @has_same_history(old self) and @has_no_new_request_timers(old self)
-  claim every block: Block { not @is_asked(peer, block) }
-
-  blocks = @sources[peer].requests.keys()
-  @set_back(peer, fails_request: not blocks.is_empty())
-  for at, block in blocks {
-    invariant @has_no_new_request_timers(old self)
-    invariant every other: Block {
-      if @is_asked(peer, other) { blocks[at..].has(other) }
-    }
-
-    invariant @has_no_new_offers(old self)
-    invariant @has_same_blocks(old self)
-    invariant @keeps_full_pieces(old self)
-    invariant @has_same_history(old self)
-
-    spec before = self
-    @end_request(peer, block)
-    prove @has_same_blocks(before) and @keeps_full_pieces(before)
-    spec ended = self
-    @unstart_if_untouched(block.piece)
-    prove @has_same_blocks(ended) and @keeps_full_pieces(ended)
-    proof blocks_carry_over(old self, before, ended)
-    proof blocks_carry_over(old self, ended, self)
-  }
-
-  @wake_all()
-}
-
-// Returns false if there's no such request. Otherwise peers are still to be woken.
-fn Download.time_out(edit self, peer: Peer, block: Block) -> Bool {
-  claim @has_no_new_offers(old self) and @has_same_blocks(old self) and @keeps_full_pieces(old self)
-  claim @has_same_history(old self) and @has_stopped_request(old self, peer, block)
-
-  if not @end_request(peer, block) { return false }
-
-  // The piece stays started even if it's untouched, so that a better peer takes it over.
-  @to_cancel.add((peer, block))
-  @sources[peer].is_overdue = true
-  @set_back(peer, fails_request: true)
-  true
-}
-
-// A setback costs a peer the pieces that it was keeping.
-fn Download.set_back(edit self, peer: Peer, fails_request: Bool) {
-  @sources[peer].note_setback(next_stamp(edit @last_stamp), fails_request)
-  @lanes.release(peer)
-}
-
-// Ends a request that won't be answered. Returns false if there's no such request.
-fn Download.end_request(edit self, peer: Peer, block: Block) -> ignorable Bool {
-  claim @has_no_new_offers(old self) and @has_same_blocks(old self) and @keeps_full_pieces(old self)
-  claim @has_same_history(old self) and @has_stopped_request(old self, peer, block)
-  claim not @is_asked(peer, block)
-
-  edit source = @sources.get(peer) else return false
-  if not source.requests.swap_remove(block) { return false }
-
-  @request_timers.stop((peer, block))
-
-  // No other block's slot changes.
-  prove every other: Block {
-    if @layout.has_block(other) and other.piece == block.piece and other != block {
-      @layout.index_of(other) != @layout.index_of(block)
-    }
-  }
-
-  @started[block.piece].unask(block.offset / @layout.block_size)
-  @refile(block.piece)
-  true
-}
-
-// A piece with nothing to show isn't partial, and shouldn't come before rarer ones. But one that
-// has failed keeps its place, since a liar goes unnoticed until it passes, and so does one that's
-// held.
-fn Download.unstart_if_untouched(edit self, piece: Size) {
-  claim @has_same_blocks(old self) and @keeps_full_pieces(old self) and @has_same_history(old self)
-
-  if @started[piece].has_failed() or @holds.holders.has(piece) { return }
-  if not @started[piece].is_untouched() { return }
-
-  @started.swap_remove(piece)
-  @lanes.remove(piece, reservation: none)
-  offered_by =
-    @sources.filter_map((peer, source) => if source.offers.has(piece) { peer } else { none })
-  @rarity.mark_unstarted(piece, offered_by)
-}
-
-// Brings `lanes` up to date after a piece's blocks, offers or reservation have changed. The
-// rarest piece is the most urgent, and then the one that's closest to being finished.
-fn Download.refile(edit self, piece: Size) {
-  attempt = @started.get(piece) else return
-  offer_count = @rarity.offer_count(piece)
-  reservation = @reservation_of(piece)
-  if attempt.first_unasked is none or offer_count == 0 {
-    @lanes.remove(piece, reservation)
-  } else {
-    @lanes.put(piece, (offer_count, attempt.missing_count), reservation)
-  }
-}
-
-fn Download.wake(edit self, peer: Peer) {
-  if @sources.get(peer) is some(source) { line_up(edit @awake, peer, source) }
-}
-
-fn Download.wake_all(edit self) {
-  for peer, source in @sources { line_up(edit @awake, peer, source) }
-}
-
-fn line_up(edit awake: SortedMap<Stamp, Peer>, peer: Peer, source: Source) {
-  if source.has_room() { _ = awake.put(source.waiting_since, peer) }
-}
-
-fn next_stamp(edit last: Stamp) -> Stamp {
-  last += 1
-  last
 }
 
 fn pop<T: Key + Copy>(edit set: Set<T>) -> T? {
