@@ -15,7 +15,7 @@ fn Download.next_request(edit self) -> (Peer, Block)? {
     identical(@holds, old @holds)
   }
 
-  claim @has_no_new_offers(old self) and @has_same_blocks(old self) and @keeps_full_pieces(old self)
+  claim @keeps_blocks_and_adds_no_offers(old self)
   claim @has_same_failures(old self) and @has_timed_new_holds(old self)
   claim if result is some((peer, block)) {
     @has_timed_request(old self, peer, block)
@@ -127,7 +127,7 @@ fn Download.assign(edit self, peer: Peer, piece: Size, index: Size) -> Block {
   claim @has_holds_after(old self, peer, piece) and @has_same_failures(old self)
   claim @has_timed_request(old self, peer, result) and @has_timed_new_holds(old self)
   claim result.piece == piece and @is_missing(result)
-  claim @has_no_new_offers(old self) and @has_same_blocks(old self) and @keeps_full_pieces(old self)
+  claim @keeps_blocks_and_adds_no_offers(old self)
 
   if not @started.has(piece) { @start(piece) }
   block = @layout.block(piece, index)

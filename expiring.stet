@@ -4,7 +4,7 @@ part of swarm
 
 // Peers are only woken once, since every queue may run out at the same time.
 fn Download.time_out_requests(edit self, now: Time) {
-  claim @has_no_new_offers(old self) and @has_same_blocks(old self) and @keeps_full_pieces(old self)
+  claim @keeps_blocks_and_adds_no_offers(old self)
   claim @has_same_failures(old self)
   claim @request_timers.has_stopped_only_due(old @request_timers, now)
   claim not @request_timers.has_any_due(now)

@@ -15,13 +15,7 @@ fn Options.first_queue(self) -> Queue {
 }
 
 fn Download.add_offer(edit self, peer: Peer, piece: Size) {
-  claim every other: Peer {
-    every offer: Int {
-      if @has_offered(other, offer) {
-        (old self).has_offered(other, offer) or (other == peer and offer == piece)
-      }
-    }
-  }
+  claim @adds_only_offers_by(old self, peer, offer => offer == piece)
 
   edit source = @sources.get(peer) else return
   if source.offers.add(piece) {
@@ -31,9 +25,8 @@ fn Download.add_offer(edit self, peer: Peer, piece: Size) {
 }
 
 fn Download.remove_source(edit self, peer: Peer) {
-  claim not @sources.has(peer) and @keeps_full_pieces(old self)
-  claim @has_no_new_offers(old self) and @has_same_blocks(old self) and @has_same_history(old self)
-  claim @has_no_new_request_timers(old self)
+  claim not @sources.has(peer) and @keeps_blocks_and_adds_no_offers(old self)
+  claim @has_same_history(old self) and @has_no_new_request_timers(old self)
 
   if not @sources.has(peer) { return }
 

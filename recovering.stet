@@ -10,7 +10,7 @@ fn Download.set_back(edit self, peer: Peer, fails_request: Bool) {
 
 // Returns false if there's no such request. Otherwise peers are still to be woken.
 fn Download.time_out(edit self, peer: Peer, block: Block) -> Bool {
-  claim @has_no_new_offers(old self) and @has_same_blocks(old self) and @keeps_full_pieces(old self)
+  claim @keeps_blocks_and_adds_no_offers(old self)
   claim @has_same_history(old self) and @has_stopped_request(old self, peer, block)
 
   if not @end_request(peer, block) { return false }
@@ -24,7 +24,7 @@ fn Download.time_out(edit self, peer: Peer, block: Block) -> Bool {
 
 // This is a setback even with no requests, or a paused peer could keep a failed piece.
 fn Download.end_requests(edit self, peer: Peer) {
-  claim @has_no_new_offers(old self) and @has_same_blocks(old self) and @keeps_full_pieces(old self)
+  claim @keeps_blocks_and_adds_no_offers(old self)
   claim @has_same_history(old self) and @has_no_new_request_timers(old self)
   claim every block: Block { not @is_asked(peer, block) }
 
@@ -36,10 +36,7 @@ fn Download.end_requests(edit self, peer: Peer) {
       if @is_asked(peer, other) { blocks[at..].has(other) }
     }
 
-    invariant @has_no_new_offers(old self)
-    invariant @has_same_blocks(old self)
-    invariant @keeps_full_pieces(old self)
-    invariant @has_same_history(old self)
+    invariant @keeps_blocks_and_adds_no_offers(old self) and @has_same_history(old self)
 
     spec before = self
     @end_request(peer, block)
@@ -56,7 +53,7 @@ fn Download.end_requests(edit self, peer: Peer) {
 
 // Ends a request that won't be answered. Returns false if there's no such request.
 fn Download.end_request(edit self, peer: Peer, block: Block) -> ignorable Bool {
-  claim @has_no_new_offers(old self) and @has_same_blocks(old self) and @keeps_full_pieces(old self)
+  claim @keeps_blocks_and_adds_no_offers(old self)
   claim @has_same_history(old self) and @has_stopped_request(old self, peer, block)
   claim not @is_asked(peer, block)
 

@@ -350,13 +350,7 @@ pub fn Download.set_time(edit self, now: Int) {
 pub fn Download.offered(edit self, peer: Peer, pieces: [Int]) fails ReportError {
   claim fails == pieces.any(piece => not @layout.has_piece(piece))
   claim if fails { identical(self, old self) }
-  claim every other: Peer {
-    every piece: Int {
-      if @has_offered(other, piece) {
-        (old self).has_offered(other, piece) or (other == peer and pieces.has(piece))
-      }
-    }
-  }
+  claim @adds_only_offers_by(old self, peer, offer => pieces.has(offer))
 
   for piece in pieces {
     if not @layout.has_piece(piece) { fail :no_such_piece(piece) }
@@ -364,13 +358,7 @@ pub fn Download.offered(edit self, peer: Peer, pieces: [Int]) fails ReportError 
 
   _ = @join(peer)
   for piece in pieces {
-    invariant every other: Peer {
-      every offer: Int {
-        if @has_offered(other, offer) {
-          (old self).has_offered(other, offer) or (other == peer and pieces.has(offer))
-        }
-      }
-    }
+    invariant @adds_only_offers_by(old self, peer, offer => pieces.has(offer))
 
     @add_offer(peer, piece)
   }
@@ -380,19 +368,11 @@ pub fn Download.offered(edit self, peer: Peer, pieces: [Int]) fails ReportError 
 
 // Reports that a peer has the whole file.
 pub fn Download.offered_all(edit self, peer: Peer) {
-  claim every other: Peer {
-    every piece: Int {
-      if @has_offered(other, piece) { (old self).has_offered(other, piece) or other == peer }
-    }
-  }
+  claim @adds_only_offers_by(old self, peer, _ => true)
 
   _ = @join(peer)
   for piece in 0..@layout.piece_count() {
-    invariant every other: Peer {
-      every offer: Int {
-        if @has_offered(other, offer) { (old self).has_offered(other, offer) or other == peer }
-      }
-    }
+    invariant @adds_only_offers_by(old self, peer, _ => true)
 
     @add_offer(peer, piece)
   }
@@ -444,19 +424,6 @@ pub fn Download.received(edit self, peer: Peer, block: Block) -> Bool {
     every index: Size {
       @stored_at(piece, index) == (old self).stored_at(piece, index)
         or (result and piece == block.piece and index == @layout.index_of(block))
-    }
-  }
-
-  claim every other: Peer {
-    every piece: Size {
-      every index: Size {
-        if @has_supplied(other, piece, index) and not (old self).has_supplied(other, piece, index) {
-          result
-            and other == peer
-            and piece == block.piece
-            and index == block.offset / @layout.block_size
-        }
-      }
     }
   }
 

@@ -42,6 +42,22 @@ pub spec fn Download.has_no_new_offers(self, before: Download) -> Bool {
   }
 }
 
+// Whether any new offer is by this peer, and of a piece that `is_offered` is true of.
+pub spec fn Download.adds_only_offers_by(
+  self,
+  before: Download,
+  offerer: Peer,
+  is_offered: pure fn(Int) -> Bool,
+) -> Bool {
+  every peer: Peer {
+    every piece: Int {
+      if @has_offered(peer, piece) {
+        before.has_offered(peer, piece) or (peer == offerer and is_offered(piece))
+      }
+    }
+  }
+}
+
 pub spec fn Download.has_every_block(self, piece: Size) -> Bool {
   @started.get(piece) is some(attempt) and every slot in attempt.slots { slot is not :missing(_) }
 }
@@ -111,6 +127,11 @@ pub spec fn Download.keeps_full_pieces(self, before: Download) -> Bool {
   every piece: Size {
     if before.has_every_block(piece) { @has_every_block(piece) }
   }
+}
+
+// This is true of everything that only makes or ends requests.
+spec fn Download.keeps_blocks_and_adds_no_offers(self, before: Download) -> Bool {
+  @has_same_blocks(before) and @keeps_full_pieces(before) and @has_no_new_offers(before)
 }
 
 proof fn blocks_carry_over(first: Download, second: Download, third: Download) {
