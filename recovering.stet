@@ -4,8 +4,23 @@ part of swarm
 
 // A setback costs a peer the pieces that it was keeping.
 fn Download.set_back(edit self, peer: Peer, fails_request: Bool) {
+  claim @has_no_new_offers(old self)
+
   @sources[peer].note_setback(next_stamp(edit @last_stamp), fails_request)
   @lanes.release(peer)
+}
+
+// A refused piece still counts as offered, but the peer isn't asked for it until it's willing
+// again.
+fn Download.suspend_offer(edit self, peer: Peer, piece: Size) {
+  claim @has_no_new_offers(old self)
+
+  edit source = @sources[peer]
+  if source.offers.remove(piece) {
+    source.refused.add(piece)
+    @rarity.remove_offers([piece])
+    @refile(piece)
+  }
 }
 
 // Returns false if there's no such request. Otherwise peers are still to be woken.
@@ -61,6 +76,11 @@ fn Download.end_request(edit self, peer: Peer, block: Block) -> ignorable Bool {
   if not source.requests.swap_remove(block) { return false }
 
   @request_timers.stop((peer, block))
+  prove every other: Block {
+    @asker_count(other) == (old self).asker_count(other) - Int(other == block)
+  }
+
+  prove (old self).copies_of(block) > 0
 
   // No other block's slot changes.
   prove every other: Block {
@@ -70,6 +90,10 @@ fn Download.end_request(edit self, peer: Peer, block: Block) -> ignorable Bool {
   }
 
   @started[block.piece].unask(block.offset / @layout.block_size)
+  prove every other: Block {
+    @copies_of(other) == (old self).copies_of(other) - Int(other == block)
+  }
+
   @refile(block.piece)
   true
 }

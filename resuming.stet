@@ -23,7 +23,7 @@ fn Download.progress(self) -> Progress {
     if not blocks.is_empty() { partial[piece] = blocks }
   }
 
-  Progress { complete: @complete, partial }
+  Progress { complete: copy @complete, partial }
 }
 
 // This is only for a new download.

@@ -448,13 +448,7 @@ pub fn Download.refused(edit self, peer: Peer, block: Block) {
   if not @end_request(peer, block) { return }
 
   @set_back(peer, fails_request: true)
-  edit source = @sources[peer]
-  if source.offers.remove(block.piece) {
-    source.refused.add(block.piece)
-    @rarity.remove_offers([block.piece])
-    @refile(block.piece)
-  }
-
+  @suspend_offer(peer, block.piece)
   @unstart_if_untouched(block.piece)
   @wake_all()
 }
