@@ -2,7 +2,8 @@
 // it, and so cancels a request. It prints how long the decisions took.
 // Run it with `stet build slow/large_and_late.stet -o tmp/slow && tmp/slow`.
 
-import swarm { Block, Download, Layout, Options, Peer }
+import swarm { Download, Layout, Options, Peer }
+import ../test/network { Network }
 
 const peer_count = 200
 
@@ -12,19 +13,8 @@ fn run(has_clock: Bool) {
   for number in 0..peer_count { download.offered_all(Peer(number)) }
 
   start = Clock.monotonic()
-  bytes = List.filled(layout.piece_size, u8(0))
-  var asked = Deque<(Peer, Block)>(), stored = 0, canceled = 0
-  loop {
-    while download.next_action() is some(action) {
-      match action {
-        :request(peer, block) => asked.push_back((peer, block))
-        :cancel(_, _) => canceled += 1
-        :check(piece) => download.checked(piece, bytes, passed: true)
-        :distrust(_) | :hold(_, _) => panic("every peer is honest")
-      }
-    }
-
-    (peer, block) = asked.pop_front() else break
+  var network = Network.new(layout), stored = 0
+  while network.next_request(edit download) is some((peer, block)) {
     download.set_time(stored / 50)
     if not download.received(Peer((Int(peer) + 1) % peer_count), block) {
       panic("a block was lost")
@@ -33,7 +23,8 @@ fn run(has_clock: Bool) {
     stored += 1
   }
 
-  if not download.is_done() or canceled != stored { panic("the download went wrong") }
+  if network.hold_count > 0 { panic("every peer is honest") }
+  if not download.is_done() or network.cancel_count != stored { panic("the download went wrong") }
   took = Clock.monotonic() - start
   Console.print("clock {has_clock}: {took.ms()} ms, or {took.micros() * 1000 / stored} ns a block")
 }

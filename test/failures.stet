@@ -2,18 +2,11 @@
 
 import random
 import swarm { Download, Options, Peer }
-import ./timed { expect_in_step, expect_within, new_download, serve, time_of }
+import ./timed { expect_in_step, expect_within, finish, leave_a_block, new_download, time_of }
 import ../tests/restart { restarted }
 
 fn every_nth(step: Int, pieces: Int) -> Set<Int> {
   Set.of(List.filled_by(pieces.ceil_div(step), at => at * step))
-}
-
-fn leave_a_block(edit download: Download, liar: Peer, piece: Int) {
-  download.offered(liar, [piece])
-  some(:request(_, block)) = download.next_action() else panic("the piece is needed")
-  _ = download.received(liar, block)
-  download.left(liar)
 }
 
 // A liar has left a block in some pieces, and after a restart, honest peers have offered them all.
@@ -53,7 +46,7 @@ fn play(scene: Scene, pieces: Int) {
     )
   }
 
-  serve(edit download, spoiled, scene.has_setbacks)
+  finish(edit download, spoiled, scene.has_setbacks)
 }
 
 fn main() {
@@ -70,7 +63,7 @@ fn main() {
     expect_within("all of 8,192 pieces fail, clock {has_clock}", 3s, () => {
       spoiled = every_nth(1, 8192)
       var download = resumed_with(spoiled, 8192, peers: 50, has_clock)
-      serve(edit download, spoiled)
+      finish(edit download, spoiled)
     })
   }
 
@@ -78,11 +71,11 @@ fn main() {
   ready = resumed_with(touched, 1 << 18, peers: 200, has_clock: true)
   calm = time_of(() => {
     var download = copy ready
-    serve(edit download)
+    finish(edit download)
   })
 
   expect_within("1% of 262,144 pieces fail", calm * 5, () => {
     var download = copy ready
-    serve(edit download, touched)
+    finish(edit download, touched)
   })
 }

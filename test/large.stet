@@ -3,6 +3,7 @@
 
 import random
 import swarm { Block, Download, Layout, Options, Peer }
+import ./network { Network }
 
 const piece_size = 256 << 10
 const piece_count = 1 << 18
@@ -43,20 +44,8 @@ pub fn run(shape: Shape, has_clock: Bool) {
   }
 
   start = Clock.monotonic()
-  bytes = List.filled(piece_size, u8(0))
-  var in_flight = Deque<(Peer, Block)>(), stored = 0, wasted = 0
-  loop {
-    while download.next_action() is some(action) {
-      match action {
-        :request(peer, block) => in_flight.push_back((peer, block))
-        :cancel(_, _) => {}
-        :check(piece) => download.checked(piece, bytes, passed: true)
-        :distrust(_) | :hold(_, _) => panic("every peer is honest")
-      }
-    }
-
-    (peer, block) = in_flight.pop_front() else break
-
+  var network = Network.new(layout), stored = 0, wasted = 0
+  while network.next_request(edit download) is some((peer, block)) {
     // At 50 blocks a millisecond, 200 peers are fast enough to have full queues.
     now = stored / 50
     download.set_time(now)
@@ -71,6 +60,7 @@ pub fn run(shape: Shape, has_clock: Bool) {
     }
   }
 
+  if network.hold_count > 0 { panic("every peer is honest") }
   if not download.is_done() or stored != piece_count * 16 { panic("the download went wrong") }
   if shape is not :churn and wasted > 32 { panic("more than the final few blocks came twice") }
   took = Clock.monotonic() - start

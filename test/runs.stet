@@ -1,7 +1,7 @@
 // Fails if deciding gets slow when peers have runs of pieces of different lengths.
 
 import swarm { Download, Peer }
-import ./timed { expect_in_step, expect_within, new_download, serve, time_of }
+import ./timed { expect_in_step, expect_within, finish, new_download, time_of }
 
 // One peer offers everything, and peer n of the others has a run that's n shares of the file long.
 type Shape =
@@ -33,9 +33,9 @@ fn after_offers(shape: Shape, pieces: Int, blocks_each: Int, peers: Int) -> Down
   download
 }
 
-fn serve_copy(ready: Download) {
+fn finish_copy(ready: Download) {
   var download = copy ready
-  serve(edit download)
+  finish(edit download)
 }
 
 fn main() {
@@ -43,19 +43,19 @@ fn main() {
     for has_setbacks in [false, true] {
       expect_in_step("{shape}, setbacks {has_setbacks}", 1 << 18, pieces => {
         var download = after_offers(shape, pieces, 1, peers: 50)
-        serve(edit download, has_setbacks: has_setbacks)
+        finish(edit download, has_setbacks: has_setbacks)
       })
     }
   }
 
   full = after_offers(:everything, 1 << 18, 16, peers: 200)
-  calm = time_of(() => serve_copy(full))
+  calm = time_of(() => finish_copy(full))
   for shape in [Shape.last, :first] {
     ready = after_offers(shape, 1 << 18, 16, peers: 200)
     expect_within(
       "262,144 pieces, of which peers have the {shape}",
       calm * 5,
-      () => serve_copy(ready),
+      () => finish_copy(ready),
     )
   }
 }

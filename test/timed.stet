@@ -1,32 +1,32 @@
 // Helpers for the scripts that time whole downloads. Each block has one byte.
 
-import swarm { Block, Download, Layout, Options, Peer }
+import swarm { Download, Layout, Options, Peer }
 import tasks
+import ./network { Network }
 
 pub fn new_download(pieces: Int, blocks_each: Int, has_clock: Bool) -> Download {
   Download.new(Layout.new(pieces * blocks_each, blocks_each, 1), 0, Options { has_clock })
 }
 
-// Answers requests in the order made, 50 to a millisecond, until the download is done. The first
-// block of each spoiled piece is bad until it's fetched again. With `has_setbacks`, one request
-// in a thousand is met by a short pause or times out.
-pub fn serve(edit download: Download, spoiled: Set<Int> = Set(), has_setbacks: Bool = false) {
-  var bytes = List.filled(download.layout.piece_size, u8(0))
-  var in_flight = Deque<(Peer, Block)>(), answered = 0, mended = Set<Int>()
-  loop {
-    while download.next_action() is some(action) {
-      match action {
-        :request(peer, block) => in_flight.push_back((peer, block))
-        :check(piece) => {
-          bytes[0] = u8(Int(spoiled.has(piece) and not mended.has(piece)))
-          download.checked(piece, bytes, passed: bytes[0] == 0)
-        }
-        :distrust(peer) => if peer >= 0 { panic("only a liar has a negative number") }
-        :cancel(_, _) | :hold(_, _) => {}
-      }
-    }
+// A peer offers a piece, supplies one block of it and leaves.
+pub fn leave_a_block(edit download: Download, peer: Peer, piece: Int) {
+  download.offered(peer, [piece])
+  some(:request(_, block)) = download.next_action() else panic("the piece is needed")
+  _ = download.received(peer, block)
+  download.left(peer)
+}
 
-    (peer, block) = in_flight.pop_front() else break
+// Answers requests in the order made, 50 to a millisecond, until there are no more. The first block
+// of each spoiled piece is bad until it's fetched again. With `has_setbacks`, one request in a
+// thousand is met by a short pause or times out.
+pub fn serve(
+  edit download: Download,
+  spoiled: Set<Int> = Set(),
+  has_setbacks: Bool = false,
+  is_prompt: Bool = false,
+) {
+  var network = Network.new(download.layout, spoiled, is_prompt), answered = 0
+  while network.next_request(edit download) is some((peer, block)) {
     download.set_time(answered / 50)
     answered += 1
     match if has_setbacks { answered % 2000 } else { -1 } {
@@ -37,11 +37,20 @@ pub fn serve(edit download: Download, spoiled: Set<Int> = Set(), has_setbacks: B
       }
       else => {
         is_stored = download.received(peer, block)
-        if is_stored and block.offset == 0 and spoiled.has(block.piece) { mended.add(block.piece) }
+        if is_stored and block.offset == 0 { network.spoiled.swap_remove(block.piece) }
       }
     }
   }
+}
 
+// Serves a download, and fails unless it's then done.
+pub fn finish(
+  edit download: Download,
+  spoiled: Set<Int> = Set(),
+  has_setbacks: Bool = false,
+  is_prompt: Bool = false,
+) {
+  serve(edit download, spoiled, has_setbacks, is_prompt)
   if not download.is_done() { panic("the download didn't finish") }
 }
 
