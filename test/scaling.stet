@@ -2,8 +2,8 @@
 // slower than a calm download's.
 
 import random
-import swarm { Block, Download, Layout, Options, Peer }
-import tasks
+import swarm { Download, Peer }
+import ./timed { expect_within, finish, leave_a_block, new_download, serve, time_of }
 import ../tests/restart { restarted }
 
 const piece_count = 8192
@@ -31,25 +31,8 @@ data Scene {
 const troublemaker = Peer(0)
 const busy = Peer(1)
 
-// Each block has one byte, so its offset is also its index.
-fn new_download() -> Download {
-  Download.new(Layout.new(piece_count * blocks_each, blocks_each, 1), 1)
-}
-
 fn pieces_where(is_wanted: fn(Int) -> Bool) -> List<Int> {
   List.filled_by(piece_count, piece => piece).filter(is_wanted)
-}
-
-// Answers every request at once, and passes every check.
-fn serve(edit download: Download) {
-  bytes = List.filled(download.layout.piece_size, u8(0))
-  while download.next_action() is some(action) {
-    match action {
-      :request(peer, block) => _ = download.received(peer, block)
-      :check(piece) => download.checked(piece, bytes, passed: true)
-      :cancel(_, _) | :distrust(_) | :hold(_, _) => {}
-    }
-  }
 }
 
 fn make_trouble(edit download: Download, habit: Habit) {
@@ -65,12 +48,7 @@ fn make_trouble(edit download: Download, habit: Habit) {
       }
     }
     :leaves_after_one_block => {
-      for piece in 0..piece_count {
-        download.offered(troublemaker, [piece])
-        some(:request(peer, block)) = download.next_action() else panic("the piece is needed")
-        _ = download.received(peer, block)
-        download.left(peer)
-      }
+      for piece in 0..piece_count { leave_a_block(edit download, troublemaker, piece) }
     }
     :stays_silent => {
       download.set_queue_size(busy, 1)
@@ -85,7 +63,7 @@ fn make_trouble(edit download: Download, habit: Habit) {
 }
 
 fn play(scene: Scene) {
-  var rng = random.new(1), download = new_download()
+  var rng = random.new(1), download = new_download(piece_count, blocks_each)
   if scene.has_bystanders {
     for number in 100..110 {
       download.paused(Peer(number))
@@ -94,7 +72,7 @@ fn play(scene: Scene) {
   }
 
   make_trouble(edit download, scene.habit)
-  if scene.restarts { download = restarted(download, seed: 1) }
+  if scene.restarts { download = restarted(download) }
 
   match scene.supply {
     :everything => {}
@@ -106,7 +84,7 @@ fn play(scene: Scene) {
     }
   }
 
-  serve(edit download)
+  serve(edit download, is_prompt: true)
   finish_from_seed(edit download)
 }
 
@@ -116,11 +94,7 @@ fn get_even_pieces_held(edit download: Download) -> List<(Peer, Int)> {
   var holds = List<(Peer, Int)>()
   for piece in 0..piece_count by 2 {
     for turn in 0..2 * blocks_each {
-      liar = Peer(turn % 2)
-      download.offered(liar, [piece])
-      some(:request(_, block)) = download.next_action() else panic("the piece is needed")
-      _ = download.received(liar, block)
-      download.left(liar)
+      leave_a_block(edit download, Peer(turn % 2), piece)
       if download.next_action() is some(:check(_)) { download.checked(piece, bytes, passed: false) }
     }
 
@@ -133,10 +107,10 @@ fn get_even_pieces_held(edit download: Download) -> List<(Peer, Int)> {
 
 // A seed has to pass over the held pieces to fetch the others, and then the timers run out.
 fn outlast_holds() {
-  var download = new_download()
+  var download = new_download(piece_count, blocks_each)
   holds = get_even_pieces_held(edit download)
   download.offered_all(Peer(9))
-  serve(edit download)
+  serve(edit download, is_prompt: true)
   if download.complete_count != piece_count - holds.size { panic("the wrong pieces were held") }
 
   for (holder, piece) in holds { download.gave_up(holder, piece) }
@@ -146,7 +120,7 @@ fn outlast_holds() {
 // 200 peers have 250 requests each. The time is reported at every millisecond, until all of them
 // run out at once.
 fn outlast_full_queues() {
-  var download = Download.new(new_download().layout, 1, Options { has_clock: true })
+  var download = new_download(piece_count, blocks_each, has_clock: true)
   for number in 100..300 {
     download.set_queue_size(Peer(number), 250)
     download.offered_all(Peer(number))
@@ -164,23 +138,18 @@ fn outlast_full_queues() {
 
 fn finish_from_seed(edit download: Download) {
   download.offered_all(Peer(9))
-  serve(edit download)
-  if not download.is_done() { panic("the download didn't finish") }
+  finish(edit download, is_prompt: true)
 }
 
-fn time_calm_download() -> Duration {
-  start = Clock.monotonic()
-  var download = new_download()
-  finish_from_seed(edit download)
-  Clock.monotonic() - start
-}
+// Returns the time allowed for as much work as this many calm downloads are. It times one afresh,
+// since the machine's load changes.
+fn limit_for(downloads: Int) -> Duration {
+  calm = time_of(() => {
+    var download = new_download(piece_count, blocks_each)
+    finish_from_seed(edit download)
+  })
 
-// Runs as much work as `downloads` calm ones are, and fails if it takes too much longer than them.
-fn expect_quick<E: Copy>(name: Str, downloads: Int, work: fn() fails E) {
-  calm = time_calm_download() * downloads
-  start = Clock.monotonic()
-  tasks.isolated(limits: tasks.Limits { cpu: :total(calm * slowdown_limit) }, () => work())
-  Console.print("{name}: {(Clock.monotonic() - start).micros() / calm.micros()} times")
+  calm * downloads * slowdown_limit
 }
 
 fn main() {
@@ -188,21 +157,21 @@ fn main() {
     for supply in Supply.all {
       for (has_bystanders, restarts) in [(false, false), (true, false), (false, true)] {
         scene = Scene { habit, supply, has_bystanders, restarts }
-        expect_quick("{scene}", downloads: 1, () => play(scene))
+        expect_within("{scene}", limit_for(downloads: 1), () => play(scene))
       }
     }
   }
 
   // The held half of the file is fetched three times.
-  expect_quick("many held pieces", downloads: 2, () => outlast_holds())
+  expect_within("many held pieces", limit_for(downloads: 2), () => outlast_holds())
 
-  expect_quick("full queues that time out", downloads: 1, () => outlast_full_queues())
+  expect_within("full queues that time out", limit_for(downloads: 1), () => outlast_full_queues())
 
   // A file that has only one hash is one long piece.
   size = 32 * piece_count * blocks_each
   for pieces in [1, 8, 64] {
-    expect_quick("{pieces} long pieces", downloads: 32, () => {
-      var download = Download.new(Layout.new(size, size / pieces, 1), 1)
+    expect_within("{pieces} long pieces", limit_for(downloads: 32), () => {
+      var download = new_download(pieces, size / pieces)
       finish_from_seed(edit download)
     })
   }

@@ -4,7 +4,7 @@ import swarm { Download, Layout, Options, Peer }
 import tasks
 import ./network { Network }
 
-pub fn new_download(pieces: Int, blocks_each: Int, has_clock: Bool) -> Download {
+pub fn new_download(pieces: Int, blocks_each: Int, has_clock: Bool = false) -> Download {
   Download.new(Layout.new(pieces * blocks_each, blocks_each, 1), 0, Options { has_clock })
 }
 

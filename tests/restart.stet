@@ -3,6 +3,6 @@
 import swarm { Download, Options }
 
 // Returns a download that has been resumed from this one's record.
-pub fn restarted(download: Download, options: Options = Options {}, seed: Int = 0) -> Download {
-  Download.resume(download.layout, "id", download.resume_record("id"), seed, options)
+pub fn restarted(download: Download, options: Options = Options {}) -> Download {
+  Download.resume(download.layout, "id", download.resume_record("id"), 0, options)
 }
