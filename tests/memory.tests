@@ -1,7 +1,7 @@
 import random
-import swarm { Layout, Options }
+import swarm { Layout }
 import ./helpers { actions, ann, asked_of, bob, deliver, download_of, memory_of }
-import ./sieges { Siege, some_clock, some_tricks }
+import ./sieges { Plan, Siege, some_tricks }
 
 test "liars who take turns at spoiling a piece don't fill the memory" {
   var download = download_of(1, 2, queue_size: 1)
@@ -25,23 +25,15 @@ test "liars who take turns at spoiling a piece don't fill the memory" {
 }
 
 test "memory goes by the number of peers and blocks, however long the trouble lasts" {
-  seed = each(0..200)
-  var rng = random.new(seed)
+  var rng = random.new(each(0..200))
   layout = Layout.new(rng.between(2, 6), rng.between(2, 4), 1)
-  var siege = Siege.new(layout, 0, seed, Options { queue_size: rng.between(1, 2) })
-  for _ in 0..rng.between(2, 4) { siege.add_troublemaker(some_tricks(edit rng)) }
-  for _ in 0..1000 { siege.play_round(:delivers) }
+  var plan = Plan.draw(edit rng, layout, has_clock: each(false, true))
+  plan.options.endgame_blocks = each(plan.options.endgame_blocks, 32)
 
-  expect memory_of(siege.download) <= 4096 + 512 * siege.last_peer * layout.block_count()
-}
-
-test "the clock's timers don't fill the memory, however long the trouble lasts" {
-  seed = each(0..100)
-  var rng = random.new(seed)
-  layout = Layout.new(rng.between(2, 6), rng.between(2, 4), 1)
-  var siege = Siege.new(layout, 0, seed, some_clock(edit rng))
+  // The honest peer never joins.
+  var siege = Siege.new(plan)
   for _ in 0..rng.between(2, 4) { siege.add_troublemaker(some_tricks(edit rng)) }
-  for _ in 0..1000 { siege.play_round(:delivers) }
+  siege.play(rounds: 1000, :delivers)
 
   expect memory_of(siege.download) <= 4096 + 512 * siege.last_peer * layout.block_count()
 }

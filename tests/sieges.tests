@@ -26,12 +26,13 @@ type Push = nothing | first_of_each_piece | last_of_each_piece | everything | ho
 pub type Manner = delivers | dawdles | times_out | pauses | refuses | leaves
 
 // It plays its tricks in order, over and over. A friend takes its place if it's distrusted.
-pub data Troublemaker {
+data Troublemaker {
   peer: Peer,
   tricks: List<Trick>,
   push: Push = :nothing,
   played: Size = 0,
   is_resting: Bool = false,
+  reconnects_when_canceled: Bool = false,
 }
 
 pub const honest = Peer(0)
@@ -39,48 +40,59 @@ pub const honest = Peer(0)
 // How many milliseconds a round takes, for a download that has a clock.
 pub const round_length = 1000
 
-// The real file is all zeros. The honest peer has its first pieces, and the others offer them all.
-pub data Siege {
-  download: Download,
-  has_clock: Bool,  // If so, the download is told the time, and never of a timeout or giving up.
+// What's settled before a siege begins.
+pub data Plan {
+  layout: Layout,
+  seed: Int = 0,
+
+  // A download with a clock is only told the time, and never of a timeout or giving up.
+  options: Options,
+
+  // The honest peer has these pieces, and the others offer them all.
   honest_pieces: List<Int>,
-  troublemakers: List<Troublemaker> = [],
+
+  // How many rounds the honest peer is unwilling for, after a setback.
+  absence: Int = 0,
+
+  // How many rounds a holder has for its next block, with no clock. The honest peer may need ten.
+  patience: Int = 12,
+
   troublemaker_queue: Count? = none,  // If it's none, they get the usual queues.
-  last_peer: Int = 0,
-  requests: Set<(Peer, Block)> = Set(),
-  timers: Map<Int, (Peer, Int)> = Map(),  // Each held piece's holder, and the round it has until.
-  to_reconnect: Set<Peer> = Set(),  // These will reconnect when a request of theirs is canceled.
+}
+
+// The real file is all zeros.
+pub type Siege {
+  plan: Plan,
+  pub download: Download,
   file: List<u8>,
   round: Int = 0,
-  absence: Int = 0,  // How many rounds the honest peer is unwilling for, after a setback.
+  requests: Set<(Peer, Block)> = Set(),
+  timers: Map<Int, (Peer, Int)> = Map(),  // Each held piece's holder, and the round it has until.
+  troublemakers: List<Troublemaker> = [],
+  pub readonly last_peer: Int = 0,
   honest_returns_at: Int? = none,
 
   // Every so many rounds, these peers pause for a moment if they aren't being asked for anything.
   fidget_periods: Map<Peer, Int> = Map(),
-
-  // How many rounds a holder has to supply its next block. The honest peer may need ten.
-  patience: Int = 12,
 }
 
-pub fn Siege.new(layout: Layout, honest_count: Int, seed: Int, options: Options) -> Siege {
-  Siege {
-    download: Download.new(layout, seed, options),
-    has_clock: options.has_clock,
-    honest_pieces: List.filled_by(honest_count, piece => piece),
-    file: List.filled(layout.file_size, 9),
+// Draws the options, and how many of the first pieces the honest peer has. It may need three rounds
+// for a block, and may let three in a row time out.
+pub fn Plan.draw(edit rng: random.Rng, layout: Layout, has_clock: Bool) -> Plan {
+  request_timeout = rng.between(3, 5) * round_length
+  Plan {
+    layout,
+    seed: rng.below(1 << 32),
+    options: Options {
+      has_clock,
+      queue_size: rng.between(1, 3),
+      queue_limit: rng.between(1, 4),
+      endgame_blocks: rng.between(0, 4),
+      request_timeout,
+      hold_timeout: 4 * request_timeout,
+    },
+    honest_pieces: List.filled_by(rng.between(1, layout.piece_count()), piece => piece),
   }
-}
-
-fn Siege.new_peer(edit self) -> Peer {
-  @last_peer += 1
-  @download.offered_all(Peer(@last_peer))
-  if @troublemaker_queue is some(size) { @download.set_queue_size(Peer(@last_peer), size) }
-  Peer(@last_peer)
-}
-
-pub fn Siege.add_troublemaker(edit self, tricks: [Trick]) {
-  peer = @new_peer()
-  @troublemakers.push(Troublemaker { peer, tricks })
 }
 
 pub fn some_tricks(edit rng: random.Rng) -> List<Trick> {
@@ -89,23 +101,56 @@ pub fn some_tricks(edit rng: random.Rng) -> List<Trick> {
 
 pub fn some_manner(edit rng: random.Rng) -> Manner { Manner.all[rng.below(Manner.all.size)] }
 
+pub fn Siege.new(plan: Plan) -> Siege {
+  Siege {
+    plan,
+    download: Download.new(plan.layout, plan.seed, plan.options),
+    file: List.filled(plan.layout.file_size, 9),
+  }
+}
+
+fn Siege.has_clock(self) -> Bool { @plan.options.has_clock }
+
+pub fn Siege.offer_honestly(edit self) { @download.offered(honest, @plan.honest_pieces) }
+
+pub fn Siege.add_troublemaker(edit self, tricks: [Trick]) {
+  peer = @new_peer()
+  @troublemakers.push(Troublemaker { peer, tricks })
+}
+
+fn Siege.send_a_friend(edit self, at: Size) {
+  @troublemakers[at].peer = @new_peer()
+  @troublemakers[at].reconnects_when_canceled = false
+}
+
+fn Siege.new_peer(edit self) -> Peer {
+  @last_peer += 1
+  @download.offered_all(Peer(@last_peer))
+  if @plan.troublemaker_queue is some(size) { @download.set_queue_size(Peer(@last_peer), size) }
+  Peer(@last_peer)
+}
+
+fn Siege.place_of(self, peer: Peer) -> Size? { @troublemakers.find_where(one => one.peer == peer) }
+
 // Has the honest peer and a few troublemakers join, in any order.
 pub fn Siege.gather(edit self, edit rng: random.Rng) {
   count = rng.between(1, 4)
   honest_at = rng.between(0, count)
   for at in 0..=count {
-    if at == honest_at {
-      @download.offered(honest, @honest_pieces)
-    } else {
-      @add_troublemaker(some_tricks(edit rng))
-    }
-
+    if at == honest_at { @offer_honestly() } else { @add_troublemaker(some_tricks(edit rng)) }
     if rng.chance(0.3) { @play_round(some_manner(edit rng)) }
   }
 }
 
 pub fn Siege.draw_pushes(edit self, edit rng: random.Rng) {
   for edit one in @troublemakers { one.push = Push.all[rng.below(Push.all.size)] }
+}
+
+pub fn Siege.draw_fidgets(edit self, edit rng: random.Rng) {
+  @fidget_periods[honest] = rng.between(1, 10)
+  for one in @troublemakers {
+    if rng.chance(0.3) { @fidget_periods[one.peer] = rng.between(1, 10) }
+  }
 }
 
 fn Siege.bytes_of(self, piece: Int) -> [u8] {
@@ -119,10 +164,11 @@ fn Siege.act(edit self) {
         expect @requests.add((peer, block))
         if @timers.get(block.piece) is some((holder, _)) { expect peer == holder }
       }
-      :hold(peer, piece) => if not @has_clock { @timers[piece] = (peer, @round + @patience) }
+      :hold(peer, piece) => if not @has_clock() { @timers[piece] = (peer, @round + @plan.patience) }
       :cancel(peer, block) => {
         @requests.swap_remove((peer, block))
-        if @to_reconnect.swap_remove(peer) { @reconnect(peer) }
+        at = @place_of(peer) else continue
+        if replace(edit @troublemakers[at].reconnects_when_canceled, false) { @reconnect(peer) }
       }
       :check(piece) => {
         @timers.swap_remove(piece)
@@ -132,9 +178,7 @@ fn Siege.act(edit self) {
       :distrust(peer) => {
         expect peer != honest
         @timers.retain((_, (holder, _)) => holder != peer)
-        if @troublemakers.find_where(one => one.peer == peer) is some(at) {
-          @troublemakers[at].peer = @new_peer()
-        }
+        if @place_of(peer) is some(at) { @send_a_friend(at) }
       }
     }
   }
@@ -143,7 +187,7 @@ fn Siege.act(edit self) {
 fn Siege.send(edit self, peer: Peer, block: Block, byte: u8) {
   if @download.received(peer, block) {
     @file[@download.layout.start_of(block.piece) + block.offset] = byte
-    if edit @timers.get(block.piece) is some(timer) { timer.1 = @round + @patience }
+    if edit @timers.get(block.piece) is some(timer) { timer.1 = @round + @plan.patience }
   }
 }
 
@@ -172,7 +216,7 @@ fn Siege.reconnect(edit self, peer: Peer) {
 }
 
 fn Siege.never_answer(edit self, peer: Peer, block: Block) {
-  if not @has_clock { @download.timed_out(peer, block) }
+  if not @has_clock() { @download.timed_out(peer, block) }
 }
 
 fn Siege.play_trick(edit self, at: Size, block: Block) {
@@ -192,7 +236,7 @@ fn Siege.play_trick(edit self, at: Size, block: Block) {
       @pause(peer)
     }
     :lie_to_get_ahead => {
-      if @requests.has((honest, block)) or not @honest_pieces.has(block.piece) {
+      if @requests.has((honest, block)) or not @plan.honest_pieces.has(block.piece) {
         @send(peer, block, junk)
       } else {
         @never_answer(peer, block)
@@ -213,12 +257,16 @@ fn Siege.play_trick(edit self, at: Size, block: Block) {
     :leave_and_return => @reconnect(peer)
     :leave_and_send_a_friend => {
       @leave(peer)
-      @troublemakers[at].peer = @new_peer()
+      @send_a_friend(at)
     }
     :stay_silent => @never_answer(peer, block)
     :stay_silent_and_reconnect => {
       @never_answer(peer, block)
-      if @has_clock { @to_reconnect.add(peer) } else { @reconnect(peer) }
+      if @has_clock() {
+        @troublemakers[at].reconnects_when_canceled = true
+      } else {
+        @reconnect(peer)
+      }
     }
   }
 }
@@ -255,12 +303,12 @@ fn Siege.answer_honestly(edit self, block: Block, manner: Manner) {
     :leaves => @leave(honest)
   }
 
-  if manner is :pauses | :refuses | :leaves { @honest_returns_at = @round + @absence }
+  if manner is :pauses | :refuses | :leaves { @honest_returns_at = @round + @plan.absence }
 }
 
 fn Siege.fidget(edit self) {
   for peer, period in copy @fidget_periods {
-    if @round % period == 0 and not @requests.any(((other, _)) => other == peer) {
+    if @round % period == 0 and not @is_asked(peer) {
       @download.paused(peer)
       @download.unpaused(peer)
     }
@@ -268,7 +316,7 @@ fn Siege.fidget(edit self) {
 }
 
 // Takes every action, and then reports on the requests and the time in one batch.
-pub fn Siege.play_round(edit self, manner: Manner) {
+fn Siege.play_round(edit self, manner: Manner) {
   @round += 1
   @act()
   @give_up_on_late_holders()
@@ -280,7 +328,7 @@ pub fn Siege.play_round(edit self, manner: Manner) {
   @push_blocks()
   for (peer, block) in @requests.keys() {
     if not @requests.swap_remove((peer, block)) { continue }
-    if @troublemakers.find_where(one => one.peer == peer) is some(at) {
+    if @place_of(peer) is some(at) {
       @play_trick(at, block)
     } else {
       @answer_honestly(block, manner)
@@ -289,56 +337,36 @@ pub fn Siege.play_round(edit self, manner: Manner) {
 
   if @honest_returns_at == @round {
     @download.unpaused(honest)
-    @download.offered(honest, @honest_pieces)
+    @offer_honestly()
   }
 
   @download.set_time(@round * round_length)
   @push_blocks()
 }
 
-// The honest peer lets its requests time out for the first few rounds, and then delivers in one
-// round out of every `pace`.
-pub fn Siege.expect_to_finish(edit self, late_rounds: Int, pace: Int) {
-  for _ in 0..late_rounds { @play_round(:times_out) }
-
-  for round in 1..=200 {
-    if @is_finished() { break }
-    @play_round(if round % pace == 0 { :delivers } else { :dawdles })
-  }
-
-  @expect_good_pieces()
+pub fn Siege.play(edit self, rounds: Int, manner: Manner) {
+  for _ in 0..rounds { @play_round(manner) }
 }
 
-// The honest peer takes its manners in order, over and over, in the rounds that it's asked in.
-pub fn Siege.expect_to_finish_despite(edit self, manners: [Manner], rounds: Int = 1000) {
+// In the rounds that it's asked in, the honest peer takes these manners in order and then delivers,
+// over and over.
+pub fn Siege.expect_to_finish(edit self, despite: [Manner], rounds: Int) {
+  manners = despite + [Manner.delivers]
   var played = 0
   for _ in 0..rounds {
     @act()
     if @is_finished() { break }
-    is_asked = @requests.any(((peer, _)) => peer == honest)
+    is_asked = @is_asked(honest)
     @play_round(manners[played % manners.size])
     played += Int(is_asked)
   }
 
-  @expect_good_pieces()
+  expect @is_finished()
+  for piece in @plan.honest_pieces { expect @bytes_of(piece).all(byte => byte == 0) }
 }
 
-fn Siege.is_finished(self) -> Bool { @honest_pieces.all(piece => @download.is_complete(piece)) }
+fn Siege.is_asked(self, peer: Peer) -> Bool { @requests.any(((other, _)) => other == peer) }
 
-fn Siege.expect_good_pieces(self) {
-  for piece in @honest_pieces {
-    expect @download.is_complete(piece) and @bytes_of(piece).all(byte => byte == 0)
-  }
-}
-
-// The honest peer may need three rounds for a block, and may let three in a row time out.
-pub fn some_clock(edit rng: random.Rng) -> Options {
-  request_timeout = rng.between(3, 5) * round_length
-  Options {
-    has_clock: true,
-    queue_limit: rng.between(1, 4),
-    endgame_blocks: rng.between(0, 4),
-    request_timeout,
-    hold_timeout: 4 * request_timeout,
-  }
+fn Siege.is_finished(self) -> Bool {
+  @plan.honest_pieces.all(piece => @download.is_complete(piece))
 }
