@@ -1,12 +1,12 @@
 # swarm
-Downloads one file from many peers, as BitTorrent does. You report what happens, and it tells you which blocks to request from whom, what to cancel, when to check a piece and whom to distrust. It does no I/O, so it fits any protocol and any check.
+This package downloads one file from many peers, as BitTorrent does. You report what happens, and it tells you what to request from whom, what to cancel, when to check and whom to distrust. It does no I/O, so it fits any protocol and any check.
 
-Turn its clock on and report the time, and it runs every timer for you, and sizes each peer's queue by its speed. In a simulation, a fast peer takes 13 seconds alone. With thirty slow ones helping, it takes 16 with the clock, and 72 without (tests/network.tests).
+The file is cut into *pieces*, which you check, and each piece into *blocks*, which you request. The package finishes partial pieces first, then starts the rarest, and duplicates only the final few requests. When a piece fails its check, it works out who spoiled it.
 
-It finishes partial pieces first, then starts the rarest, and duplicates only the final few requests. When a piece fails, it works out who spoiled it.
+A first client only needs the next section. Before you rely on one, read the [limits](#limits), [what's proved](#whats-proved) and [what's only tested](#whats-only-tested).
 
-## Using it
-Add it with `stet add PATH/TO/swarm p2p/swarm`. This whole program downloads ten bytes from two pretend peers, which answer at once:
+## Downloading a file
+Add the package with `stet add PATH/TO/swarm p2p/swarm`. This whole program downloads ten bytes from two pretend peers, and prints `0123456789 is done: true`.
 
 ```stet
 import p2p/swarm { Download, Layout, Options, Peer }
@@ -52,97 +52,118 @@ fn main() {
 }
 ```
 
-[demo/main.stet](demo/main.stet) is a fuller client to start from, which waits for the deadline. It has a restart, and peers that leave, lie and sleep. To watch it, run `stet build demo/main.stet -o tmp/demo && tmp/demo`.
+[demo/main.stet](demo/main.stet) is a fuller client to start from, with a restart and peers that leave, lie and sleep. To watch it, run `stet build demo/main.stet -o tmp/demo && tmp/demo`.
 
-| Report | When | What follows |
-|-|-|-|
-| `set_time(now)` | Before other reports, and at the deadline | Requests and holds that have run out are ended |
-| `offered(peer, pieces)`, `offered_all(peer)` | A peer has these pieces too | It may be asked for them |
-| `received(peer, block)` | A block came, even a late one. Give the size that really came | Store it only if this returns true |
-| `refused(peer, block)` | A peer turned a request down | It isn't asked for that piece until it offers it again, or you call `unpaused` |
-| `timed_out(peer, block)` | A request took too long. The clock does this for you | It's canceled, and the peer gets one request at a time until it delivers |
-| `paused(peer)`, `unpaused(peer)` | A peer chokes or unchokes you | A pause ends its requests |
-| `left(peer)` | A peer disconnected | Its requests end, and its offers are forgotten |
-| `checked(piece, bytes, passed)` | You checked a piece | It's complete, or it's fetched again. Peers may be distrusted |
-| `gave_up(peer, piece)` | A hold took too long. The clock does this for you | The hold ends, and the next peer to be asked holds the piece. Nobody is blamed |
+### What to report
+| Call | When |
+|-|-|
+| `set_time(now)` | You wake, for the network or at `deadline()`. |
+| `offered(peer, pieces)`, `offered_all(peer)` | A peer has these pieces, as well as any that it offered before. |
+| `received(peer, block)` | A block comes, even unasked. Give the size that really came, and store it only if this returns true. |
+| `checked(piece, bytes, passed)` | You've stored all of a piece and checked it. Pass the bytes that you checked, since blame rests on them. |
+| `refused(peer, block)` | A peer turns a request down. It isn't asked for that piece until it offers it again, or you call `unpaused`. |
+| `paused(peer)`, `unpaused(peer)` | A peer chokes or unchokes you. A pause ends its requests. |
+| `left(peer)` | A peer disconnects. Its requests end, and its offers are forgotten. |
 
 Read progress with `is_done()`, `is_complete(piece)`, `complete_count` and `is_distrusted(peer)`.
 
-### The clock
-- **The time** is in milliseconds since the download was made or resumed, so count from 0 again after a restart. An earlier time than the last is ignored, and everything else happens at the latest one. So report it before you take actions, or a new request's timer starts in the past.
-- **`deadline()`** is the earliest time at which a request or a hold will run out, or none. Read it after you've taken the actions. It and `set_time` are cheap enough to call at every block.
-- **A request** times out after `request_timeout` (30,000). A slower peer still delivers, since its late blocks are kept. Four that take 35 to 50 seconds a block finish 64 blocks in about 20 minutes (tests/network.tests). But each timeout can have another peer send the same block, and a peer that drops a block that it has begun when you cancel may never deliver one. So raise the timeout if your peers are that slow or your blocks are large.
-- **A hold** is given up `hold_timeout` (120,000) after it began, or a block of its piece was last stored. Keep that above twice the request timeout, since a holder's other requests may be ahead in its queue. You can still call `timed_out` or `gave_up` sooner.
-- **`speed_of(peer)`** is how many of its blocks you were told to store in the last 2,000 milliseconds. Its queue is one more than that, up to `queue_limit` (250).
-- **A piece that fails** for the first time goes to the willing peer with the highest top speed, unless it's disputed (see Holds).
+### What to get right
+- **Peers are numbers that you choose.** Give a peer that comes back the same one, so that blame follows it.
+- **Report the time before anything else,** or a new request's timer starts in the past. Count milliseconds from when the download was made or resumed. Once you've taken the actions, `deadline()` says when the next timer runs out, if any will.
+- **Only use a peer's numbers once `received` has returned true.** `layout.start_of` and `size_of` panic if there's no such piece.
+- **Sync your file before you save `resume_record(file_id)`.** The record only says which pieces and blocks you have, so save the peers that you distrust yourself.
 
-The clock is off unless you set `has_clock`. While it's off, `set_time` is ignored, speeds read 0, there's no deadline, each peer gets `queue_size` requests (16), and the timers are yours:
-- Start one at each `:request`, and call `timed_out` if it runs out.
-- Start a piece's timer afresh at each `:hold`, and restart it at each stored block of that piece. Allow longer than an ordinary pause or timeout. If it runs out, call `gave_up(peer, piece)`, unless the holder is busy delivering other pieces. If you never give up, you can wait forever.
-- Stop that timer when you check the piece, or the holder is distrusted. `gave_up` is ignored unless that peer still holds that piece.
+## Options
+`Options` is the last argument of `new` and `resume`.
+
+| Option | Default | What it does |
+|-|-|-|
+| `has_clock` | false | The package runs every timer for you, and sizes each peer's queue by its speed. |
+| `request_timeout` | 30,000 | The clock cancels a request after this long. The peer then gets one request at a time until it delivers. |
+| `hold_timeout` | 120,000 | The clock gives up on a hold after this long. |
+| `queue_limit` | 250 | With the clock on, a peer gets one more request than its speed, up to this many. |
+| `queue_size` | 16 | With the clock off, a peer gets this many requests. |
+| `endgame_blocks` | 32 | Duplicates begin when this many blocks are missing. |
+| `endgame_copies` | 2 | This many peers may then be asked for one block. |
+
+A peer's speed, `speed_of(peer)`, is how many of its blocks you were told to store in the last 2,000 milliseconds. `set_queue_size(peer, size)` sets one peer's queue to 1 or more, whatever its speed or the limit.
+
+Most clients should turn the clock on. In a simulation, a fast peer takes 13 seconds alone. With thirty slow ones helping, it takes 16 with the clock and 72 without (tests/network.tests).
+
+## When peers misbehave
+### Failed pieces and holds
+A piece that fails is fetched again from one peer, so that it either passes or exposes that peer. At first, another peer can take over after a *setback*, which is a pause, a refusal, a timeout or a departure.
+
+A piece is *disputed* once it has failed twice, or two liars' blocks have been discarded from it. It's then *held* for one peer, and nobody else is asked for it, whatever setbacks the holder has. A hold's timeout counts from when it began or a block of its piece was last stored. When a hold is given up, nobody is blamed, and the next peer to be asked holds the piece.
 
 ### Late blocks
-A block is late if its sender has no open request for it, whether or not it ever had one. With the clock on or off, you're told to store it if it's exactly a missing block of a partial piece, and its sender has offered that piece since it last left. It then counts like any other, and other peers' requests for it are canceled. It doesn't undo a pause or a refusal.
+A block is *late* if its sender has no open request for it, whether or not it ever had one. You're told to store it if it's exactly a missing block of a partial piece, and its sender has offered that piece since it last left. It then counts like any other.
 
-So that liars can't use late blocks to stall a download, one is ignored if:
-- another peer holds its piece
-- its piece has failed three times, and its sender isn't the peer that was last asked for it
+So that liars can't stall a download, a late block is ignored if another peer holds its piece. Between holds, a piece that has failed three times only takes one from the peer that was last asked for it.
 
-### What else to know
-- **Peers** are numbers that you choose. Give a peer that comes back the same one, so that blame follows it.
-- **Finish storing a piece's blocks before you check it,** and pass `checked` the bytes that you checked. Blame rests on them.
-- **Holds.** A piece is disputed once it has failed twice, or two liars' blocks have been discarded from it. It's then held for one peer, so that it either passes or exposes that peer. Nobody else is asked for it, even while the holder pauses, refuses, times out or is gone.
-  - The clock goes by that piece alone. A holder whose setbacks keep it from the piece for the whole hold timeout loses it, even if it delivers others. One that sends a block just in time keeps it, however slow that is.
-  - A peer that's unwilling whenever the piece changes hands gets no turn. Nor may one that keeps reconnecting while it waits, since that sends it to the back of the line.
-- **`resume_record(file_id)`** takes about a bit for each piece, and more for a partial one. Sync your file before you save it. It keeps no holds, times or speeds, and names no peers, so save those that you distrust yourself.
-- **`layout.start_of` and `size_of` panic** if there's no such piece, so only use a peer's numbers once `received` has returned true.
-- **`Options`**, the last argument of `new` and `resume`, also sets `endgame_blocks` (duplicates begin when 32 blocks are missing) and `endgame_copies` (2 peers for a block). `set_queue_size(peer, size)` sets one peer's queue, to 1 or more, whatever its speed or the limit.
-- **Memory** is 8 bytes for each piece, a few bits more for each piece and peer, and 16 bytes for each block of a started piece. The clock adds a timer for each request and hold, and a count for each peer and each recent millisecond in which it delivered. Until a failed piece passes, it also keeps two digests for each block and each peer that sent it. Once a peer has been distrusted, it keeps an entry for each started piece and each peer with a block in it. If the sizes come from a stranger, look at `layout.piece_count()` and `layout.piece_size` before you start.
-
-A 64 GiB file with 200 peers takes about 40 MB, and usually a microsecond or two of deciding for each 16 KiB block (test/large.stet). The clock adds about half a microsecond at most, with full queues and the time reported at every block (slow/large_with_clock.stet). A late block that cancels a request takes about 2 microseconds, since every peer is looked at (slow/large_and_late.stet), so peers that keep pausing with full queues can bring the average near that. The time grows in step with the file when many pieces fail (test/failures.stet), and when peers have runs of pieces (test/runs.stet). With every piece partial and then failing once, we measured under 2 microseconds a block and 730 MB. But at each request, a peer passes over any rarer partial pieces that it lacks or gives way on, 64 at a time. With every piece partial and peers that have runs, that came to 4 microseconds and 130 MB, and it grows with the number of partial pieces. Each pause, refusal, timeout, departure or give-up has every idle peer looked at again, which at that size can take half a millisecond, so disconnect a peer that floods you with them. Timeouts that come from one report of the time share that cost.
+### Running your own timers
+With the clock off, `set_time` is ignored, speeds read 0, there's no deadline, and the timers are yours. With it on, you can still make these two calls sooner than it would.
+- Start a timer at each `:request`, and call `timed_out(peer, block)` if it runs out.
+- Start a piece's timer afresh at each `:hold`, and restart it at each stored block of that piece. Stop it when you check the piece or the holder is distrusted. Allow longer than an ordinary pause or timeout. If it runs out, call `gave_up(peer, piece)`, unless the holder is busy delivering other pieces. If you never give up, you can wait forever.
 
 ## Limits
-- **Peers that are slower than the hold timeout may never finish a piece that a liar has touched.** While a liar stays connected, half of it can be too slow, since a peer that keeps timing out sends each block twice. Raise `request_timeout` above your slowest peer's time for a block, and keep `hold_timeout` above twice that.
-- **A peer that has timed out can be kept out of a started piece** for as long as a slower one delivers it. Peers that have timed out also take their turns one at a time, so 20 silent ones can cost ten minutes. Disconnect peers that stay silent or crawl. To give a peer a fresh start, report that it left, and then its offers again.
-- **Even peers that take 20 to 29 seconds a block leave many pieces partial, and send many blocks twice,** since a second request waits behind the first and times out. Raise both timeouts.
+- **Slow peers and large blocks need longer timeouts.** Raise `request_timeout` above your slowest peer's time for two blocks, since a second request waits behind the first. Keep `hold_timeout` above twice `request_timeout`. This is what happens with the defaults:
+  - Peers that take 20 to 29 seconds a block leave many pieces partial, and send many blocks twice.
+  - Peers that are slower than the request timeout still deliver, since late blocks are kept. But each timeout can have another peer send the same block, and a peer that drops a half-sent block when you cancel may never deliver one.
+  - Peers that are slower than the hold timeout may never finish a piece that a liar has touched. While a liar stays connected, half of it can be too slow, since they send each block twice.
+- **A peer that has timed out can be kept out of a started piece** for as long as a slower one delivers it. Such peers also take their turns one at a time, so 20 silent ones can cost ten minutes. Disconnect peers that stay silent or crawl. To give a peer a fresh start, report that it left, and then its offers again.
+- **The clock times a hold by its own piece alone.** A holder that's kept from that piece for the whole timeout loses it, even if it delivers others. One that sends a block just in time keeps it, however slow that is.
+- **A peer gets no turn at a held piece if it's unwilling whenever that changes hands.** Nor may one that keeps reconnecting, since that sends it to the back of the line.
 - **A refusal that only answers a cancellation can end a newer request for that block.** Don't report those.
-- **A piece that can never pass, as with a wrong hash, gets every peer that supplies it distrusted.** If one piece keeps failing, check your hash and your disk, and resume from a record, which forgets the distrust. To skip the piece, leave it out of the offers that you report.
-- **Partial pieces make the resume record larger,** by about six bytes for a piece of 16 blocks, so don't give it a fixed space. **A piece of millions of blocks makes the final few slow.** Use smaller pieces, or set `endgame_blocks` to 0.
+- **A piece that can never pass, as with a wrong hash, gets every peer that supplies it distrusted.** Check your hash and your disk, and resume from a record, which forgets the distrust. To skip the piece, leave it out of the offers that you report.
+- **The resume record has no fixed size.** It takes about a bit for each piece, and six bytes more for a partial piece of 16 blocks.
+- **A piece of millions of blocks makes the final few slow.** Use smaller pieces, or set `endgame_blocks` to 0.
+
+## Costs
+These were measured on a 64 GiB file with 200 peers and 16 KiB blocks (test/large.stet and slow/).
+
+| Download | Microseconds for each block | Memory |
+|-|-|-|
+| An ordinary one | 1 or 2, and up to 0.5 more with the clock | 40 MB |
+| Every block is late, and cancels a request | about 2 | |
+| Every piece is partial, and then fails once | under 2 | 730 MB |
+| Every piece is partial, and peers have runs of pieces | 4 | 130 MB |
+
+- The last time grows with the number of partial pieces, since each request passes over the rarer ones that its peer can't help with, 64 at a time.
+- A late block that cancels a request has every peer looked at. Peers that keep pausing with full queues send many of those.
+- Each setback or give-up has every idle peer looked at again, which can take half a millisecond, so disconnect a peer that floods you with them. Timeouts from one report of the time share that cost.
+
+Memory is 8 bytes for each piece, a few bits for each piece and peer, and 16 bytes for each block of a started piece. If the sizes come from a stranger, look at `layout.piece_count()` and `layout.piece_size` before you start. Three things add to it:
+- The clock keeps a timer for each request and hold, and a count for each peer and each recent millisecond in which it delivered.
+- Until a failed piece passes, it keeps two digests for each block and each peer that sent it.
+- Once any peer is distrusted, there's an entry for each started piece and each peer with a block in it.
 
 ## What's proved
 - **Complete pieces.** A new download has none. A piece becomes complete exactly when `checked` accepts your report that it passed, and it stays complete. `checked` accepts a report exactly when the piece has all its blocks and the bytes are of its size.
-- **Progress.** `complete_count` is always the number of complete pieces, and `is_done` is true exactly when every piece is complete. The pieces and their blocks cover a file of the size that you gave, and don't overlap.
-- **Requests.** A peer is only asked for a piece that you've reported it offering since it last left. It's only asked for a block that's missing, and never once it's distrusted.
-- **Storing blocks.** `received` returns true exactly when that peer has an open request for that block, or "Late blocks" says to store it. Otherwise it changes nothing.
-  - A block that you're told to store was missing, so it's never in a piece that's being checked or has passed. It's put down to that peer, and no other block changes.
-  - Every request for it ends, and no other does. It undoes no pause or refusal.
+- **Progress.** `complete_count` is the number of complete pieces, and `is_done` is true exactly when every piece is complete. The pieces and their blocks cover the file, and don't overlap.
+- **Requests.** A peer is only asked for a missing block of a piece that it has offered since it last left, and never once it's distrusted.
+- **Storing blocks.** `received` returns true exactly when that peer has an open request for that block, or "Late blocks" says to store it. Otherwise it changes nothing. A stored block was missing, so it's never in a piece that's being checked or has passed. It's put down to its sender, and every request for it ends. No other block or request changes, and no pause or refusal is undone.
 - **Checks.** You're only told to check a piece that has all its blocks, and it keeps them until its own check. Only `checked` discards stored blocks, and a piece that fails has none left.
-- **Blame.** A peer becomes distrusted in exactly two cases, and `:distrust` names no other peer:
-  - It supplied every block of a piece that fails.
-  - A piece passes, and a block that the peer supplied for a failed check of it differs from the verified one. Blocks are compared by the SHA-256 of the bytes that you checked, and those from before a restart don't count.
-- **Holds.** No other peer is asked for a piece while it's held, and `:hold` only names a piece's present holder.
-  - A peer that's asked for a disputed piece holds it. A piece that's disputed when it has failed a check is held for the peer that was last asked for it, unless there's none or that peer is distrusted. No other hold begins. Failures from before a restart don't count.
-  - A hold ends exactly when its piece is checked, its holder is distrusted, its time runs out or you give up on it. So no pause, refusal, request timeout or departure ends one.
-  - Giving up blames nobody, and changes no stored block or open request.
-- **Timers.** With the clock on, a report of the time ends exactly the requests and holds whose timeouts have passed, and the deadline is exactly when the next one will have. A request's timeout counts from when it was returned, and a hold's from when it began or a block of its piece was last stored. A time that's earlier than the last changes nothing. With the clock off, no time changes anything, and there's no deadline.
+- **Blame.** A peer becomes distrusted in exactly two cases, and `:distrust` names no other peer. Either it supplied every block of a piece that fails, or a piece passes and a block that the peer supplied for a failed check of it differs from the verified one. Blocks are compared by SHA-256, and those from before a restart don't count.
+- **Holds.** No other peer is asked for a piece while it's held, and `:hold` only names the present holder.
+  - A hold begins in just two ways. A peer that's asked for a disputed piece holds it. A piece that's disputed after a failed check is held for the peer that was last asked for it, unless there's none or it's distrusted. Failures from before a restart don't count.
+  - A hold ends exactly when its piece is checked, its holder is distrusted, or you or the clock give up. `gave_up` blames nobody, and changes no stored block or open request.
+- **Timers.** With the clock on, a report of the time ends exactly the requests and holds whose timeouts have passed, and the deadline is exactly when the next one will have. A request's timeout counts from when it was returned. A time changes nothing if it's earlier than the last. With the clock off none does, and there's no deadline.
 - **Resuming.** A download's own record is accepted, and gives back exactly its complete pieces and stored blocks (proved.stet).
 
-These rules go by the package's own records, and keeping some of those is only tested: that no offer is forgotten, which requests are open, which pieces are partial, which peer was last asked, and how many liars' blocks a piece has lost, which is one of the two ways that it becomes disputed. It's also only tested that the clock's timeouts have the same other effects as yours, and come in order. Nothing proves that a peer is ever asked for anything, or that a download finishes.
-
-The proofs never see your file. They rely on you storing a block only when you're told to, and reporting each check truly. They're about calls that return, and it isn't proved that the package never panics.
+These proofs go by the package's own records, and never see your file. They rely on you storing a block only when you're told to, and reporting each check truly. Nothing proves that the package never panics, or that a peer is ever asked for anything.
 
 ## What's only tested
-**That a download finishes** while an honest peer keeps delivering, however many setbacks it has, so long as it gets its turn, and it delivers within the clock's timeouts or you run the timers. In tests/stalls.tests, one honest peer has to finish its pieces in over 14,000 small downloads, 5,000 of them with only the clock for timers, even if it's slow, keeps pausing, refusing, timing out and leaving, or pauses while it waits. Up to twelve other peers keep lying, refusing, pausing, going silent, sending blocks unasked, racing it for duplicates, reconnecting or being replaced by new ones, and the reports come in batches. In tests/busy_holder.tests, it takes longer over a piece than the hold timeout, while liars keep dropping in. In tests/network.tests, every honest peer may be slower than the request timeout, and liars have touched the pieces. Those tests know nothing of how peers are chosen.
+**It's only tested that a download finishes** while an honest peer gets its turn and keeps delivering, within the clock's timeouts or yours. In over 15,000 small downloads, one honest peer that's slow or keeps having setbacks has to finish among up to twelve others that lie, stall and reconnect (tests/stalls.tests). Slower peers face liars in tests/busy_holder.tests and tests/network.tests. None of these tests knows how peers are chosen.
 
-A plain model judges every action of 6,000 random downloads, with liars, departures, holds, timers, late blocks, stale reports and restarts (tests/referee.tests). That and the example tests cover:
-- partial pieces first, rarest first, whose turn it is, full queues, and the limits on duplicates
-- that equally rare pieces are equally likely to be started, at every pick (tests/ties.tests)
-- speeds, the queues that follow from them, and who gets a piece at its first failure
-- which requests are open, cancellations, and that a peer isn't asked while it's paused or refusing
-- that you're told of each piece to check, each distrusted peer and each new hold
-- that a holder is asked again once it's willing, even after a timeout
-- that no honest peer is blamed in a whole download
-- that a check discards no other piece's blocks but a liar's
-- refusing a record that's damaged or for another file
+A plain model judges every action of 6,000 random downloads (tests/referee.tests). With the example tests, it checks these rules:
+- The records that the proofs go by are right about the offers, the open requests, the partial pieces, who was last asked, and how many liars' blocks a piece has lost.
+- Partial pieces come first and then the rarest, and equally rare ones are equally likely to be started.
+- Peers are asked in turn, their queues are kept full and follow their speeds, and duplicates keep to their limits.
+- A peer isn't asked while it's paused or refusing, a failed piece goes to the right peer, and a holder is asked again once it's willing.
+- The clock's timeouts come in order, and have the same other effects as yours.
+- You're told of each cancellation, piece to check, distrusted peer and new hold.
+- No honest peer is blamed in a whole download, and a check discards no other piece's blocks but a liar's.
+- A record is refused if it's damaged or for another file.
 
-Memory doesn't grow with how long the trouble lasts (tests/stalls.tests), and neither many partial or held pieces nor long ones, nor 50,000 timers, make a download much slower (test/scaling.stet).
+The costs are only tested too. Memory doesn't grow with how long the trouble lasts (tests/memory.tests). The time grows in step with the file when many pieces fail or peers have runs of pieces, and neither many partial, held or long pieces nor 50,000 timers make a download much slower (test/).
