@@ -70,7 +70,9 @@ fn Download.end_requests(edit self, peer: Peer) {
 fn Download.end_request(edit self, peer: Peer, block: Block) -> ignorable Bool {
   claim @keeps_blocks_and_adds_no_offers(old self)
   claim @has_same_history(old self) and @has_stopped_request(old self, peer, block)
-  claim not @is_asked(peer, block)
+  claim every other: Block {
+    @is_asked(peer, other) == (other != block and (old self).is_asked(peer, other))
+  }
 
   edit source = @sources.get(peer) else return false
   if not source.requests.swap_remove(block) { return false }
